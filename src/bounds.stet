@@ -1,0 +1,127 @@
+// A bounding box whose edges move.
+import ./areas { Query, is_expected }
+import ./cars { Car, Position, Speed, Time, max_position, max_speed }
+
+// A box along one axis: where its cars are, and how fast they go.
+pub data Span { low: Position, high: Position, min_speed: Speed, max_speed: Speed }
+
+// The box as it was at `time`. From then on, each low edge moves at its span's `min_speed`, and
+// each high edge at its `max_speed`.
+pub data Bounds { time: Time, x: Span, y: Span }
+
+// This is inside out, so it holds nothing, and adding a span to it gives that span.
+const empty_span = Span {
+  low: max_position,
+  high: -max_position,
+  min_speed: max_speed,
+  max_speed: -max_speed,
+}
+
+pub fn Bounds.empty(time: Time) -> Bounds { Bounds { time, x: empty_span, y: empty_span } }
+
+// The box of one car, which is a moving point.
+pub fn Bounds.of_car(car: Car, time: Time) -> Bounds {
+  claim result.time == time and result.holds(car)
+
+  point = car.position_at(time)
+  Bounds {
+    time,
+    x: Span { low: point.x, high: point.x, min_speed: car.vx, max_speed: car.vx },
+    y: Span { low: point.y, high: point.y, min_speed: car.vy, max_speed: car.vy },
+  }
+}
+
+// True if the car is inside the box, and can't outrun any of its edges.
+pub fn Bounds.holds(self, car: Car) -> Bool {
+  claim never panics
+
+  point = car.position_at(@time)
+  @x.holds(point.x, car.vx) and @y.holds(point.y, car.vy)
+}
+
+// Where the box is at another time, which may be an earlier one.
+pub fn Bounds.at(self, time: Time) -> Bounds {
+  claim never panics
+  claim result.time == time
+  claim every car: Car {
+    if @holds(car) { result.holds(car) }
+  }
+
+  Bounds { time, x: @x.moved(@time, time), y: @y.moved(@time, time) }
+}
+
+// The smallest box that holds all that either one does.
+pub fn Bounds.union(self, other: Bounds) -> Bounds {
+  require other.time == @time
+  claim result.time == @time
+  claim every car: Car {
+    if @holds(car) or other.holds(car) { result.holds(car) }
+  }
+
+  Bounds { time: @time, x: @x.union(other.x), y: @y.union(other.y) }
+}
+
+// False only if the query can skip every car that the box holds.
+pub fn Bounds.may_match(self, query: Query) -> Bool {
+  claim every car: Car {
+    if @holds(car) and is_expected(query, car) { result }
+  }
+
+  Bounds { x, y, .. } = @at(query.time)
+  area = query.area.outline()
+  prove every car: Car {
+    if is_expected(query, car) { area.contains(car.position_at(query.time)) }
+  } by {
+    areas.outline_covers(query, car)
+  }
+
+  x.low <= area.east and area.west <= x.high and y.low <= area.north and area.south <= y.high
+}
+
+// A car that a box holds is between its moving edges at every later time.
+pub proof fn stays_inside(bounds: Bounds, car: Car, time: Int) {
+  require bounds.holds(car) and time >= bounds.time
+  claim bounds.x.contains_after(time - bounds.time, car.x + car.vx * (time - car.time))
+  claim bounds.y.contains_after(time - bounds.time, car.y + car.vy * (time - car.time))
+}
+
+pub spec fn Span.contains_after(self, elapsed: Int, position: Int) -> Bool {
+  @low + @min_speed * elapsed <= position <= @high + @max_speed * elapsed
+}
+
+fn Span.holds(self, position: Position, speed: Speed) -> Bool {
+  @low <= position <= @high and @min_speed <= speed <= @max_speed
+}
+
+fn Span.moved(self, from: Time, to: Time) -> Span {
+  claim every position: Position, speed: Speed {
+    later = position + speed * (to - from)
+    if @holds(position, speed) and -max_position <= later <= max_position {
+      result.low <= later <= result.high
+    }
+  }
+
+  // Going back in time, the fastest car is the one that may have been furthest behind.
+  elapsed = to - from
+  (low_speed, high_speed) = if elapsed >= 0 {
+    (@min_speed, @max_speed)
+  } else {
+    (@max_speed, @min_speed)
+  }
+
+  // No car is ever beyond max_position, so an edge that stops there still holds them all.
+  Span {
+    ..self,
+    low: (@low + low_speed * elapsed).clamp(-max_position, max_position),
+    high: (@high + high_speed * elapsed).clamp(-max_position, max_position),
+  }
+}
+
+fn Span.union(self, other: Span) -> Span {
+  Span {
+    low: min(@low, other.low),
+    high: max(@high, other.high),
+    min_speed: min(@min_speed, other.min_speed),
+    max_speed: max(@max_speed, other.max_speed),
+  }
+}

@@ -1,0 +1,70 @@
+// Decides which page a car joins, and how a full page is split, by how the boxes will grow. These
+// choices only affect speed, so they can use floats: any of them gives the same answers.
+import ./bounds { Bounds, Span }
+import ./cars { Time }
+
+// The box's average area from its own time until `horizon` later. A query in that period has to
+// read a page about in proportion to this.
+fn predicted_area(box: Bounds, horizon: Time) -> F64 {
+  (width, height) = (length(box.x), length(box.y))
+  (wider, higher) = (growth(box.x, horizon), growth(box.y, horizon))
+  width * height + (width * higher + height * wider) / 2.0 + wider * higher / 3.0
+}
+
+// This counts both ends, so that cars along one street still have an area to compare.
+fn length(span: Span) -> F64 { F64(span.high - span.low + 1) }
+
+fn growth(span: Span, horizon: Time) -> F64 { F64(span.max_speed - span.min_speed) * F64(horizon) }
+
+// The cost of adding a car to a page: how much its predicted area grows, and to break a tie, how
+// large that was.
+pub fn cost_to_join(page: Bounds, car: Bounds, horizon: Time) -> (F64, F64) {
+  now = page.at(car.time)
+  before = predicted_area(now, horizon)
+  (predicted_area(now.union(car), horizon) - before, before)
+}
+
+pub type Order = x | y | x_speed | y_speed
+
+pub fn Order.key(self, box: Bounds) -> Int {
+  match self {
+    :x => box.x.low + box.x.high
+    :y => box.y.low + box.y.high
+    :x_speed => box.x.min_speed + box.x.max_speed
+    :y_speed => box.y.min_speed + box.y.max_speed
+  }
+}
+
+// Sort the entries in this order, and move those from `at` on to a new page.
+pub data Cut { order: Order, at: Size }
+
+// Finds the cut whose two pages have the least predicted area. Each gets about two fifths or more
+// of the entries, whose boxes must all be for the same time.
+pub fn best_cut(boxes: [Bounds], horizon: Time) -> Cut {
+  require boxes.size >= 2
+
+  fewest = min((2 * boxes.size).ceil_div(5), boxes.size / 2)
+  var best = Cut { order: :x, at: fewest }, least = F64.infinity()
+  for order in Order.all {
+    sorted = boxes.sorted_by(box => order.key(box))
+    first = running_areas(sorted, horizon)
+    last = running_areas(sorted.reversed(), horizon)
+    for at in fewest..=boxes.size - fewest {
+      area = first[at - 1] + last[boxes.size - at - 1]
+      if area < least { (best, least) = (Cut { order, at }, area) }
+    }
+  }
+
+  best
+}
+
+// The predicted area of the first box, of the first two together, and so on.
+fn running_areas(boxes: [Bounds], horizon: Time) -> List<F64> {
+  var areas = List<F64>(), together = boxes[0]
+  for box in boxes {
+    together = together.union(box)
+    areas.push(predicted_area(together, horizon))
+  }
+
+  areas
+}

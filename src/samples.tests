@@ -1,0 +1,39 @@
+// Made-up cars and queries for the tests, and the plain check that answers are compared with.
+import random
+import ./areas { Circle, Query, Rectangle }
+import ./cars { Car, CarId, Time }
+import ./layout { Layout }
+
+// A leaf has room for 7 cars and a branch for 4 pages, so a few dozen cars make a deep tree.
+pub const small_pages = Layout { page_size: 256, horizon: 120 }
+
+// The town is small, so that cars often share a place or lie on the edge of an area.
+pub fn any_car(edit rng: random.Rng, id: CarId, time: Time) -> Car {
+  (x, y) = (rng.between(-60, 60), rng.between(-60, 60))
+  Car { id, time, x, y, vx: rng.between(-2, 2), vy: rng.between(-2, 2) }
+}
+
+pub fn any_query(edit rng: random.Rng, time: Time) -> Query {
+  (x, y) = (rng.between(-80, 80), rng.between(-80, 80))
+  if rng.chance(0.5) {
+    return Query { area: :circle(Circle { x, y, radius: rng.below(70) }), time }
+  }
+
+  area = Rectangle { west: x, south: y, east: x + rng.below(90), north: y + rng.below(90) }
+  Query { area: :rectangle(area), time }
+}
+
+// Checks every car, as the spec says, and lists those in the area by id.
+pub fn check_every_car(cars: [Car], query: Query) -> List<Car> {
+  var found = cars.filter(car => {
+    x = i128(car.x) + i128(car.vx) * (query.time - car.time)
+    y = i128(car.y) + i128(car.vy) * (query.time - car.time)
+    match query.area {
+      :rectangle(r) => r.west <= x <= r.east and r.south <= y <= r.north
+      :circle(c) => (x - c.x) * (x - c.x) + (y - c.y) * (y - c.y) <= i128(c.radius) * c.radius
+    }
+  })
+
+  found.sort_by(car => car.id)
+  found
+}

@@ -1,0 +1,149 @@
+// The tree of pages. A leaf has cars, a branch has other pages, and each has a box around them all.
+import ./areas { Query, is_expected }
+import ./bounds { Bounds }
+import ./cars { Car, Time }
+import ./layout { Layout }
+import ./placement
+
+pub type Entries = leaf(List<Car>) | branch(List<Page>)
+
+pub type Page { pub readonly box: Bounds, pub readonly entries: Entries }
+  // The box holds every car below it. `bounds.stays_inside` extends that to every later time.
+  claim every car: Car {
+    if @entries.copies(car) > 0 { @box.holds(car) }
+  }
+
+// How many times the car is in these entries or below them.
+pub spec fn Entries.copies(self, car: Car) -> Int {
+  claim result >= 0
+
+  match self {
+    :leaf(cars) => cars.count_of(car)
+    :branch(pages) => pages.sum(page => page.entries.copies(car))
+  }
+}
+
+pub spec fn Page.copies(self, car: Car) -> Int { @entries.copies(car) }
+
+// A page whose box is tight at `time`.
+pub fn Page.of(take entries: Entries, time: Time) -> Page {
+  claim result.entries == old entries
+
+  Page { box: entries.tight_box(time), entries }
+}
+
+// Adds the cars that the query expects to `found`.
+pub fn Page.search(self, query: Query, edit found: List<Car>) {
+  claim every car: Car {
+    found.count_of(car)
+      == (old found).count_of(car) + if is_expected(query, car) { @copies(car) } else { 0 }
+  }
+
+  if not @box.may_match(query) { return }
+  match @entries {
+    :leaf(cars) => found.append(cars.filter(car => query.matches(car)))
+    :branch(pages) => for at, page in pages {
+      invariant every car: Car {
+        found.count_of(car)
+          == (old found).count_of(car)
+            + if is_expected(query, car) { pages[..at].sum(done => done.copies(car)) } else { 0 }
+      }
+
+      page.search(query, edit found)
+    }
+  }
+}
+
+// Adds a car to the tree that has this root, and tightens the boxes above it as of `now`.
+pub fn Page.insert(edit self, car: Car, now: Time, layout: Layout) {
+  claim every other: Car {
+    @copies(other) == (old self).copies(other) + Int(other == car)
+  }
+
+  sibling = @insert_below(car, now, layout) else return
+  first = replace(edit self, Page.of(:leaf([]), now))
+  self = Page.of(:branch([first, sibling]), now)
+}
+
+// If this page overflows, it keeps some of its entries, and returns a new page with the rest.
+fn Page.insert_below(edit self, car: Car, now: Time, layout: Layout) -> Page? {
+  claim every other: Car {
+    @copies(other) + (if result is some(sibling) { sibling.copies(other) } else { 0 })
+      == (old self).copies(other) + Int(other == car)
+  }
+
+  match edit @entries {
+    :leaf(cars) => cars.push(car)
+    :branch(pages) => {
+      at = cheapest_page(pages, Bounds.of_car(car, now), layout.horizon)
+      if pages[at].insert_below(car, now, layout) is some(sibling) { pages.push(sibling) }
+    }
+  }
+
+  is_overfull = @entries.size() > @entries.capacity(layout)
+  sibling = if is_overfull { some(Page.of(@entries.split(now, layout.horizon), now)) } else { none }
+  @box = @entries.tight_box(now)
+  sibling
+}
+
+fn cheapest_page(pages: [Page], car: Bounds, horizon: Time) -> Size {
+  pages.find_min_by(page => placement.cost_to_join(page.box, car, horizon))
+    else panic("a branch has at least one page")
+}
+
+// Removes and returns the entries for a new page.
+fn Entries.split(edit self, now: Time, horizon: Time) -> Entries {
+  claim every car: Car { @copies(car) + result.copies(car) == (old self).copies(car) }
+
+  match edit self {
+    :leaf(cars) => {
+      cut = placement.best_cut(cars.map(car => Bounds.of_car(car, now)), horizon)
+      cars.sort_by(car => cut.order.key(Bounds.of_car(car, now)))
+      :leaf(cars.split_off(cut.at))
+    }
+    :branch(pages) => {
+      cut = placement.best_cut(pages.map(page => page.box.at(now)), horizon)
+      pages.sort_by(page => cut.order.key(page.box.at(now)))
+      :branch(pages.split_off(cut.at))
+    }
+  }
+}
+
+// The smallest box around the entries at `time`.
+fn Entries.tight_box(self, time: Time) -> Bounds {
+  claim every car: Car {
+    if @copies(car) > 0 { result.holds(car) }
+  }
+
+  var box = Bounds.empty(time)
+  match self {
+    :leaf(cars) => for at, next in cars {
+      invariant every car in cars[..at] { box.holds(car) }
+
+      box = box.union(Bounds.of_car(next, time))
+    }
+    :branch(pages) => for at, page in pages {
+      invariant every car: Car {
+        if pages[..at].sum(done => done.copies(car)) > 0 { box.holds(car) }
+      }
+
+      box = box.union(page.box.at(time))
+    }
+  }
+
+  box
+}
+
+pub fn Entries.size(self) -> Size {
+  match self {
+    :leaf(cars) => cars.size
+    :branch(pages) => pages.size
+  }
+}
+
+fn Entries.capacity(self, layout: Layout) -> Size {
+  match self {
+    :leaf(_) => layout.cars_per_page()
+    :branch(_) => layout.links_per_page()
+  }
+}

@@ -1,0 +1,42 @@
+import random
+import ./bounds { Span }
+import ./samples { any_car, any_query, check_every_car, small_pages }
+
+fn Page.found(self, query: Query) -> List<Car> {
+  var found = List<Car>()
+  @search(query, edit found)
+  found.sorted_by(car => car.id)
+}
+
+// Checks that no page is too full or too empty, and that all leaves are equally deep.
+fn Page.checked_height(self, is_root: Bool = true) -> Int {
+  expect @entries.size() <= @entries.capacity(small_pages)
+  expect @entries.size() >= 2 or (is_root and @entries is :leaf(_))
+  :branch(pages) = @entries else return 1
+  heights = pages.map(page => page.checked_height(is_root: false))
+  expect heights.all(height => height == heights[0])
+  heights[0] + 1
+}
+
+test "a tree that grows stays balanced, and finds what a check of every car does" (seed: u32) {
+  var rng = random.new(seed), root = Page.of(:leaf([]), 0), all = List<Car>()
+  for id in 0..150 {
+    car = any_car(edit rng, id, id / 5)
+    root.insert(car, car.time, small_pages)
+    all.push(car)
+    query = any_query(edit rng, rng.below(60))
+    expect root.found(query) == check_every_car(all, query)
+  }
+
+  expect root.checked_height() >= 4
+}
+
+test "an insert tightens a box that has grown" {
+  var root = Page.of(:leaf([]), 0)
+  root.insert(Car { id: 1, time: 0, x: 0, y: 0, vx: 5, vy: 0 }, 0, small_pages)
+  root.insert(Car { id: 2, time: 0, x: 100, y: 0, vx: -5, vy: 0 }, 0, small_pages)
+  expect root.box.at(10).x == Span { low: -50, high: 150, min_speed: -5, max_speed: 5 }
+
+  root.insert(Car { id: 3, time: 10, x: 51, y: 0, vx: 0, vy: 0 }, 10, small_pages)
+  expect root.box.at(10).x == Span { low: 50, high: 51, min_speed: -5, max_speed: 5 }
+}

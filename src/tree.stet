@@ -109,6 +109,115 @@ fn Entries.split(edit self, now: Time, horizon: Time) -> Entries {
   }
 }
 
+// Takes a car out of the tree that has this root, and tightens the boxes that were above it.
+pub fn Page.remove(edit self, car: Car, now: Time, layout: Layout) {
+  proved require @copies(car) > 0
+  claim every other: Car {
+    @copies(other) == (old self).copies(other) - Int(other == car)
+  }
+
+  var orphans = List<Car>()
+  _ = @remove_below(car, now, layout, edit orphans)
+  if @entries is :branch([only]) { self = copy only }  // The tree gets one level lower.
+
+  spec pruned = self
+  for at, orphan in orphans {
+    invariant every other: Car {
+      @copies(other) == pruned.copies(other) + orphans[..at].count_of(other)
+    }
+
+    @insert(orphan, now, layout)
+  }
+}
+
+// Returns whether the car was here. A page that's left nearly empty is dissolved, and its cars are
+// added to `orphans`, to be inserted again wherever they now fit best.
+fn Page.remove_below(
+  edit self,
+  car: Car,
+  now: Time,
+  layout: Layout,
+  edit orphans: List<Car>,
+) -> Bool {
+  claim result == ((old self).copies(car) > 0)
+  claim result or (self == old self and orphans == old orphans)
+  claim every other: Car {
+    @copies(other) + orphans.count_of(other) + Int(result and other == car)
+      == (old self).copies(other) + (old orphans).count_of(other)
+  }
+
+  if not @box.holds(car) { return false }
+  match edit @entries {
+    :leaf(cars) => {
+      at = cars.find(car) else return false
+      _ = cars.swap_remove(at)
+    }
+    :branch(pages) => {
+      at = remove_from_one(edit pages, car, now, layout, edit orphans) else return false
+      if pages[at].entries.is_nearly_empty(layout) { dissolve(edit pages, at, edit orphans) }
+    }
+  }
+
+  @box = @entries.tight_box(now)
+  true
+}
+
+// Boxes overlap, so this may have to look in several pages. Returns the one that had the car.
+fn remove_from_one(
+  edit pages: List<Page>,
+  car: Car,
+  now: Time,
+  layout: Layout,
+  edit orphans: List<Car>,
+) -> Size? {
+  claim (result is not none) == ((old pages).sum(page => page.copies(car)) > 0)
+  claim if result is some(at) { at < pages.size }
+  claim if result is none { pages == old pages }
+  claim every other: Car {
+    pages.sum(page => page.copies(other))
+        + orphans.count_of(other)
+        + Int(result is not none and other == car)
+      == (old pages).sum(page => page.copies(other)) + (old orphans).count_of(other)
+  }
+
+  for at in 0..pages.size {
+    invariant pages == old pages and orphans == old orphans
+    invariant pages[..at].sum(page => page.copies(car)) == 0
+
+    if pages[at].remove_below(car, now, layout, edit orphans) { return at }
+  }
+
+  none
+}
+
+fn dissolve(edit pages: List<Page>, at: Size, edit orphans: List<Car>) {
+  require at < pages.size
+  claim every car: Car {
+    pages.sum(page => page.copies(car)) + orphans.count_of(car)
+      == (old pages).sum(page => page.copies(car)) + (old orphans).count_of(car)
+  }
+
+  pages.remove(at).list_cars(edit orphans)
+}
+
+// Adds every car below this page to `cars`.
+pub fn Page.list_cars(self, edit cars: List<Car>) {
+  claim every car: Car {
+    cars.count_of(car) == (old cars).count_of(car) + @copies(car)
+  }
+
+  match @entries {
+    :leaf(own) => cars.extend(own)
+    :branch(pages) => for at, page in pages {
+      invariant every car: Car {
+        cars.count_of(car) == (old cars).count_of(car) + pages[..at].sum(done => done.copies(car))
+      }
+
+      page.list_cars(edit cars)
+    }
+  }
+}
+
 // The smallest box around the entries at `time`.
 fn Entries.tight_box(self, time: Time) -> Bounds {
   claim every car: Car {
@@ -147,3 +256,6 @@ fn Entries.capacity(self, layout: Layout) -> Size {
     :branch(_) => layout.links_per_page()
   }
 }
+
+// This is well under what a split leaves, so that a page isn't split and dissolved over and over.
+fn Entries.is_nearly_empty(self, layout: Layout) -> Bool { @size() < max(@capacity(layout) / 4, 2) }

@@ -40,3 +40,28 @@ test "an insert tightens a box that has grown" {
   root.insert(Car { id: 3, time: 10, x: 51, y: 0, vx: 0, vy: 0 }, 10, small_pages)
   expect root.box.at(10).x == Span { low: 50, high: 51, min_speed: -5, max_speed: 5 }
 }
+
+test "a tree that shrinks stays balanced, and keeps its other cars" (seed: u32) {
+  var rng = random.new(seed), root = Page.of(:leaf([]), 0)
+  var all = List.filled_by(120, id => any_car(edit rng, id, 0))
+  for car in all { root.insert(car, 0, small_pages) }
+
+  rng.shuffle(edit all)
+  while all.pop() is some(car) {
+    root.remove(car, rng.below(30), small_pages)
+    _ = root.checked_height()
+    query = any_query(edit rng, rng.below(60))
+    expect root.found(query) == check_every_car(all, query)
+  }
+
+  expect root.entries == :leaf([])
+}
+
+test "a removal tightens the box" {
+  var root = Page.of(:leaf([]), 0)
+  speeding = Car { id: 1, time: 0, x: 0, y: 0, vx: 30, vy: 0 }
+  root.insert(speeding, 0, small_pages)
+  root.insert(Car { id: 2, time: 0, x: 100, y: 0, vx: 1, vy: 0 }, 0, small_pages)
+  root.remove(speeding, 10, small_pages)
+  expect root.box.x == Span { low: 110, high: 110, min_speed: 1, max_speed: 1 }
+}

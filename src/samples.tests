@@ -2,6 +2,7 @@
 import random
 import ./areas { Circle, Query, Rectangle }
 import ./cars { Car, CarId, Time }
+import ./index { Change, Outcome }
 import ./layout { Layout }
 
 // A leaf has room for 7 cars and a branch for 4 pages, so a few dozen cars make a deep tree.
@@ -36,4 +37,27 @@ pub fn check_every_car(cars: [Car], query: Query) -> List<Car> {
 
   found.sort_by(car => car.id)
   found
+}
+
+// Most changes are reports, and some of those come late.
+pub fn any_change(edit rng: random.Rng, fleet_size: Int, now: Time) -> Change {
+  id = rng.below(fleet_size)
+  if rng.chance(0.2) { :remove(id) } else { :report(any_car(edit rng, id, now + rng.below(9))) }
+}
+
+// Makes the change in a plain list of cars.
+pub fn change_list(edit cars: List<Car>, change: Change) -> Outcome {
+  match change {
+    :report(car) => {
+      if cars.any(known => known.id == car.id and known.time > car.time) { return :stale }
+      cars.retain(known => known.id != car.id)
+      cars.push(car)
+    }
+    :remove(id) => {
+      if not cars.any(known => known.id == id) { return :missing }
+      cars.retain(known => known.id != id)
+    }
+  }
+
+  :ok
 }

@@ -1,0 +1,82 @@
+// The index in memory: the tree, and each car's latest report, which says where to find its entry.
+import ./areas { Query, is_expected }
+import ./cars { Car, CarId }
+import ./layout { Layout }
+import ./tree { Page }
+
+pub type Change = report(Car) | remove(CarId)
+
+// A report is `stale` if the car has a later one, and a car to remove may be `missing`.
+pub type Outcome = ok | stale | missing
+
+pub type Index {
+  pub readonly layout: Layout,
+  pub readonly root: Page,
+  pub readonly latest: Map<CarId, Car>,
+}
+  claim every id, car in @latest { car.id == id }
+  // The tree has each car's latest report exactly once, and nothing else.
+  claim every car: Car { @root.copies(car) == Int(@latest.get(car.id) == car) }
+
+pub fn Index.new(layout: Layout) -> Index {
+  claim result.latest.is_empty()
+
+  Index { layout, root: Page.of(:leaf([]), 0), latest: Map() }
+}
+
+pub fn Index.apply(edit self, change: Change) -> Outcome {
+  claim if result is not :ok { identical(self, old self) }
+  claim match change {
+    :report(car) => if (old @latest).get(car.id) is some(known) and known.time > car.time {
+      result is :stale
+    } else {
+      result is :ok and @latest.get(car.id) == car
+    }
+    :remove(id) => not @latest.has(id)
+      and result == if (old @latest).has(id) { :ok } else { :missing }
+  }
+
+  // No change to one car loses or moves another.
+  claim every id: CarId {
+    id == change.car_id() or @latest.get(id) == (old @latest).get(id)
+  }
+
+  match change {
+    :report(car) => {
+      if @latest.get(car.id) is some(known) {
+        if known.time > car.time { return :stale }
+        @root.remove(known, car.time, @layout)
+      }
+
+      @root.insert(car, car.time, @layout)
+      @latest[car.id] = car
+    }
+    :remove(id) => {
+      known = @latest.swap_remove(id) else return :missing
+
+      // A removal has no time of its own, so it tightens boxes as of the last report.
+      @root.remove(known, @root.box.time, @layout)
+    }
+  }
+
+  :ok
+}
+
+// Lists the cars that the query expects, by id.
+pub fn Index.search(self, query: Query) -> List<Car> {
+  claim every car: Car {
+    result.count_of(car) == Int(@latest.get(car.id) == car and is_expected(query, car))
+  }
+
+  var found = List<Car>()
+  @root.search(query, edit found)
+  found.sort_by(car => car.id)
+  found
+}
+
+pub fn Change.car_id(self) -> CarId {
+  match self {
+    :report(car) => car.id
+    :remove(id) => id
+  }
+}

@@ -1,0 +1,60 @@
+import random
+import ./areas { Rectangle }
+import ./cars { max_coordinate, max_speed, max_time }
+import ./samples { any_change, any_query, change_list, check_every_car, small_pages }
+
+test "the index agrees with a plain list of cars" (seed: u32) {
+  var rng = random.new(seed), index = Index.new(small_pages), model = List<Car>()
+  for step in 0..300 {
+    change = any_change(edit rng, 80, step / 10)
+    expect index.apply(change) == change_list(edit model, change)
+    query = any_query(edit rng, rng.below(60))
+    expect index.search(query) == check_every_car(model, query)
+  }
+}
+
+test "any numbers give the answers of a plain list" (changes: List<Change>, query: Query) {
+  var index = Index.new(small_pages), model = List<Car>()
+  for change in changes {
+    expect index.apply(change) == change_list(edit model, change)
+  }
+
+  expect index.search(query) == check_every_car(model, query)
+}
+
+test "a deep tree of the fastest, furthest cars survives jumps between the ends of time" (
+  seed: u32,
+) {
+  var rng = random.new(seed), index = Index.new(small_pages), model = List<Car>()
+  for _ in 0..200 {
+    [x, y, vx, vy] = List.filled_by(4, _ => rng.between(-1, 1))[..] else panic("there are four")
+    change = Change.report(Car {
+      id: rng.below(120),
+      time: rng.below(2) * max_time,
+      x: x * max_coordinate,
+      y: y * max_coordinate,
+      vx: vx * max_speed,
+      vy: vy * max_speed,
+    })
+
+    expect index.apply(change) == change_list(edit model, change)
+  }
+
+  area = Rectangle { west: 0, south: -max_coordinate, east: max_coordinate, north: 0 }
+  for time in [0, 1000, max_time / 2, max_time] {
+    query = Query { area: :rectangle(area), time }
+    expect index.search(query) == check_every_car(model, query)
+  }
+}
+
+test "cars that are parked on one spot keep their own entries" {
+  var index = Index.new(small_pages)
+  for id in 0..60 {
+    _ = index.apply(:report(Car { id, time: 0, x: 5, y: 5, vx: 0, vy: 0 }))
+  }
+
+  for id in 0..60 by 2 { expect index.apply(:remove(id)) == :ok }
+
+  spot = Query { area: :rectangle(Rectangle { west: 5, south: 5, east: 5, north: 5 }), time: 9 }
+  expect index.search(spot).map(car => car.id) == List.filled_by(30, i => 2 * i + 1)
+}

@@ -243,6 +243,11 @@ fn Entries.tight_box(self, time: Time) -> Bounds {
   box
 }
 
+// The number of levels. Every leaf is equally deep.
+pub fn Page.height(self) -> Size {
+  if @entries is :branch([first, ..]) { first.height() + 1 } else { 1 }
+}
+
 pub fn Entries.size(self) -> Size {
   match self {
     :leaf(cars) => cars.size

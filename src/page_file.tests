@@ -1,0 +1,73 @@
+import random
+import ./areas { Circle, Query }
+import ./cars { Car }
+import ./index { Index }
+import ./samples { any_change, small_pages }
+import ./traffic
+
+fn busy_index(seed: Int, steps: Int) -> Index {
+  var rng = random.new(seed), index = Index.new(small_pages)
+  for step in 0..steps { _ = index.apply(any_change(edit rng, 80, step / 10)) }
+  index
+}
+
+fn page_of(file: [u8], offset: Size, layout: Layout) -> List<u8>? {
+  copy try file.slice(offset, offset + layout.page_size)
+}
+
+fn decode(file: [u8]) -> Page {
+  header = read_header(file.first_items(header_bytes)) else fail Damaged { offset: 0 }
+  header.read_tree(_ => true, offset => page_of(file, offset, header.layout))
+}
+
+test "a tree reads back page for page" (seed: u32, steps: u8, salt: u32) {
+  index = busy_index(seed, steps)
+  (header, file) = encode(index.root, small_pages, salt)
+  expect read_header(file[..header_bytes]) == header and header.end() == file.size
+  expect decode(file) == index.root
+}
+
+test "any changed byte is noticed, unless it's the header's padding" {
+  index = busy_index(1, 40)
+  var file = encode(index.root, small_pages, 7).1
+  for at in 0..file.size {
+    file[at] ^= 0x10
+    if header_bytes <= at < small_pages.page_size {
+      expect decode(file) == index.root
+    } else {
+      expect decode(file) fails Damaged { offset: at - at % small_pages.page_size }
+    }
+
+    file[at] ^= 0x10
+  }
+
+  expect decode(file[..file.size - 1]) fails Damaged { .. }
+}
+
+test "a box that doesn't fit its page is refused, even with a good checksum" {
+  var (header, file) = encode(busy_index(1, each(4, 60)).root, small_pages, 7)
+  header.root.box.x.high -= 1
+  file[..header_bytes].copy_from(header.encode())
+  expect decode(file) fails Damaged { offset: header.end() - small_pages.page_size }
+}
+
+test "a query two minutes ahead reads a small part of the pages" {
+  layout = Layout { page_size: 512, horizon: 120 }
+  var index = Index.new(layout)
+  traffic.drive(2000, 20, 1, change => _ = index.apply(change))
+  (header, file) = encode(index.root, layout, 7)
+
+  query = Query { area: :circle(Circle { x: 25_000, y: 13_000, radius: 1000 }), time: 140 }
+  var pages_read = 0, found = List<Car>()
+  part = header.read_tree(
+    box => box.may_match(query),
+    offset => {
+      pages_read += 1
+      page_of(file, offset, layout)
+    },
+  )
+
+  part.search(query, edit found)
+  expect not found.is_empty() and found.sorted_by(car => car.id) == index.search(query)
+  expect pages_read * 4 < file.size / layout.page_size
+}

@@ -1,0 +1,67 @@
+import ./cars { Car }
+
+const salt = 7
+const start = 512
+
+const first: List<Change> = [
+  :report(Car { id: 1, time: 2, x: -3, y: 4, vx: -5, vy: 6 }),
+  :remove(9),
+]
+
+const second: List<Change> = [:remove(1)]
+
+fn written(batches: [List<Change>]) -> List<u8> {
+  var out = mark(salt, start)
+  for changes in batches {
+    out.extend(batch(salt, start + out.size, changes))
+    out.extend(mark(salt, start + out.size))
+  }
+
+  out
+}
+
+type Batch = List<Change> where it.size > 0
+
+test "batches read back in order" (batches: List<Batch>) {
+  bytes = written(batches.map(changes => changes + []))
+  end = start + bytes.size - mark_bytes
+  expect read(salt, start, bytes)
+    == Contents { changes: batches.flat_map(changes => changes + []), end, is_clean: true }
+}
+
+test "a batch that was cut short counts as not written, whatever fills the rest" {
+  (before, whole) = (written([first]), written([first, second]))
+  filler = each(0, 100)
+  for size in before.size..whole.size - mark_bytes {
+    var torn = copy whole[..size]
+    torn.grow_by(filler, 0xaa)
+    expect read(salt, start, torn)
+      == Contents { ..read(salt, start, before), is_clean: torn == before }
+  }
+}
+
+test "a whole batch counts even if its mark is missing" {
+  whole = written([first, second])
+  contents = read(salt, start, whole[..whole.size - each(1..=mark_bytes)])
+  expect contents.changes == first + second and not contents.is_clean
+}
+
+test "a changed byte is damage in any batch, even the last, and harmless in a mark" {
+  var bytes = written([first, second])
+  marks = bytes.find_all_bytes("SYNC")
+  for at in 0..bytes.size {
+    bytes[at] ^= 0x10
+    if marks.any(mark_at => mark_at <= at < mark_at + mark_bytes) {
+      expect read(salt, start, bytes).changes == first + second
+    } else {
+      expect read(salt, start, bytes) fails Damaged { .. }
+    }
+
+    bytes[at] ^= 0x10
+  }
+}
+
+test "batches from another file or another place don't count" {
+  expect read(salt + 1, start, written([first])).changes.is_empty()
+  expect read(salt, start + 256, written([first])).changes.is_empty()
+}

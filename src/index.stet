@@ -24,6 +24,23 @@ pub fn Index.new(layout: Layout) -> Index {
   Index { layout, root: Page.of(:leaf([]), 0), latest: Map() }
 }
 
+// The index of a tree that was read from a file. Returns none if a car has two entries.
+pub fn Index.of(take root: Page, layout: Layout) -> Index? {
+  claim if result is some(index) { index.root == old root }
+
+  var cars = List<Car>(), latest = Map<CarId, Car>()
+  root.list_cars(edit cars)
+  for at, next in cars {
+    invariant every id, car in latest { car.id == id }
+    invariant every car: Car { cars[..at].count_of(car) == Int(latest.get(car.id) == car) }
+
+    if latest.has(next.id) { return none }
+    latest[next.id] = next
+  }
+
+  Index { layout, root, latest }
+}
+
 pub fn Index.apply(edit self, change: Change) -> Outcome {
   claim if result is not :ok { identical(self, old self) }
   claim match change {

@@ -58,3 +58,9 @@ test "cars that are parked on one spot keep their own entries" {
   spot = Query { area: :rectangle(Rectangle { west: 5, south: 5, east: 5, north: 5 }), time: 9 }
   expect index.search(spot).map(car => car.id) == List.filled_by(30, i => 2 * i + 1)
 }
+
+test "a tree with two entries for a car isn't an index" {
+  car = Car { id: 1, time: 0, x: 5, y: 5, vx: 0, vy: 0 }
+  expect Index.of(Page.of(:leaf([car, Car { ..car, x: each(5, 6) }]), 0), small_pages) is none
+  expect Index.of(Page.of(:leaf([car, Car { ..car, id: 2 }]), 0), small_pages) is not none
+}

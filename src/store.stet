@@ -1,0 +1,148 @@
+// An index in a folder. Its one file has the tree's pages and then the journal, so a checkpoint
+// replaces both at once. Bytes in the file are never overwritten.
+import io
+import ./areas { Query }
+import ./cars { Car }
+import ./index { Change, Index, Outcome }
+import ./journal
+import ./layout { Layout }
+import ./page_file { Header }
+import ./records { Damaged }
+
+// A journal is folded into the pages once it's a quarter of their size, or this if that's more.
+const min_journal_limit = 64 * 1024
+
+pub type Problem = no_index | already_an_index
+
+Problem is Shown {
+  fn text(self) -> LogLine {
+    match self {
+      :no_index => "there's no index here (`init` makes one)"
+      :already_an_index => "there's already an index here"
+    }
+  }
+}
+
+pub fn create(folder: Path, layout: Layout) {
+  io.make_folders(folder)
+  _lock = io.lock("{folder}/")
+  if io.exists(index_path(folder)) { fail Problem.already_an_index }
+  _ = write_pages(folder, Index.new(layout))
+}
+
+// The index during one turn, with the changes that have yet to be journaled.
+pub type Draft { index: Index, unsaved: List<Change> = [] }
+
+pub fn Draft.apply(edit self, change: Change) -> Outcome {
+  // Every change that's accepted goes to the journal, and no other does.
+  claim @unsaved == if result is :ok { old @unsaved + [change] } else { old @unsaved }
+
+  outcome = @index.apply(change)
+  if outcome is :ok { @unsaved.push(change) }
+  outcome
+}
+
+pub fn Draft.search(self, query: Query) -> List<Car> { @index.search(query) }
+
+// The index in memory, which matches the file as far as the mark at `end`.
+type Loaded { draft: Draft, header: Header, end: Size }
+
+// One process's use of an index. It keeps the tree in memory from one turn to the next.
+pub type Store { folder: Path, loaded: Loaded? = none, bookmark: io.Bookmark? = none }
+
+pub fn Store.new(folder: Path) -> Store { Store { folder } }
+
+// Runs `work` on the current index, while other processes wait. If this succeeds, its changes are
+// durable. If it fails or is killed, either all of them were saved or none was.
+pub fn Store.take_turn(edit self, work: fn(edit Draft)) {
+  // These are only put back on success, so the turn after a failure reads the file afresh.
+  (known, bookmark) = (@loaded.take(), @bookmark.take())
+
+  _lock = lock(@folder, shared: false)
+  var log = io.open_appender(index_path(@folder), bookmark)
+  var loaded = if log.change is :other {
+    load_pages(log.file)
+  } else {
+    known else load_pages(log.file)
+  }
+
+  is_clean = loaded.replay(log.file)
+
+  // What a crash left at the end may read well and yet not be on the disk, so don't build on it.
+  if not is_clean or loaded.is_journal_long() {
+    loaded.header = write_pages(@folder, loaded.draft.index)
+    loaded.end = loaded.header.end()
+    log = io.open_appender(index_path(@folder))
+  }
+
+  work(edit loaded.draft)
+  loaded.commit(edit log)
+  @bookmark = log.into_bookmark()
+  @loaded = loaded
+}
+
+fn index_path(folder: Path) -> Path { "{folder}/index" }
+
+fn lock(folder: Path, shared: Bool) -> io.Lock {
+  if not io.exists(index_path(folder)) { fail Problem.no_index }
+  io.lock("{folder}/", shared: shared)
+}
+
+// Replaces the file by one with these pages and an empty journal.
+fn write_pages(folder: Path, index: Index) -> Header {
+  salt = u32(Random.below(1 << 32))
+  var (header, bytes) = page_file.encode(index.root, index.layout, salt)
+  bytes.extend(journal.mark(salt, header.end()))
+  io.save(index_path(folder), bytes)
+  header
+}
+
+fn read_header(file: io.File) -> Header {
+  bytes = file.read_exact(0, page_file.header_bytes) else fail Damaged { offset: 0 }
+  page_file.read_header(bytes) else fail Damaged { offset: 0 }
+}
+
+fn read_journal(file: io.File, header: Header, from: Size) -> journal.Contents {
+  size = Size.of(file.size() - from) else fail Damaged { offset: file.size() }
+  bytes = file.read_exact(from, size) else fail Damaged { offset: from }
+  journal.read(header.salt, from, bytes)
+}
+
+fn load_pages(file: io.File) -> Loaded {
+  header = read_header(file)
+  root = header.read_tree(_ => true, offset => file.read_exact(offset, header.layout.page_size))
+  index = Index.of(root, header.layout) else fail Damaged { offset: header.layout.page_size }
+  Loaded { draft: Draft { index }, header, end: header.end() }
+}
+
+// Applies the batches that follow `end`, and returns whether the journal ends cleanly.
+fn Loaded.replay(edit self, file: io.File) -> Bool {
+  contents = read_journal(file, @header, @end)
+  for change in contents.changes {
+    if @draft.index.apply(change) is not :ok { fail Damaged { offset: @end } }
+  }
+
+  @end = contents.end
+  contents.is_clean
+}
+
+fn Loaded.is_journal_long(self) -> Bool {
+  @end - @header.end() > max(@header.end() / 4, min_journal_limit)
+}
+
+fn Loaded.commit(edit self, edit log: io.Appender) {
+  // Nothing is left unsynced when this succeeds.
+  claim if succeeds and not (old @draft.unsaved).is_empty() {
+    io.Appender.add called and log.synced_size == log.size
+  }
+
+  if @draft.unsaved.is_empty() { return }
+  log.add(journal.batch(@header.salt, log.size, @draft.unsaved))
+  log.sync()
+
+  // The mark says that the batch has been synced, so it can't share that sync.
+  @end = log.size
+  log.add(journal.mark(@header.salt, @end))
+  log.sync()
+  @draft.unsaved.clear()
+}

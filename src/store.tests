@@ -1,0 +1,92 @@
+import random
+import system { FakeDisk }
+import ./areas { Rectangle }
+import ./samples { any_change, any_query, change_list, check_every_car, small_pages }
+
+with Fs, Disk, FileInfo, FileControl = FakeDisk.new()
+
+const everywhere = Query {
+  area: :rectangle(Rectangle { west: -9999, south: -9999, east: 9999, north: 9999 }),
+  time: 0,
+}
+
+fn Store.save(edit self, changes: [Change]) {
+  @take_turn((edit draft) => for change in changes { _ = draft.apply(change) })
+}
+
+fn stored_cars() -> List<Car> {
+  var store = Store.new("db"), found = List<Car>()
+  store.take_turn((edit draft) => found = draft.search(everywhere))
+  found
+}
+
+fn parked(id: Size, x: Size) -> Car { Car { id, time: 0, x, y: 0, vx: 0, vy: 0 } }
+
+test "an index is made once, and has to be made before it's used" {
+  expect stored_cars() fails Problem.no_index
+  create("db", small_pages)
+  expect stored_cars().is_empty()
+  expect create("db", small_pages) fails Problem.already_an_index
+}
+
+test "processes that take turns, and restart, all agree with a plain list" (seed: u32) {
+  create("db", small_pages)
+  var rng = random.new(seed), stores = [Store.new("db"), Store.new("db")], model = List<Car>()
+  for now in 0..25 {
+    edit store = stores[rng.below(2)]
+    if rng.chance(0.1) { store = Store.new("db") }
+    store.take_turn((edit draft) => {
+      query = any_query(edit rng, now)
+      expect draft.search(query) == check_every_car(model, query)
+      for _ in 0..rng.below(8) {
+        change = any_change(edit rng, 50, now)
+        expect draft.apply(change) == change_list(edit model, change)
+      }
+    })
+  }
+
+  expect stored_cars() == check_every_car(model, everywhere)
+}
+
+test "a long journal is folded into the pages, and another process follows" {
+  create("db", small_pages)
+  var first = Store.new("db"), second = Store.new("db")
+  second.save([:report(parked(50, 0))])
+  first.save(List.filled_by(2100, x => Change.report(parked(x % 20, x))))
+  expect io.read("db/index").size > min_journal_limit
+
+  first.save([:remove(0)])
+  expect io.read("db/index").size < 4096
+  second.save([:remove(50)])
+  expect stored_cars() == List.filled_by(19, i => parked(i + 1, 2081 + i))
+}
+
+test "a turn that can't be saved leaves no trace, even in its own process" {
+  create("db", small_pages)
+  var store = Store.new("db")
+  store.save([:report(parked(1, 10))])
+  Fs.free_bytes = 0
+  expect store.save(List.filled(200, Change.report(parked(1, 20)))) fails io.Error {
+    reason: :full,
+    ..,
+  }
+
+  Fs.free_bytes = 1 << 30
+  store.take_turn((edit draft) => expect draft.search(everywhere) == [parked(1, 10)])
+}
+
+test "work goes on after a write that was cut short at any byte" {
+  create("db", small_pages)
+  var store = Store.new("db")
+  store.save([:report(parked(1, 10))])
+  before = io.read("db/index").size
+  store.save([:report(parked(1, 20))])
+  whole = io.read("db/index")
+  for size in before..whole.size {
+    io.save("db/index", whole[..size])
+    store = Store.new("db")
+    store.save([:report(parked(2, 0))])
+    x = if size >= whole.size - journal.mark_bytes { 20 } else { 10 }
+    expect stored_cars() == [parked(1, x), parked(2, 0)]
+  }
+}

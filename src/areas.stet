@@ -34,6 +34,20 @@ pub fn Query.matches(self, car: Car) -> Bool {
   dx * dx + dy * dy <= circle.radius * circle.radius
 }
 
+// The rectangle with these opposite corners.
+pub fn Area.between(x1: Coordinate, y1: Coordinate, x2: Coordinate, y2: Coordinate) -> Area {
+  :rectangle(Rectangle {
+    west: min(x1, x2),
+    south: min(y1, y2),
+    east: max(x1, x2),
+    north: max(y1, y2),
+  })
+}
+
+pub fn Area.around(x: Coordinate, y: Coordinate, radius: Radius) -> Area {
+  :circle(Circle { x, y, radius })
+}
+
 // The smallest rectangle around the area.
 pub fn Area.outline(self) -> Rectangle {
   match self {

@@ -1,0 +1,14 @@
+// What's printed in answer to a request.
+import ./cars { Car, Time }
+import ./index { Outcome }
+
+pub fn add_outcome(edit out: Text, outcome: Outcome) { out.add("{outcome.name}\n") }
+
+// The count comes first, so that a program knows how many lines to read.
+pub fn add_cars(edit out: Text, cars: [Car], time: Time) {
+  out.add("found {cars.size}\n")
+  for car in cars {
+    point = car.position_at(time)
+    out.add("{car.id} {point.x} {point.y}\n")
+  }
+}

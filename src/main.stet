@@ -36,6 +36,8 @@ type Command =
     x2: Coordinate,
     y2: Coordinate,
   )
+  // fold the journal into the pages now
+  | checkpoint(dir: cli.File)
 
 data Init {
   horizon: Time = 120,         // how far ahead queries usually look
@@ -67,6 +69,7 @@ fn perform(command: Command) -> u8 {
       ask(dir.path(), Query { area: Area.around(x, y, radius), time })
     :within(dir, time, x1, y1, x2, y2) =>
       ask(dir.path(), Query { area: Area.between(x1, y1, x2, y2), time })
+    :checkpoint(dir) => store.checkpoint(dir.path())
   }
 
   0
@@ -81,7 +84,7 @@ fn change_one(folder: Path, change: Change) -> u8 {
 }
 
 fn ask(folder: Path, query: Query) {
-  var opened = Store.new(folder), out = ""
-  opened.take_turn((edit draft) => answers.add_cars(edit out, draft.search(query), query.time))
+  var out = ""
+  answers.add_cars(edit out, store.search(folder, query), query.time)
   io.write_stdout(out)
 }

@@ -81,6 +81,51 @@ pub fn Store.take_turn(edit self, work: fn(edit Draft)) {
   @loaded = loaded
 }
 
+// Answers one query without loading the index. It reads the journal, and just those pages whose
+// boxes may reach the area.
+pub fn search(folder: Path, query: Query) -> List<Car> {
+  claim never uses files except [files.read, lock]
+
+  (file, header, contents) = snapshot(folder)
+  part = header.read_tree(
+    box => box.may_match(query),
+    offset => file.read_exact(offset, header.layout.page_size),
+  )
+
+  var in_pages = List<Car>()
+  part.search(query, edit in_pages)
+
+  // The journal is newer than the pages, and has only changes that were accepted.
+  var found = Map.of(in_pages, car => (car.id, car))
+  for change in contents.changes {
+    match change {
+      :report(car) if query.matches(car) => found[car.id] = car
+      else => _ = found.swap_remove(change.car_id())
+    }
+  }
+
+  found.values().sorted_by(car => car.id)
+}
+
+// The index as it is between two turns. The open file's pages never change, so they can be read
+// later, without holding anyone up.
+fn snapshot(folder: Path) -> (io.File, Header, journal.Contents) {
+  _lock = lock(folder, shared: true)
+  file = io.open(index_path(folder))
+  header = read_header(file)
+  contents = read_journal(file, header, header.end())
+  (file, header, contents)
+}
+
+// Folds the journal into the pages now.
+pub fn checkpoint(folder: Path) {
+  _lock = lock(folder, shared: false)
+  file = io.open(index_path(folder))
+  var loaded = load_pages(file)
+  _ = loaded.replay(file)
+  _ = write_pages(folder, loaded.draft.index)
+}
+
 fn index_path(folder: Path) -> Path { "{folder}/index" }
 
 fn lock(folder: Path, shared: Bool) -> io.Lock {

@@ -1,6 +1,6 @@
 import random
 import system { FakeDisk }
-import ./areas { Rectangle }
+import ./areas { Area, Rectangle }
 import ./samples { any_change, any_query, change_list, check_every_car, small_pages }
 
 with Fs, Disk, FileInfo, FileControl = FakeDisk.new()
@@ -89,4 +89,33 @@ test "work goes on after a write that was cut short at any byte" {
     x = if size >= whole.size - journal.mark_bytes { 20 } else { 10 }
     expect stored_cars() == [parked(1, x), parked(2, 0)]
   }
+}
+
+test "a search of the file agrees with a plain list, before and after checkpoints" (seed: u32) {
+  create("db", small_pages)
+  var rng = random.new(seed), store = Store.new("db"), model = List<Car>()
+  for now in 0..20 {
+    changes = List.filled_by(rng.below(20), _ => any_change(edit rng, 70, now))
+    for change in changes { _ = change_list(edit model, change) }
+    store.save(changes)
+    if rng.chance(0.3) { checkpoint("db") }
+    query = any_query(edit rng, rng.below(40))
+    expect search("db", query) == check_every_car(model, query)
+  }
+}
+
+test "a search doesn't read the pages of cars that are far away" {
+  create("db", small_pages)
+  var store = Store.new("db")
+  store.save(List.filled_by(200, id => Change.report(parked(id, 10 * id))))
+  checkpoint("db")
+
+  // Spoil the page that has the last car.
+  var file = io.read("db/index"), last = List<u8>()
+  records.put_car(edit last, parked(199, 1990))
+  file[file.find_bytes(last) else panic("the car is in a page")] ^= 1
+  io.save("db/index", file)
+
+  expect search("db", Query { area: Area.around(0, 0, 5), time: 0 }) == [parked(0, 0)]
+  expect search("db", everywhere) fails Damaged { .. }
 }

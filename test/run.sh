@@ -20,5 +20,6 @@ expect 0 'ok' report fleet 7 1000 5000 3000 10 -5
 expect 0 'ok' report fleet 3 1000 6200 2500 0 0
 expect 1 'stale' report fleet 3 999 0 0 0 0
 expect 0 'found 2\n3 6200 2500\n7 6200 2400' near fleet 1120 6200 2400 500
+expect 0 '' checkpoint fleet
 expect 0 'ok' remove fleet 3
 expect 0 'found 1\n7 6200 2400' within fleet 1120 6000 2000 7000 3000

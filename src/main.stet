@@ -7,7 +7,9 @@ import ./cars { Car, CarId, Coordinate, Speed, Time }
 import ./index { Change }
 import ./layout { Layout, PageSize }
 import ./records { Damaged }
+import ./requests
 import ./store { Store }
+import ./traffic
 
 // Keeps an index of moving cars, and says where they're expected to be.
 type Command =
@@ -38,11 +40,21 @@ type Command =
   )
   // fold the journal into the pages now
   | checkpoint(dir: cli.File)
+  // print the requests of a made-up fleet, in metres and seconds
+  | simulate(Simulate)
 
 data Init {
   horizon: Time = 120,         // how far ahead queries usually look
   page_size: PageSize = 4096,  // in bytes
 }
+
+data Simulate {
+  cars: FleetSize = 1000,
+  seconds: Time = 60,
+  seed: Int = 1,  // the same seed gives the same traffic
+}
+
+type FleetSize = Int where 0 <= it <= 100_000_000
 
 Command is cli.Cli
 
@@ -70,6 +82,14 @@ fn perform(command: Command) -> u8 {
     :within(dir, time, x1, y1, x2, y2) =>
       ask(dir.path(), Query { area: Area.between(x1, y1, x2, y2), time })
     :checkpoint(dir) => store.checkpoint(dir.path())
+    :simulate(options) => io.with_stdout(add => {
+      traffic.drive(
+        options.cars,
+        options.seconds,
+        options.seed,
+        change => add(requests.line_for(change)),
+      )
+    })
   }
 
   0

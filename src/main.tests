@@ -77,3 +77,13 @@ test "a damaged index is refused, and left as it is" with scenarios {
     expect read_file_bytes("db/index") == file
   })
 }
+
+test "simulate prints requests, and the same ones for the same seed" with scenarios {
+  with_index(() => {
+    lines = run_command("simulate --cars 10 --seconds 5").stdout
+    expect lines.lines().size == 10
+      and lines.lines().all(line => requests.parse(line) is :change(_))
+    expect run_command("simulate --cars 10 --seconds 5 --seed 1") == printed(lines)
+    expect run_command("simulate --cars 10 --seconds 5 --seed 2") != printed(lines)
+  })
+}

@@ -1,0 +1,97 @@
+// The lines that `run` reads. They're the commands of the same names, without the folder.
+import ./areas { Area, Query, Radius }
+import ./cars { Car, CarId, Coordinate, Speed, Time }
+import ./index { Change }
+
+// No request comes near this. It keeps a stream with no newlines from filling the memory.
+pub const max_line_bytes = 4096
+
+pub type Request = change(Change) | query(Query)
+
+pub table BadLine | message: Str {
+  unknown         | "expected report, remove, near or within"
+  report_usage    | "expected report CAR TIME X Y VX VY"
+  remove_usage    | "expected remove CAR"
+  near_usage      | "expected near TIME X Y RADIUS"
+  within_usage    | "expected within TIME X1 Y1 X2 Y2"
+  not_a_number    | "expected whole numbers that fit in 64 bits"
+  bad_car         | "CAR can't be negative"
+  bad_time        | "TIME must be 0 to 4000000000000"
+  bad_coordinate  | "a coordinate must be -1000000000 to 1000000000"
+  bad_speed       | "VX and VY must be -1000000 to 1000000"
+  bad_radius      | "RADIUS must be 0 to 1000000000"
+  too_long        | "the line is too long"
+  unfinished      | "the line has no newline, so it may have been cut short"
+}
+
+pub fn parse(line: [u8]) -> Request {
+  claim never panics
+
+  if line.size > max_line_bytes { fail BadLine.too_long }
+  match line.words().list() {
+    ["report", id, time, x, y, vx, vy] => :change(:report(Car {
+      id: car_id(id),
+      time: moment(time),
+      x: coordinate(x),
+      y: coordinate(y),
+      vx: speed(vx),
+      vy: speed(vy),
+    }))
+    ["remove", id] => :change(:remove(car_id(id)))
+    ["near", time, x, y, distance] => :query(Query {
+      time: moment(time),
+      area: Area.around(coordinate(x), coordinate(y), radius(distance)),
+    })
+    ["within", time, x1, y1, x2, y2] => :query(Query {
+      time: moment(time),
+      area: Area.between(coordinate(x1), coordinate(y1), coordinate(x2), coordinate(y2)),
+    })
+    ["report", ..] => fail BadLine.report_usage
+    ["remove", ..] => fail BadLine.remove_usage
+    ["near", ..] => fail BadLine.near_usage
+    ["within", ..] => fail BadLine.within_usage
+    else => fail BadLine.unknown
+  }
+}
+
+fn number(word: [u8]) -> Int { word.to_int() else fail BadLine.not_a_number }
+fn car_id(word: [u8]) -> CarId { CarId.of(number(word)) else fail BadLine.bad_car }
+fn moment(word: [u8]) -> Time { Time.of(number(word)) else fail BadLine.bad_time }
+fn speed(word: [u8]) -> Speed { Speed.of(number(word)) else fail BadLine.bad_speed }
+fn radius(word: [u8]) -> Radius { Radius.of(number(word)) else fail BadLine.bad_radius }
+
+fn coordinate(word: [u8]) -> Coordinate {
+  Coordinate.of(number(word)) else fail BadLine.bad_coordinate
+}
+
+// The line that asks for this change.
+pub fn line_for(change: Change) -> Text {
+  match change {
+    :report(car) => "report {car.id} {car.time} {car.x} {car.y} {car.vx} {car.vy}\n"
+    :remove(id) => "remove {id}\n"
+  }
+}
+
+test "a change reads back from its line" (change: Change) {
+  expect parse(line_for(change)) == :change(change)
+}
+
+test "queries are read, whatever the spaces" {
+  expect parse(" near  5\t-1 2 30\r") == :query(Query { area: Area.around(-1, 2, 30), time: 5 })
+  expect parse("within 5 3 4 1 2") == :query(Query { area: Area.between(1, 2, 3, 4), time: 5 })
+}
+
+test "a bad line is refused with its reason" {
+  expect parse("hello") fails BadLine.unknown
+  expect parse("report 1 2 3 4 5") fails BadLine.report_usage
+  expect parse("remove 1 2") fails BadLine.remove_usage
+  expect parse("near") fails BadLine.near_usage
+  expect parse("within 1 2 3 4") fails BadLine.within_usage
+  expect parse(each("remove 1.5", "remove 9223372036854775808")) fails BadLine.not_a_number
+  expect parse("remove -1") fails BadLine.bad_car
+  expect parse("near 4000000000001 0 0 0") fails BadLine.bad_time
+  expect parse("near 0 0 -1000000001 0") fails BadLine.bad_coordinate
+  expect parse("report 1 2 3 4 5 1000001") fails BadLine.bad_speed
+  expect parse("near 0 0 0 -1") fails BadLine.bad_radius
+  expect parse("remove 1".pad_end(max_line_bytes + 1)) fails BadLine.too_long
+}

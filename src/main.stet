@@ -8,6 +8,7 @@ import ./index { Change }
 import ./layout { Layout, PageSize }
 import ./records { Damaged }
 import ./requests
+import ./session
 import ./store { Store }
 import ./traffic
 
@@ -38,6 +39,8 @@ type Command =
     x2: Coordinate,
     y2: Coordinate,
   )
+  // answer report, remove, near and within lines from standard input
+  | run(dir: cli.File)
   // fold the journal into the pages now
   | checkpoint(dir: cli.File)
   // print the requests of a made-up fleet, in metres and seconds
@@ -81,6 +84,7 @@ fn perform(command: Command) -> u8 {
       ask(dir.path(), Query { area: Area.around(x, y, radius), time })
     :within(dir, time, x1, y1, x2, y2) =>
       ask(dir.path(), Query { area: Area.between(x1, y1, x2, y2), time })
+    :run(dir) => if session.run(dir.path()) > 0 { return 1 }
     :checkpoint(dir) => store.checkpoint(dir.path())
     :simulate(options) => io.with_stdout(add => {
       traffic.drive(

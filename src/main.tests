@@ -1,5 +1,10 @@
 // These tests run the real main on a simulated machine.
-import server/scenarios { CommandResult, read_file_bytes, run_command, write_file }
+import random
+import server/scenarios {
+  CommandResult, becomes_true, read_file_bytes, run_command, start_command, write_file,
+}
+import ./areas { Circle }
+import ./samples { any_change, change_list, check_every_car }
 
 // Runs the commands on a machine that has an empty index, with small pages, in the folder db.
 fn with_index(scene: fn()) {
@@ -85,5 +90,61 @@ test "simulate prints requests, and the same ones for the same seed" with scenar
       and lines.lines().all(line => requests.parse(line) is :change(_))
     expect run_command("simulate --cars 10 --seconds 5 --seed 1") == printed(lines)
     expect run_command("simulate --cars 10 --seconds 5 --seed 2") != printed(lines)
+  })
+}
+
+test "run answers each line in order, and goes on after a bad one" with scenarios {
+  with_index(() => {
+    input = "report 7 0 0 0 1 2\nnear 5 5 10 0\nremove x\nremove 8\nwithin 0 1 1 2 2\nremove 7"
+    expect run_command("run db", input: input) == printed(
+      """
+        ok
+        found 1
+        7 5 10
+        error line 3: expected whole numbers that fit in 64 bits
+        missing
+        found 0
+        error line 6: the line has no newline, so it may have been cut short
+
+        """,
+      exit_code: 1,
+    )
+    expect run_command("near db 0 0 0 0") == printed("found 1\n7 0 0\n")
+  })
+}
+
+test "run prints what a check of every car would" (seed: u32) with scenarios {
+  var rng = random.new(seed), model = List<Car>(), input = "", expected = ""
+  for now in 0..150 {
+    change = any_change(edit rng, 60, now / 10)
+    input.add(requests.line_for(change))
+    expected.add("{change_list(edit model, change).name}\n")
+
+    (time, x, y) = (rng.below(30), rng.between(-60, 60), rng.between(-60, 60))
+    input.add("near {time} {x} {y} 40\n")
+    found = check_every_car(model, Query { area: :circle(Circle { x, y, radius: 40 }), time })
+    expected.add("found {found.size}\n")
+    for car in found {
+      elapsed = time - car.time
+      expected.add("{car.id} {car.x + car.vx * elapsed} {car.y + car.vy * elapsed}\n")
+    }
+  }
+
+  with_index(() => expect run_command("run db", input: input) == printed(expected))
+}
+
+test "run answers as lines arrive, and sees what other commands do meanwhile" with scenarios {
+  with_index(() => {
+    running = start_command("run db")
+    running.type_text("report 1 0 0 0 0 0\n")
+    expect becomes_true(1s, () => running.stdout() == "ok\n")
+
+    for command in ["report db 2 0 5 5 0 0", "checkpoint db", "remove db 1"] {
+      expect run_command(command).exit_code == 0
+    }
+
+    running.type_text("near 0 0 0 9\n")
+    running.close_input()
+    expect running.wait_for_exit(1s) == 0 and running.stdout() == "ok\nfound 1\n2 5 5\n"
   })
 }

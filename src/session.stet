@@ -1,0 +1,102 @@
+// `run`: answers the requests on standard input, in order, with the index kept in memory.
+import io
+import ./answers
+import ./requests { BadLine, Request }
+import ./store { Draft, Store }
+
+// A turn ends once it has this much to print, so that large answers don't pile up in memory.
+const max_pending_output = 1 << 20
+
+type Line = request(Request) | bad(number: Int, BadLine)
+
+// Returns the number of lines that were refused.
+pub fn run(folder: Path) -> Int {
+  var opened = Store.new(folder), splitter = Splitter {}
+  opened.take_turn(_ => {})  // Load the index now, so that the first request isn't slow.
+  while io.read_stdin_chunk() is some(chunk) { serve(edit opened, splitter.push(chunk)) }
+  serve(edit opened, splitter.finish())
+  splitter.refused
+}
+
+// The lines that arrived together share a turn, and so its syncs.
+fn serve(edit opened: Store, lines: [Line]) {
+  // Nothing is printed unless the turn before it was saved.
+  claim before io.write_stdout(_) { last Store.take_turn returned _ }
+
+  var next: Size = 0
+  while next < lines.size {
+    var out = ""
+    opened.take_turn(
+      (edit draft) => while next < lines.size and out.size < max_pending_output {
+        answer(edit draft, lines[next], edit out)
+        next += 1
+      }
+    )
+
+    io.write_stdout(out)
+  }
+}
+
+fn answer(edit draft: Draft, line: Line, edit out: Text) {
+  match line {
+    :request(:change(change)) => answers.add_outcome(edit out, draft.apply(change))
+    :request(:query(query)) => answers.add_cars(edit out, draft.search(query), query.time)
+    :bad(number, reason) => out.add("error line {number}: {reason.message}\n")
+  }
+}
+
+// Makes lines out of input that arrives in pieces. Blank lines are skipped.
+type Splitter { partial: List<u8> = [], line_number: Int = 1, refused: Int = 0 }
+
+fn Splitter.push(edit self, chunk: [u8]) -> List<Line> {
+  var lines = List<Line>()
+  for index, piece in chunk.split('\n').list() {
+    if index > 0 {
+      if not @is_blank() {
+        lines.push(:request(requests.parse(@partial)) catch e { @refuse(e) })
+      }
+
+      @partial.clear()
+      @line_number += 1
+    }
+
+    // One byte over the limit is enough for the line to be refused.
+    @partial.extend(piece.first_items(requests.max_line_bytes + 1 - @partial.size))
+  }
+
+  lines
+}
+
+// If the sender died, "remove 12" may be the start of "remove 123". So a line needs its newline.
+fn Splitter.finish(edit self) -> List<Line> {
+  if @is_blank() { [] } else { [@refuse(:unfinished)] }
+}
+
+fn Splitter.is_blank(self) -> Bool {
+  @partial.size <= requests.max_line_bytes and @partial.trim().is_empty()
+}
+
+fn Splitter.refuse(edit self, reason: BadLine) -> Line {
+  @refused += 1
+  :bad(@line_number, reason)
+}
+
+test "the lines are the same wherever the input is cut" {
+  input = "remove 1\r\n\nnonsense\nremove 23\nremove 4".bytes
+  cut = each(0..=input.size)
+  var splitter = Splitter {}
+  expect splitter.push(input[..cut]) + splitter.push(input[cut..]) + splitter.finish() == [
+    :request(:change(:remove(1))),
+    :bad(3, :unknown),
+    :request(:change(:remove(23))),
+    :bad(5, :unfinished),
+  ]
+}
+
+test "a long line is refused without being kept, and the next is read" {
+  var splitter = Splitter {}
+  for _ in 0..10 { expect splitter.push(" ".repeat(3000)).is_empty() }
+  expect splitter.partial.size == requests.max_line_bytes + 1
+  expect splitter.push("remove 1\nremove 2\n")
+    == [:bad(1, :too_long), :request(:change(:remove(2)))]
+}

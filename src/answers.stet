@@ -1,6 +1,7 @@
 // What's printed in answer to a request.
 import ./cars { Car, Time }
 import ./index { Outcome }
+import ./store { Summary }
 
 pub fn add_outcome(edit out: Text, outcome: Outcome) { out.add("{outcome.name}\n") }
 
@@ -11,4 +12,15 @@ pub fn add_cars(edit out: Text, cars: [Car], time: Time) {
     point = car.position_at(time)
     out.add("{car.id} {point.x} {point.y}\n")
   }
+}
+
+pub fn summary_text(summary: Summary) -> Text {
+  ending = if summary.is_clean { "clean" } else { "unfinished" }
+  """
+    cars {summary.cars}
+    pages {summary.pages}
+    height {summary.height}
+    journal {summary.journaled} {ending}
+
+    """
 }

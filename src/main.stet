@@ -41,6 +41,8 @@ type Command =
   )
   // answer report, remove, near and within lines from standard input
   | run(dir: cli.File)
+  // read the whole index, and say whether it's sound
+  | check(dir: cli.File)
   // fold the journal into the pages now
   | checkpoint(dir: cli.File)
   // print the requests of a made-up fleet, in metres and seconds
@@ -85,6 +87,7 @@ fn perform(command: Command) -> u8 {
     :within(dir, time, x1, y1, x2, y2) =>
       ask(dir.path(), Query { area: Area.between(x1, y1, x2, y2), time })
     :run(dir) => if session.run(dir.path()) > 0 { return 1 }
+    :check(dir) => io.write_stdout(answers.summary_text(store.check(dir.path())))
     :checkpoint(dir) => store.checkpoint(dir.path())
     :simulate(options) => io.with_stdout(add => {
       traffic.drive(

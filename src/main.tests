@@ -75,7 +75,7 @@ test "a damaged index is refused, and left as it is" with scenarios {
     (at, near) = each((20, 0), (300, 256), (540, 512))
     file[at] ^= 1
     write_file("db/index", file)
-    for command in ["near db 10 0 0 9", "remove db 7"] {
+    for command in ["near db 10 0 0 9", "remove db 7", "run db", "check db", "checkpoint db"] {
       expect run_command(command) == refused(4, "the index is damaged near byte {near}")
     }
 
@@ -146,5 +146,19 @@ test "run answers as lines arrive, and sees what other commands do meanwhile" wi
     running.type_text("near 0 0 0 9\n")
     running.close_input()
     expect running.wait_for_exit(1s) == 0 and running.stdout() == "ok\nfound 1\n2 5 5\n"
+  })
+}
+
+test "check counts the cars, the pages and the journal" with scenarios {
+  with_index(() => {
+    _ = run_command("run db", input: run_command("simulate --cars 8 --seconds 5").stdout)
+    expect run_command("check db") == printed("cars 8\npages 1\nheight 1\njournal 8 clean\n")
+
+    file = read_file_bytes("db/index") else panic("init made it")
+    write_file("db/index", file[..file.size - 1])
+    expect run_command("check db") == printed("cars 8\npages 1\nheight 1\njournal 8 unfinished\n")
+
+    expect run_command("checkpoint db") == CommandResult {}
+    expect run_command("check db") == printed("cars 8\npages 3\nheight 2\njournal 0 clean\n")
   })
 }

@@ -66,7 +66,7 @@ pub fn Store.take_turn(edit self, work: fn(edit Draft)) {
     known else load_pages(log.file)
   }
 
-  is_clean = loaded.replay(log.file)
+  is_clean = loaded.catch_up(log.file)
 
   // What a crash left at the end may read well and yet not be on the disk, so don't build on it.
   if not is_clean or loaded.is_journal_long() {
@@ -107,6 +107,25 @@ pub fn search(folder: Path, query: Query) -> List<Car> {
   found.values().sorted_by(car => car.id)
 }
 
+// `pages` and `height` are those of the last checkpoint, and `journaled` counts the changes since.
+pub data Summary { cars: Size, pages: Size, height: Size, journaled: Size, is_clean: Bool }
+
+// Reads the whole index, and fails if any of it is damaged.
+pub fn check(folder: Path) -> Summary {
+  claim never uses files except [files.read, lock]
+
+  (file, header, contents) = snapshot(folder)
+  var loaded = load_pages(file)
+  loaded.replay(contents)
+  Summary {
+    cars: loaded.draft.index.latest.size,
+    pages: header.root.page_number,
+    height: header.height,
+    journaled: contents.changes.size,
+    is_clean: contents.is_clean,
+  }
+}
+
 // The index as it is between two turns. The open file's pages never change, so they can be read
 // later, without holding anyone up.
 fn snapshot(folder: Path) -> (io.File, Header, journal.Contents) {
@@ -122,7 +141,7 @@ pub fn checkpoint(folder: Path) {
   _lock = lock(folder, shared: false)
   file = io.open(index_path(folder))
   var loaded = load_pages(file)
-  _ = loaded.replay(file)
+  _ = loaded.catch_up(file)
   _ = write_pages(folder, loaded.draft.index)
 }
 
@@ -161,14 +180,18 @@ fn load_pages(file: io.File) -> Loaded {
 }
 
 // Applies the batches that follow `end`, and returns whether the journal ends cleanly.
-fn Loaded.replay(edit self, file: io.File) -> Bool {
+fn Loaded.catch_up(edit self, file: io.File) -> Bool {
   contents = read_journal(file, @header, @end)
+  @replay(contents)
+  contents.is_clean
+}
+
+fn Loaded.replay(edit self, contents: journal.Contents) {
   for change in contents.changes {
     if @draft.index.apply(change) is not :ok { fail Damaged { offset: @end } }
   }
 
   @end = contents.end
-  contents.is_clean
 }
 
 fn Loaded.is_journal_long(self) -> Bool {

@@ -26,7 +26,11 @@ Problem is Shown {
 pub fn create(folder: Path, layout: Layout) {
   io.make_folders(folder)
   _lock = io.lock("{folder}/")
-  if io.exists(index_path(folder)) { fail Problem.already_an_index }
+  if io.exists(index_path(folder)) {
+    io.sync_parent(index_path(folder))  // The run that made it may have stopped just short of this.
+    fail Problem.already_an_index
+  }
+
   _ = write_pages(folder, Index.new(layout))
 }
 

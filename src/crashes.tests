@@ -1,0 +1,116 @@
+// Kills, power cuts, failing disks and commands that overlap, tried on the real main.
+import server/scenarios {
+  CommandResult, check_all_or_nothing, check_concurrent, power_loss, read_file_bytes, run_command,
+  write_file,
+}
+import ./main as program
+
+const list_all = "near db 0 0 0 1000000"
+
+// How the index stands before the command that's tried.
+type Start = short_journal | long_journal | torn_journal
+
+// Cars 0 to 13 are in the pages, on two levels, and car 14 is in the journal.
+fn with_fleet(start: Start, scene: fn()) {
+  scenarios.run(program.main, autostart: false, () => {
+    for command in [
+      "init db --page-size 256",
+      "run db",
+      "checkpoint db",
+      "report db 14 0 5 5 0 0",
+    ] {
+      reports = List.filled_by(14, id => "report {id} 0 {10 * id} 0 1 0\n").join("")
+      expect run_command(command, input: reports).exit_code == 0
+    }
+
+    match start {
+      :short_journal => {}
+      :long_journal => _ = run_command("run db", input: "report 14 0 5 5 0 0\n".repeat(2000))
+      :torn_journal => {
+        file = read_file_bytes("db/index") else panic("init made it")
+        write_file("db/index", concat([file, "half of a batch"]))
+      }
+    }
+
+    scene()
+  })
+}
+
+table Writer | arguments: Str              | input: Str {
+  move       | "report db 3 5 900 900 0 0" | ""
+  add        | "report db 20 5 7 7 0 0"    | ""
+  batch      | "run db"                    | "report 3 6 50 50 0 0\nreport 14 6 1 1 0 0\n"
+  checkpoint | "checkpoint db"             | ""
+}
+
+fn try_every_fault(start: Start, arguments: Str, input: Str) {
+  // The file has a random salt, so it's compared by what a query finds in it.
+  with_fleet(start, () => {
+    check_all_or_nothing(arguments, input: input, reads: [list_all], ignored_files: ["db/index"])
+    expect run_command("check db").exit_code == 0
+  })
+}
+
+test "whatever fails, each car has its old entry or its new one" with scenarios {
+  set_time_limit(120s)
+  writer = each(Writer.all)
+  try_every_fault(:short_journal, writer.arguments, writer.input)
+}
+
+test "whatever fails, a removal is made or it isn't" with scenarios {
+  try_every_fault(:short_journal, "run db", "remove 3\nremove 14\n")
+}
+
+test "whatever fails while a torn journal is mended, nothing else is lost" with scenarios {
+  try_every_fault(:torn_journal, Writer.move.arguments, "")
+}
+
+test "whatever fails while a long journal is folded in, nothing is lost" with scenarios {
+  set_time_limit(120s)
+  try_every_fault(:long_journal, Writer.move.arguments, "")
+}
+
+test "whatever fails, there's an empty index or none" with scenarios {
+  scenarios.run(program.main, autostart: false, () => {
+    _ = simulate(() => run_command("init db"))
+    _ = run_command("init db")
+    power_loss()
+    expect run_command(list_all) == CommandResult { stdout: "found 0\n" }
+  })
+}
+
+test "every ok survives, through a fault, more work and a power cut" with scenarios {
+  with_fleet(each(Start.short_journal, :torn_journal), () => {
+    answers = simulate(() => [3, 4].map(id => run_command("report db {id} 5 900 900 0 0").stdout))
+    expect run_command("report db 5 5 900 900 0 0").stdout == "ok\n"
+    power_loss()
+
+    cars = run_command(list_all).stdout.lines().map(line => "{line}")
+    expect cars.size == 16 and cars[6] == "5 900 900"
+    for at, id in [3, 4] {
+      expect cars[id + 1] == "{id} 900 900"
+        or (answers[at] == "" and cars[id + 1] == "{id} {10 * id} 0")
+    }
+
+    expect run_command("check db").stdout.starts_with("cars 15\n")
+  })
+}
+
+table Overlapping | arguments: Str {
+  move            | "report db 3 5 900 900 0 0"
+  move_later      | "report db 3 6 800 800 0 0"
+  remove          | "remove db 3"
+  checkpoint      | "checkpoint db"
+  query           | "near db 0 0 0 1000000"
+}
+
+test "two commands at once act as if one ran after the other" (
+  start_torn: Bool,
+  first: Overlapping,
+  second: Overlapping,
+) with scenarios {
+  set_time_limit(120s)
+  with_fleet(if start_torn { :torn_journal } else { :short_journal }, () => {
+    check_concurrent(first.arguments, second.arguments, reads: [list_all])
+  })
+}

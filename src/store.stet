@@ -59,6 +59,8 @@ pub fn Store.new(folder: Path) -> Store { Store { folder } }
 // Runs `work` on the current index, while other processes wait. If this succeeds, its changes are
 // durable. If it fails or is killed, either all of them were saved or none was.
 pub fn Store.take_turn(edit self, work: fn(edit Draft)) {
+  claim if succeeds { Loaded.commit returned _ }
+
   // These are only put back on success, so the turn after a failure reads the file afresh.
   (known, bookmark) = (@loaded.take(), @bookmark.take())
 

@@ -119,3 +119,14 @@ test "a search doesn't read the pages of cars that are far away" {
   expect search("db", Query { area: Area.around(0, 0, 5), time: 0 }) == [parked(0, 0)]
   expect search("db", everywhere) fails Damaged { .. }
 }
+
+// This was saved by the first version. It has two levels of pages, and both kinds of change.
+const format1: [u8] = embed "../test/samples/format1.index"
+
+test "a file that an earlier build saved still reads the same" {
+  io.make_folders("db")
+  io.save("db/index", format1)
+  cars =
+    List.filled_by(8, i => Car { id: i + 1, time: 5, x: 10 * i + 10, y: -2 - i, vx: 2, vy: -3 })
+  expect search("db", everywhere) == cars and stored_cars() == cars
+}

@@ -16,4 +16,19 @@
 3. A car has exactly one entry, its latest report. A kill never leaves it with two or none.
 4. A change that was answered with `ok` is never lost, even in a power cut or when several commands
    run at once.
-5. A damaged file is refused, and never turned into a wrong answer.
+5. A damaged page or journal entry is refused, and never turned into a wrong answer.
+
+## Other rules
+- A query may be for any time. One before a car's report follows the same line backward.
+- Each car's times are its own. A report dated far ahead makes that car's next ones stale until it's
+  removed, and doesn't affect any other car's.
+- A command that fails or is killed before it prints `ok` may still have saved its change.
+  Sending it again is safe.
+- If the end of the journal is lost or wiped, including its last mark, that can't be told from a
+  write that a crash cut short. The whole batches before it count. If it doesn't stop at a mark,
+  `check` says `unfinished`, and the next writer drops the rest.
+- A single query only notices damage in the pages that it reads. `check` reads them all.
+- `run` skips blank lines. It answers a bad line with `error line N: …` and goes on. A line of over
+  4,096 bytes is bad, and so is a last line with no newline, since it may have been cut short.
+- `run` exits with 0 even if some answers were `stale` or `missing`.
+- `simulate` makes at most 100 million cars.

@@ -31,7 +31,6 @@ pub fn Index.of(take root: Page, layout: Layout) -> Index? {
   var cars = List<Car>(), latest = Map<CarId, Car>()
   root.list_cars(edit cars)
   for at, next in cars {
-    invariant every id, car in latest { car.id == id }
     invariant every car: Car { cars[..at].count_of(car) == Int(latest.get(car.id) == car) }
 
     if latest.has(next.id) { return none }

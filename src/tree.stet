@@ -182,7 +182,6 @@ fn remove_from_one(
 
   for at in 0..pages.size {
     invariant pages == old pages and orphans == old orphans
-    invariant pages[..at].sum(page => page.copies(car)) == 0
 
     if pages[at].remove_below(car, now, layout, edit orphans) { return at }
   }

@@ -1,9 +1,14 @@
 // Kills, power cuts, failing disks and commands that overlap, tried on the real main.
+import io
+import sim
+import tasks
 import server/scenarios {
   CommandResult, check_all_or_nothing, check_concurrent, power_loss, read_file_bytes, run_command,
-  write_file,
+  start_command, write_file,
 }
+import ./journal
 import ./main as program
+import ./page_file
 
 const list_all = "near db 0 0 0 1000000"
 
@@ -112,5 +117,62 @@ test "two commands at once act as if one ran after the other" (
   set_time_limit(120s)
   with_fleet(if start_torn { :torn_journal } else { :short_journal }, () => {
     check_concurrent(first.arguments, second.arguments, reads: [list_all])
+  })
+}
+
+// The test above draws its pairs. These are the ones that only the folder's lock keeps apart.
+test "a checkpoint doesn't lose a report that's made meanwhile" with scenarios {
+  (move, checkpoint) = (Overlapping.move.arguments, Overlapping.checkpoint.arguments)
+  (first, second) = each((move, checkpoint), (checkpoint, move))
+  with_fleet(:short_journal, () => check_concurrent(first, second, reads: [list_all]))
+}
+
+test "of two inits at once, only one makes the index" with scenarios {
+  scenarios.run(program.main, autostart: false, () => {
+    check_concurrent("init db", "init db", reads: [list_all])
+  })
+}
+
+// Acts as a writer whose sync is slow and then fails, so that its batch is cut off again. It does
+// nothing if it would have to wait for its turn.
+fn remove_and_take_back() {
+  _lock = io.lock("db/", 0s) catch io.Error { reason: :busy, .. } { return }
+  var log = io.open_appender("db/index")
+  file = log.file.read_all()
+  header = page_file.read_header(file[..page_file.header_bytes]) else panic("init made it")
+  log.add(journal.batch(header.salt, file.size, [:remove(3)]))
+  _ = tasks.sleep(2s)
+  log.cut_to(file.size)
+}
+
+test "a reader never sees a change that's taken back, wherever it's held up" with scenarios {
+  with_fleet(:short_journal, () => {
+    (reader, operation) = (each(list_all, "check db"), each(1..=30))
+    undisturbed = run_command(reader)
+
+    // The reader goes on after a second, when the writer is halfway through its turn.
+    (result, writer) = sim.pause_at_file_operation(
+      operation,
+      1s,
+      () => run_command(reader),
+      _ => remove_and_take_back() catch e { panic("{e}") },
+    )
+
+    expect result == undisturbed
+    if operation == 1 { expect writer is not none }
+    if operation == 30 { expect writer is none }  // So no operation was left out.
+  })
+}
+
+test "a writer waits for a reader to finish" with scenarios {
+  with_fleet(:short_journal, () => {
+    (writer, exit_code) = each((Writer.move.arguments, 0), ("checkpoint db", 0), ("init db", 2))
+    before = read_file_bytes("db/index")
+    reader = io.lock("db/", shared: true)
+    running = start_command(writer)
+    expect running.wait_for_exit(1s) is none and read_file_bytes("db/index") == before
+
+    _ = take reader
+    expect running.wait_for_exit(1s) == exit_code
   })
 }

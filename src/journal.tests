@@ -65,3 +65,14 @@ test "batches from another file or another place don't count" {
   expect read(salt + 1, start, written([first])).changes.is_empty()
   expect read(salt, start + 256, written([first])).changes.is_empty()
 }
+
+test "a batch with a good checksum is refused if it doesn't hold changes" {
+  var bytes = written([first])
+  (at, end) = (mark_bytes, bytes.size - mark_bytes)
+
+  // These spoil the report's tag, its time and the removal's id, and make the removal a report.
+  (spoiled, byte) = each((8, u8('Q')), (24, 0x80), (49, 0x80), (41, 'R'))
+  bytes[at + spoiled] = byte
+  bytes.store_le32(at, checksum(salt, start + at, bytes[at + 4..end]))
+  expect read(salt, start, bytes) fails Damaged { offset: start }
+}

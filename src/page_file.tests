@@ -51,6 +51,17 @@ test "a box that doesn't fit its page is refused, even with a good checksum" {
   expect decode(file) fails Damaged { offset: header.end() - small_pages.page_size }
 }
 
+test "a page with an impossible count or number is refused, even with a good checksum" {
+  var (header, file) = encode(busy_index(1, each(4, 60)).root, small_pages, 7)
+  root = header.end() - small_pages.page_size
+
+  // The count is at byte 4, and byte 19 is part of the first car's or link's time.
+  (at, number) = each((4, u32(0)), (4, 8), (4, 0xffff_ffff), (19, 0xffff_ffff))
+  file.store_le32(root + at, number)
+  file.store_le32(root, checksum(7, root, file[root + 4..]))
+  expect decode(file) fails Damaged { offset: root }
+}
+
 test "a query two minutes ahead reads a small part of the pages" {
   layout = Layout { page_size: 512, horizon: 120 }
   var index = Index.new(layout)

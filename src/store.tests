@@ -2,6 +2,7 @@ import random
 import system { FakeDisk }
 import ./areas { Area, Rectangle }
 import ./samples { any_change, any_query, change_list, check_every_car, small_pages }
+import ./tree { Page }
 
 with Fs, Disk, FileInfo, FileControl = FakeDisk.new()
 
@@ -118,6 +119,52 @@ test "a search doesn't read the pages of cars that are far away" {
 
   expect search("db", Query { area: Area.around(0, 0, 5), time: 0 }) == [parked(0, 0)]
   expect search("db", everywhere) fails Damaged { .. }
+}
+
+fn expect_refused() {
+  file = io.read("db/index")
+  expect stored_cars() fails Damaged { .. }
+  expect check("db") fails Damaged { .. }
+  expect checkpoint("db") fails Damaged { .. }
+  expect io.read("db/index") == file
+}
+
+// Adds a batch that no turn made, with good checksums.
+fn forge_batch(changes: [Change]) {
+  var file = io.read("db/index")
+  salt = read_header(io.open("db/index")).salt
+  file.extend(journal.batch(salt, file.size, changes))
+  file.extend(journal.mark(salt, file.size))
+  io.save("db/index", file)
+}
+
+test "a journal is refused if it has a stale report, or removes a car that isn't there" {
+  create("db", small_pages)
+  var store = Store.new("db")
+  car = Car { ..parked(1, 10), time: 5 }
+  store.save([:report(car)])
+  forge_batch([:report(parked(2, 0))])
+  expect stored_cars() == [car, parked(2, 0)]
+
+  forge_batch([:remove(2), each(Change.report(parked(1, 20)), :remove(2), :remove(3))])
+  expect store.save([:remove(1)]) fails Damaged { .. }
+  expect_refused()
+}
+
+test "pages that have a car twice are refused" {
+  io.make_folders("db")
+  root = Page.of(:leaf([parked(1, 10), parked(1, each(10, 20))]), 0)
+  (header, pages) = page_file.encode(root, small_pages, 7)
+  io.save("db/index", pages + journal.mark(7, header.end()))
+  expect_refused()
+}
+
+test "a file that ends before its pages do is refused" {
+  create("db", small_pages)
+  size = each(0, page_file.header_bytes - 1, page_file.header_bytes, 2 * small_pages.page_size - 1)
+  io.save("db/index", io.read("db/index")[..size])
+  expect search("db", everywhere) fails Damaged { .. }
+  expect_refused()
 }
 
 // This was saved by the first version. It has two levels of pages, and both kinds of change.

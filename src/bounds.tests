@@ -19,6 +19,12 @@ test "a query skips a box until it may have arrived" {
   expect both_at(100).may_match(Query { area: :rectangle(area), time: 220 })
 }
 
+test "a query skips a box that's just clear of it, on any side" {
+  (x, y) = (each(-241, -240, 130, 131), each(-1, 0, 5, 6))
+  spot = Query { area: :rectangle(Rectangle { west: x, south: y, east: x, north: y }), time: 220 }
+  expect both_at(100).may_match(spot) == (-240 <= x <= 130 and 0 <= y <= 5)
+}
+
 test "an empty box holds nothing, and adds nothing" (car: Car, made: Time, time: Time) {
   empty = Bounds.empty(made).at(time)
   expect not empty.holds(car)

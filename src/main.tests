@@ -4,6 +4,7 @@ import server/scenarios {
   CommandResult, becomes_true, read_file_bytes, run_command, start_command, write_file,
 }
 import ./areas { Circle }
+import ./page_file
 import ./samples { any_change, change_list, check_every_car }
 
 // Runs the commands on a machine that has an empty index, with small pages, in the folder db.
@@ -65,6 +66,21 @@ test "numbers out of range and wrong folders are refused" with scenarios {
     expect run_command("init db") == refused(2, "there's already an index here")
     expect run_command(each("remove other 1", "near other 0 0 0 1"))
       == refused(2, "there's no index here (`init` makes one)")
+  })
+}
+
+test "an index keeps the options that it was made with" with scenarios {
+  scenarios.run(main, autostart: false, () => {
+    (options, layout) = each(
+      ("", Layout { page_size: 4096, horizon: 120 }),
+      (" --horizon 30 --page-size 512", Layout { page_size: 512, horizon: 30 }),
+    )
+
+    for command in ["init db{options}", "checkpoint db"] {
+      expect run_command(command) == CommandResult {}
+      file = read_file_bytes("db/index") else panic("init made it")
+      expect page_file.read_header(file[..page_file.header_bytes])?.layout == layout
+    }
   })
 }
 

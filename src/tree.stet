@@ -39,6 +39,9 @@ pub fn Page.search(self, query: Query, edit found: List<Car>) {
       == (old found).count_of(car) + if is_expected(query, car) { @copies(car) } else { 0 }
   }
 
+  // Nothing below a box that misses the area is looked at.
+  claim if not @box.may_match(query) { Query.matches never called and Page.search never called }
+
   if not @box.may_match(query) { return }
   match @entries {
     :leaf(cars) => found.append(cars.filter(car => query.matches(car)))
@@ -145,6 +148,8 @@ fn Page.remove_below(
     @copies(other) + orphans.count_of(other) + Int(result and other == car)
       == (old self).copies(other) + (old orphans).count_of(other)
   }
+
+  claim if not (old @box).holds(car) { remove_from_one never called }
 
   if not @box.holds(car) { return false }
   match edit @entries {

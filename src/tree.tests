@@ -1,5 +1,6 @@
 import random
 import ./bounds { Span }
+import ./cars { CarId, Coordinate, Speed }
 import ./samples { any_car, any_query, check_every_car, small_pages }
 
 fn Page.found(self, query: Query) -> List<Car> {
@@ -64,4 +65,49 @@ test "a removal tightens the box" {
   root.insert(Car { id: 2, time: 0, x: 100, y: 0, vx: 1, vy: 0 }, 0, small_pages)
   root.remove(speeding, 10, small_pages)
   expect root.box.x == Span { low: 110, high: 110, min_speed: 1, max_speed: 1 }
+}
+
+fn driving(id: CarId, x: Coordinate, vx: Speed) -> Car { Car { id, time: 0, x, y: 0, vx, vy: 0 } }
+
+// The ids of the cars that are below the same child of this page as that car is.
+fn Page.ids_with(self, id: CarId) -> List<CarId> {
+  :branch(pages) = @entries else panic("the page has been split")
+  groups = pages.map(page => {
+    var cars = List<Car>()
+    page.list_cars(edit cars)
+    cars.map(car => car.id).sorted()
+  })
+
+  groups.first_where(ids => ids.has(id)) else panic("the car is in the tree")
+}
+
+test "a car joins the page whose box will have grown least by the horizon" {
+  oncoming = Page.of(:leaf([driving(1, 0, -10), driving(2, 100, -10)]), 0)
+  alongside = Page.of(:leaf([driving(3, 300, 10), driving(4, 400, 10)]), 0)
+  var root = Page.of(:branch(each([oncoming, alongside], [alongside, oncoming])), 0)
+
+  (horizon, ids) = each((120, [3, 4, 5]), (0, [1, 2, 5]))
+  root.insert(driving(5, 50, 10), 0, Layout { ..small_pages, horizon })
+  expect root.ids_with(5) == ids
+}
+
+test "a full leaf is split by direction, unless only the present matters" {
+  (horizon, ids) = each((120, [0, 2, 4, 6]), (0, [0, 1, 2, 3]))
+  var root = Page.of(:leaf([]), 0)
+  for id, x in [0, 10, 20, 30, 100, 110, 120, 130] {
+    car = driving(id, x, if id % 2 == 0 { 9 } else { -9 })
+    root.insert(car, 0, Layout { ..small_pages, horizon })
+  }
+
+  expect root.ids_with(0) == ids
+}
+
+test "a full branch is split by direction, unless only the present matters" {
+  var entries = Entries.branch([0, 10, 100, 110].map(x => {
+    Page.of(:leaf([driving(x, x, if x % 20 == 0 { 9 } else { -9 })]), 0)
+  }))
+
+  (horizon, ids) = each((120, [0, 100]), (0, [0, 10]))
+  moved = entries.split(0, horizon)
+  expect Page.of(:branch([Page.of(entries, 0), Page.of(moved, 0)]), 0).ids_with(0) == ids
 }

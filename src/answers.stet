@@ -3,12 +3,41 @@ import ./cars { Car, Time }
 import ./index { Outcome }
 import ./store { Summary }
 
-pub fn add_outcome(edit out: Text, outcome: Outcome) { out.add("{outcome.name}\n") }
+pub spec fn outcome_line(outcome: Outcome) -> [u8] {
+  match outcome {
+    :ok => "ok\n".bytes
+    :stale => "stale\n".bytes
+    :missing => "missing\n".bytes
+  }
+}
+
+// The number of cars, and then each one's id and its straight-line prediction.
+pub spec fn listing(cars: [Car], time: Time) -> [u8] {
+  "found {cars.size}\n".bytes + cars.flat_map(car => car_line(car, time))
+}
+
+spec fn car_line(car: Car, time: Time) -> [u8] {
+  elapsed = time - car.time
+  "{car.id} {car.x + car.vx * elapsed} {car.y + car.vy * elapsed}\n".bytes
+}
+
+pub fn add_outcome(edit out: Text, outcome: Outcome) {
+  claim out.bytes == old out.bytes + outcome_line(outcome)
+
+  out.add("{outcome.name}\n")
+}
 
 // The count comes first, so that a program knows how many lines to read.
 pub fn add_cars(edit out: Text, cars: [Car], time: Time) {
+  claim out.bytes == old out.bytes + listing(cars, time)
+
   out.add("found {cars.size}\n")
-  for car in cars {
+  for at, car in cars {
+    invariant out.bytes
+      == old out.bytes
+        + "found {cars.size}\n".bytes
+        + cars[..at].flat_map(done => car_line(done, time))
+
     point = car.position_at(time)
     out.add("{car.id} {point.x} {point.y}\n")
   }

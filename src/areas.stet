@@ -36,6 +36,12 @@ pub fn Query.matches(self, car: Car) -> Bool {
 
 // The rectangle with these opposite corners.
 pub fn Area.between(x1: Coordinate, y1: Coordinate, x2: Coordinate, y2: Coordinate) -> Area {
+  claim result is :rectangle(rectangle) and every point: Point {
+    rectangle.contains(point)
+      == ((x1 <= point.x <= x2 or x2 <= point.x <= x1)
+        and (y1 <= point.y <= y2 or y2 <= point.y <= y1))
+  }
+
   :rectangle(Rectangle {
     west: min(x1, x2),
     south: min(y1, y2),

@@ -9,6 +9,21 @@ pub type Change = report(Car) | remove(CarId)
 // A report is `stale` if the car has a later one, and a car to remove may be `missing`.
 pub type Outcome = ok | stale | missing
 
+// The outcome of a change, if that's its car's entry.
+pub spec fn Change.outcome(self, entry: Car?) -> Outcome {
+  match self {
+    :report(car) => if entry is some(known) and known.time > car.time { :stale } else { :ok }
+    :remove(_) => if entry is none { :missing } else { :ok }
+  }
+}
+
+// A car's entry after some changes that were accepted. The last one that names it decides.
+pub spec fn entry_after(changes: [Change], id: CarId, entry: Car?) -> Car? {
+  last = changes.last() else return entry
+  if last.car_id() != id { return entry_after(changes[..changes.size - 1], id, entry) }
+  if last is :report(car) { car } else { none }
+}
+
 pub type Index {
   pub readonly layout: Layout,
   pub readonly root: Page,
@@ -17,6 +32,13 @@ pub type Index {
   claim every id, car in @latest { car.id == id }
   // The tree has each car's latest report exactly once, and nothing else.
   claim every car: Car { @root.copies(car) == Int(@latest.get(car.id) == car) }
+
+// True if this index is the earlier one with these changes made, and no others.
+pub spec fn Index.follows(self, earlier: Index, changes: [Change]) -> Bool {
+  every id: CarId {
+    @latest.get(id) == entry_after(changes, id, earlier.latest.get(id))
+  }
+}
 
 pub fn Index.new(layout: Layout) -> Index {
   claim result.latest.is_empty()
@@ -78,11 +100,21 @@ pub fn Index.apply(edit self, change: Change) -> Outcome {
   :ok
 }
 
+// True if `found` has each of the index's cars that the query expects, once and by id, and no
+// other.
+pub spec fn Index.is_answer(self, query: Query, found: [Car]) -> Bool {
+  is_by_id(found) and every car: Car {
+    found.count_of(car) == Int(@latest.get(car.id) == car and is_expected(query, car))
+  }
+}
+
+pub spec fn is_by_id(cars: [Car]) -> Bool {
+  every at in 1..cars.size { cars[at - 1].id <= cars[at].id }
+}
+
 // Lists the cars that the query expects, by id.
 pub fn Index.search(self, query: Query) -> List<Car> {
-  claim every car: Car {
-    result.count_of(car) == Int(@latest.get(car.id) == car and is_expected(query, car))
-  }
+  claim @is_answer(query, result)
 
   var found = List<Car>()
   @root.search(query, edit found)
@@ -91,6 +123,9 @@ pub fn Index.search(self, query: Query) -> List<Car> {
 }
 
 pub fn Change.car_id(self) -> CarId {
+  claim if self is :report(car) { result == car.id }
+  claim if self is :remove(id) { result == id }
+
   match self {
     :report(car) => car.id
     :remove(id) => id

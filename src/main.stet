@@ -103,6 +103,13 @@ fn perform(command: Command) -> u8 {
 }
 
 fn change_one(folder: Path, change: Change) -> u8 {
+  // The change's outcome is printed, and only once its turn has been saved.
+  claim before io.write_stdout(bytes) {
+    Store.take_turn returned _ and any store.Draft.apply(_, made) returned outcome {
+      made == change and bytes == answers.outcome_line(outcome)
+    }
+  }
+
   var opened = Store.new(folder), outcome = index.Outcome.ok, out = ""
   opened.take_turn((edit draft) => outcome = draft.apply(change))
   answers.add_outcome(edit out, outcome)
@@ -111,6 +118,12 @@ fn change_one(folder: Path, change: Change) -> u8 {
 }
 
 fn ask(folder: Path, query: Query) {
+  claim if succeeds {
+    any store.search(_, asked) returned found {
+      asked == query and io.printed() == answers.listing(found, query.time)
+    }
+  }
+
   var out = ""
   answers.add_cars(edit out, store.search(folder, query), query.time)
   io.write_stdout(out)

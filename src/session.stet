@@ -1,6 +1,7 @@
 // `run`: answers the requests on standard input, in order, with the index kept in memory.
 import io
 import ./answers
+import ./cars { Car }
 import ./requests { BadLine, Request }
 import ./store { Draft, Store }
 
@@ -23,21 +24,59 @@ fn serve(edit opened: Store, lines: [Line]) {
   // Nothing is printed unless the turn before it was saved.
   claim before io.write_stdout(_) { last Store.take_turn returned _ }
 
+  // Each line is answered once, and in order.
+  claim before answer(_, line, _) { lines.get(answer.calls.size) == line }
+  claim if succeeds { answer.calls.size == lines.size }
+
+  // Each turn's answers are printed, once.
+  claim before io.write_stdout(bytes) { last answer_some returned out and bytes == out.bytes }
+  claim if succeeds { io.write_stdout.calls.size == answer_some.calls.size }
+
   var next: Size = 0
   while next < lines.size {
-    var out = ""
-    opened.take_turn(
-      (edit draft) => while next < lines.size and out.size < max_pending_output {
-        answer(edit draft, lines[next], edit out)
-        next += 1
-      }
-    )
+    invariant answer.calls.size == next <= lines.size
+    invariant io.write_stdout.calls.size == answer_some.calls.size
 
+    var out = ""
+    opened.take_turn((edit draft) => out = answer_some(edit draft, lines, edit next))
     io.write_stdout(out)
   }
 }
 
+// Answers the lines from `next` on, until there's enough to print.
+fn answer_some(edit draft: Draft, lines: [Line], edit next: Size) -> Text {
+  claim answer.calls.size == next - old next and next <= max(old next, lines.size)
+
+  // No answer is dropped from the text.
+  claim every answer(_, _, out) returned _ { result.bytes.starts_with(out.bytes) }
+
+  var out = ""
+  while next < lines.size and out.size < max_pending_output {
+    invariant answer.calls.size == next - old next and next <= max(old next, lines.size)
+    invariant every answer(_, _, so_far) returned _ { out.bytes.starts_with(so_far.bytes) }
+
+    answer(edit draft, lines[next], edit out)
+    next += 1
+  }
+
+  out
+}
+
 fn answer(edit draft: Draft, line: Line, edit out: Text) {
+  claim match line {
+    :request(:change(change)) => {
+      outcome = change.outcome((old draft.index.latest).get(change.car_id()))
+      out.bytes == old out.bytes + answers.outcome_line(outcome)
+        and draft.index.follows(old draft.index, if outcome is :ok { [change] } else { [] })
+    }
+    :request(:query(query)) => identical(draft, old draft) and any found: List<Car> {
+      draft.index.is_answer(query, found)
+        and out.bytes == old out.bytes + answers.listing(found, query.time)
+    }
+    :bad(_, _) =>
+      identical(draft, old draft) and out.bytes.starts_with(old out.bytes + "error ".bytes)
+  }
+
   match line {
     :request(:change(change)) => answers.add_outcome(edit out, draft.apply(change))
     :request(:query(query)) => answers.add_cars(edit out, draft.search(query), query.time)

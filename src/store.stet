@@ -35,9 +35,12 @@ pub fn create(folder: Path, layout: Layout) {
 }
 
 // The index during one turn, with the changes that have yet to be journaled.
-pub type Draft { index: Index, unsaved: List<Change> = [] }
+pub type Draft { pub readonly index: Index, unsaved: List<Change> = [] }
 
 pub fn Draft.apply(edit self, change: Change) -> Outcome {
+  claim result == change.outcome((old @index.latest).get(change.car_id()))
+  claim @index.follows(old @index, if result is :ok { [change] } else { [] })
+
   // Every change that's accepted goes to the journal, and no other does.
   claim @unsaved == if result is :ok { old @unsaved + [change] } else { old @unsaved }
 
@@ -46,7 +49,11 @@ pub fn Draft.apply(edit self, change: Change) -> Outcome {
   outcome
 }
 
-pub fn Draft.search(self, query: Query) -> List<Car> { @index.search(query) }
+pub fn Draft.search(self, query: Query) -> List<Car> {
+  claim @index.is_answer(query, result)
+
+  @index.search(query)
+}
 
 // The index in memory, which matches the file as far as the mark at `end`.
 type Loaded { draft: Draft, header: Header, end: Size }

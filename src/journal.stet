@@ -9,22 +9,104 @@
 // A mark is written only once all that's before it has been synced. So a bad batch with a mark
 // after it is damage, and one with no mark after it is a write that a crash cut short. A crash can
 // spoil a mark too, and since it holds no data, a bad one is passed over.
+part proofs/journal
+
 import ./cars { CarId }
 import ./index { Change }
 import ./layout { car_bytes }
-import ./records { Damaged, checksum }
+import ./records { Damaged, car_record, checksum, checksum_of, eight_bytes, four_bytes }
 
 const mark_tag = "SYNC"
 pub const mark_bytes = 8
 
+// ## The format, for proofs
+
+pub spec fn mark_record(salt: u32, offset: Int) -> [u8] {
+  claim result.size == mark_bytes
+
+  mark_tag.bytes + four_bytes(checksum_of(salt, offset, mark_tag))
+}
+
+spec fn change_record(change: Change) -> [u8] {
+  claim result.size > 0
+
+  match change {
+    :report(car) => ['R'] + car_record(car)
+    :remove(id) => ['X'] + eight_bytes(id)
+  }
+}
+
+spec fn body_of(changes: [Change]) -> [u8] { changes.flat_map(change_record) }
+
+pub spec fn is_batch(changes: [Change]) -> Bool { 0 < body_of(changes).size < 1 << 32 }
+
+pub spec fn are_batches(batches: [List<Change>]) -> Bool {
+  every changes in batches { is_batch(changes) }
+}
+
+pub spec fn batch_record(salt: u32, offset: Int, changes: [Change]) -> [u8] {
+  claim result.size == 8 + body_of(changes).size
+
+  checked = four_bytes(body_of(changes).size) + body_of(changes)
+  four_bytes(checksum_of(salt, offset, checked)) + checked
+}
+
+// The journal of these batches, up to the place of its last mark.
+pub spec fn batch_records(salt: u32, start: Int, batches: [List<Change>]) -> [u8] {
+  last = batches.last() else return []
+  earlier = batch_records(salt, start, batches[..batches.size - 1])
+  end = start + earlier.size
+  earlier + mark_record(salt, end) + batch_record(salt, end + mark_bytes, last)
+}
+
+pub spec fn whole_journal(salt: u32, start: Int, batches: [List<Change>]) -> [u8] {
+  records = batch_records(salt, start, batches)
+  records + mark_record(salt, start + records.size)
+}
+
+// What a commit adds to a file that ends at `offset`.
+pub spec fn commit_records(salt: u32, offset: Int, changes: [Change]) -> [u8] {
+  record = batch_record(salt, offset, changes)
+  record + mark_record(salt, offset + record.size)
+}
+
+pub spec fn all_changes(batches: [List<Change>]) -> [Change] {
+  batches.flat_map(changes => changes)
+}
+
+// True if `bytes` have these batches, and then end before another one is complete.
+pub spec fn has_batches(salt: u32, start: Int, bytes: [u8], batches: [List<Change>]) -> Bool {
+  whole = batch_records(salt, start, batches)
+  are_batches(batches) and whole.is_prefix_of(bytes) and is_cut_short(bytes[whole.size..])
+}
+
+// True if what follows a mark is too short for the batch that it begins, if it begins one.
+spec fn is_cut_short(rest: [u8]) -> Bool {
+  rest.size < mark_bytes + 8 or rest.size < mark_bytes + 8 + rest.load_le32(mark_bytes + 4)
+}
+
+// True if the bytes after the mark at `end` include another mark that's right for its place.
+pub spec fn has_later_mark(salt: u32, end: Int, rest: [u8]) -> Bool {
+  any at in 1..rest.size { appears_at(rest, mark_record(salt, end + at), at) }
+}
+
+// ## Writing and reading
+
 pub fn mark(salt: u32, offset: Size) -> List<u8> {
+  claim result == mark_record(salt, offset)
+
   concat([mark_tag, checksum(salt, offset, mark_tag).le_bytes()])
 }
 
 // The changes count all together or not at all.
 pub fn batch(salt: u32, offset: Size, changes: [Change]) -> List<u8> {
+  claim result == batch_record(salt, offset, changes)
+  claim changes.is_empty() or is_batch(changes) by { first_change(changes) }
+
   var out = List.filled(8, u8(0))
-  for change in changes {
+  for at, change in changes {
+    invariant out.size >= 8 and out[8..] == body_of(changes[..at])
+
     match change {
       :report(car) => {
         out.push('R')
@@ -48,10 +130,70 @@ pub data Contents { changes: List<Change>, end: Size, is_clean: Bool }
 
 // `bytes` are the file's, from the place of a mark at `start` to its end.
 pub fn read(salt: u32, start: Size, bytes: [u8]) -> Contents {
+  // A journal that was written to its end reads back as all its changes, in order.
+  claim every batches: List<List<Change>> {
+    if are_batches(batches) and bytes == whole_journal(salt, start, batches) {
+      succeeds and result.changes == all_changes(batches) and result.is_clean
+    }
+  } by {
+    ends_cleanly(salt, start, batches)
+  }
+
+  // One that was cut short gives just its whole batches. It's only refused if the torn batch
+  // happens to have a mark's bytes inside it.
+  claim every batches: List<List<Change>> {
+    if has_batches(salt, start, bytes, batches) {
+      size = batch_records(salt, start, batches).size
+      if succeeds {
+        result.changes == all_changes(batches) and result.end == start + size
+      } else {
+        has_later_mark(salt, start + size, bytes[size..])
+      }
+    }
+  }
+
+  claim if succeeds {
+    start <= result.end <= start + bytes.size
+      and result.is_clean == (bytes[result.end - start..] == mark_record(salt, result.end))
+  }
+
   var changes = List<Change>(), at: Size = 0
+  spec var count = 0
   while batch_at(salt, start, bytes, at + mark_bytes) is some(body) {
+    invariant at <= bytes.size and count >= 0
+    invariant every batches: List<List<Change>> {
+      if has_batches(salt, start, bytes, batches) {
+        count <= batches.size
+          and at == batch_records(salt, start, batches[..count]).size
+          and changes == all_changes(batches[..count])
+      }
+    }
+
+    prove every batches: List<List<Change>> {
+      if has_batches(salt, start, bytes, batches) {
+        count < batches.size
+          and body == body_of(batches[count])
+          and batch_records(salt, start, batches[..count + 1]).size
+            == at + mark_bytes + 8 + body.size
+          and all_changes(batches[..count + 1]) == changes + batches[count]
+      }
+    } by {
+      if has_batches(salt, start, bytes, batches) and count < batches.size {
+        next_batch(salt, start, bytes, batches, count)
+      }
+    }
+
     changes.append(read_changes(body) else fail Damaged { offset: start + at })
     at += mark_bytes + 8 + body.size
+    spec count += 1
+  }
+
+  prove every batches: List<List<Change>> {
+    if has_batches(salt, start, bytes, batches) { batches[..count] == batches }
+  } by {
+    if has_batches(salt, start, bytes, batches) and count < batches.size {
+      next_batch(salt, start, bytes, batches, count)
+    }
   }
 
   (end, rest) = (start + at, bytes[at..])
@@ -64,6 +206,16 @@ pub fn read(salt: u32, start: Size, bytes: [u8]) -> Contents {
 
 // Returns the bytes of the batch's changes, if all of it is there and intact.
 fn batch_at(salt: u32, start: Size, bytes: [u8], at: Size) -> [u8]? {
+  claim if result is some(body) {
+    at + 8 + body.size <= bytes.size and body.size == bytes.load_le32(at + 4)
+  }
+
+  claim every changes: List<Change> {
+    if is_batch(changes) and appears_at(bytes, batch_record(salt, start + at, changes), at) {
+      result == body_of(changes)
+    }
+  }
+
   size = Int(try bytes.le32(at + 4))
   checked = try bytes.slice(at + 4, at + 8 + size)
   if size == 0 or bytes.load_le32(at) != checksum(salt, start + at, checked) { return none }
@@ -71,8 +223,36 @@ fn batch_at(salt: u32, start: Size, bytes: [u8], at: Size) -> [u8]? {
 }
 
 fn read_changes(bytes: [u8]) -> List<Change>? {
+  claim every written: List<Change> {
+    if bytes == body_of(written) { result == written }
+  }
+
   var changes = List<Change>(), at = 0
   while bytes.get(at) is some(tag) {
+    invariant 0 <= at <= bytes.size
+    invariant every written: List<Change> {
+      if bytes == body_of(written) {
+        changes.size <= written.size
+          and changes == written[..changes.size]
+          and bytes[at..] == body_of(written[changes.size..])
+      }
+    }
+
+    prove every written: List<Change> {
+      if bytes == body_of(written) {
+        changes.size < written.size and match written[changes.size] {
+          :report(car) => tag == 'R'
+            and bytes.slice(at + 1, at + 1 + car_bytes) == car_record(car)
+            and bytes[at + 1 + car_bytes..] == body_of(written[changes.size + 1..])
+          :remove(id) => tag == 'X'
+            and bytes.slice(at + 1, at + 9) == eight_bytes(id)
+            and bytes[at + 9..] == body_of(written[changes.size + 1..])
+        }
+      }
+    } by {
+      if bytes == body_of(written) { next_change(bytes, at, written, changes.size) }
+    }
+
     record = try bytes.slice(at + 1, at + 1 + if tag == 'R' { car_bytes } else { 8 })
     changes.push(match tag {
       'R' => :report(try records.read_car(record))
@@ -83,5 +263,57 @@ fn read_changes(bytes: [u8]) -> List<Change>? {
     at += 1 + record.size
   }
 
+  prove every written: List<Change> {
+    if bytes == body_of(written) { changes.size == written.size }
+  } by {
+    if bytes == body_of(written) { first_change(written[changes.size..]) }
+  }
+
   changes
+}
+
+// ## What a kill can leave
+
+// A commit that stops after any number of bytes keeps every earlier batch, and all or none of its
+// own. If it doesn't stop, the journal is whole again.
+pub proof fn commit_is_atomic(
+  salt: u32,
+  start: Int,
+  batches: [List<Change>],
+  changes: List<Change>,
+  size: Int,
+) {
+  require are_batches(batches), is_batch(changes)
+
+  spec earlier = whole_journal(salt, start, batches)
+  spec added = commit_records(salt, start + earlier.size, changes)
+  claim earlier + added == whole_journal(salt, start, batches + [changes])
+  claim if 0 <= size <= added.size {
+    kept = if size < added.size - mark_bytes { batches } else { batches + [changes] }
+    has_batches(salt, start, earlier + added[..size], kept)
+  }
+
+  prove (batches + [changes])[..batches.size] == batches
+}
+
+// A journal that's cut at any byte has some number of its first batches, and no part of another.
+pub proof fn cut_anywhere(salt: u32, start: Int, batches: [List<Change>], bytes: [u8]) {
+  require are_batches(batches), bytes.is_prefix_of(whole_journal(salt, start, batches))
+  claim any count in 0..=batches.size { has_batches(salt, start, bytes, batches[..count]) }
+
+  if batches.last() is some(last) {
+    rest = batches[..batches.size - 1]
+    earlier = whole_journal(salt, start, rest)
+    prove rest + [last] == batches and batches[..batches.size] == batches
+    commit_is_atomic(salt, start, rest, last, bytes.size - earlier.size)
+    if bytes.size <= earlier.size {
+      cut_anywhere(salt, start, rest, bytes)
+      prove every count in 0..=rest.size { rest[..count] == batches[..count] }
+    } else {
+      prove bytes
+        == earlier + commit_records(salt, start + earlier.size, last)[..bytes.size - earlier.size]
+    }
+  } else {
+    prove has_batches(salt, start, bytes, batches[..0])
+  }
 }

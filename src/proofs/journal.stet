@@ -1,0 +1,64 @@
+// The steps in the proof that the journal reads back.
+part of journal
+
+proof fn first_change(changes: [Change]) {
+  claim if changes.size > 0 {
+    body_of(changes) == change_record(changes[0]) + body_of(changes[1..])
+  }
+
+  if changes.size > 0 {
+    prove changes == [changes[0]] + changes[1..]
+    flat_map_join([changes[0]], changes[1..], change_record)
+  }
+}
+
+// The next change is at the front of what's left to read.
+proof fn next_change(bytes: [u8], at: Int, changes: [Change], count: Int) {
+  require 0 <= at < bytes.size, 0 <= count <= changes.size
+  require bytes[at..] == body_of(changes[count..])
+  claim count < changes.size
+  claim match changes[count] {
+    :report(car) => bytes[at] == 'R' and appears_at(bytes, car_record(car), at + 1)
+    :remove(id) => bytes[at] == 'X' and appears_at(bytes, eight_bytes(id), at + 1)
+  }
+
+  claim bytes[at + change_record(changes[count]).size..] == body_of(changes[count + 1..])
+
+  first_change(changes[count..])
+}
+
+proof fn earlier_batches(salt: u32, start: Int, batches: [List<Change>], count: Int) {
+  require 0 <= count <= batches.size
+  claim batch_records(salt, start, batches[..count])
+    .is_prefix_of(batch_records(salt, start, batches))
+
+  if count < batches.size {
+    earlier_batches(salt, start, batches[..batches.size - 1], count)
+    prove batches[..batches.size - 1][..count] == batches[..count]
+  }
+}
+
+// A batch is just after the mark that follows those before it.
+proof fn next_batch(salt: u32, start: Int, bytes: [u8], batches: [List<Change>], count: Int) {
+  require has_batches(salt, start, bytes, batches), 0 <= count < batches.size
+  claim {
+    at = batch_records(salt, start, batches[..count]).size + mark_bytes
+    record = batch_record(salt, start + at, batches[count])
+    is_batch(batches[count])
+      and appears_at(bytes, record, at)
+      and batch_records(salt, start, batches[..count + 1]).size == at + record.size
+  }
+
+  claim all_changes(batches[..count + 1]) == all_changes(batches[..count]) + batches[count]
+
+  earlier_batches(salt, start, batches, count + 1)
+  prove batches[..count + 1][..count] == batches[..count]
+}
+
+proof fn ends_cleanly(salt: u32, start: Int, batches: [List<Change>]) {
+  spec bytes = whole_journal(salt, start, batches)
+  spec size = batch_records(salt, start, batches).size
+  claim if are_batches(batches) { has_batches(salt, start, bytes, batches) }
+  claim bytes[size..] == mark_record(salt, start + size)
+  claim not has_later_mark(salt, start + size, bytes[size..])
+}

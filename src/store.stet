@@ -66,7 +66,13 @@ pub fn Store.new(folder: Path) -> Store { Store { folder } }
 // Runs `work` on the current index, while other processes wait. If this succeeds, its changes are
 // durable. If it fails or is killed, either all of them were saved or none was.
 pub fn Store.take_turn(edit self, work: fn(edit Draft)) {
-  claim if succeeds { Loaded.commit returned _ }
+  // No change is left uncommitted, and none is added after a torn end.
+  claim if succeeds {
+    Loaded.commit returned _ and @loaded is some(kept) and kept.draft.unsaved.is_empty()
+  }
+
+  claim before Loaded.commit(_, _) { Loaded.catch_up returned true or write_pages returned _ }
+  claim if fails { @loaded is none }
 
   // These are only put back on success, so the turn after a failure reads the file afresh.
   (known, bookmark) = (@loaded.take(), @bookmark.take())
@@ -179,7 +185,20 @@ fn read_header(file: io.File) -> Header {
   page_file.read_header(bytes) else fail Damaged { offset: 0 }
 }
 
+// True if the file's journal has these batches after `from`, and at most a part of another.
+spec fn has_journal(file: [u8], header: Header, from: Int, batches: [List<Change>]) -> Bool {
+  0 <= from <= file.size and journal.has_batches(header.salt, from, file[from..], batches)
+}
+
 fn read_journal(file: io.File, header: Header, from: Size) -> journal.Contents {
+  claim never uses files except [files.read]
+  claim every bytes: List<u8>, batches: List<List<Change>> {
+    if succeeds and io.holds(file.name, bytes) and has_journal(bytes, header, from, batches) {
+      result.changes == journal.all_changes(batches)
+        and result.end == from + journal.batch_records(header.salt, from, batches).size
+    }
+  }
+
   size = Size.of(file.size() - from) else fail Damaged { offset: file.size() }
   bytes = file.read_exact(from, size) else fail Damaged { offset: from }
   journal.read(header.salt, from, bytes)
@@ -194,13 +213,29 @@ fn load_pages(file: io.File) -> Loaded {
 
 // Applies the batches that follow `end`, and returns whether the journal ends cleanly.
 fn Loaded.catch_up(edit self, file: io.File) -> Bool {
+  claim never uses files except [files.read]
+  claim every bytes: List<u8>, batches: List<List<Change>> {
+    if succeeds
+        and io.holds(file.name, bytes)
+        and has_journal(bytes, old @header, old @end, batches) {
+      @draft.index.follows(old @draft.index, journal.all_changes(batches))
+        and @end == old @end + journal.batch_records(@header.salt, old @end, batches).size
+    }
+  }
+
   contents = read_journal(file, @header, @end)
   @replay(contents)
   contents.is_clean
 }
 
 fn Loaded.replay(edit self, contents: journal.Contents) {
-  for change in contents.changes {
+  claim if succeeds {
+    @draft.index.follows(old @draft.index, contents.changes) and @end == contents.end
+  }
+
+  for at, change in contents.changes {
+    invariant @draft.index.follows(old @draft.index, contents.changes[..at])
+
     if @draft.index.apply(change) is not :ok { fail Damaged { offset: @end } }
   }
 
@@ -212,16 +247,29 @@ fn Loaded.is_journal_long(self) -> Bool {
 }
 
 fn Loaded.commit(edit self, edit log: io.Appender) {
-  // Nothing is left unsynced when this succeeds.
-  claim if succeeds and not (old @draft.unsaved).is_empty() {
-    io.Appender.add called and log.synced_size == log.size
+  // The file gains the turn's changes as one batch, and then its mark, and nothing is left
+  // unsynced.
+  spec changes = old @draft.unsaved
+  claim if succeeds and not changes.is_empty() {
+    journal.is_batch(changes)
+      and log.added == old log.added + journal.commit_records(@header.salt, old log.size, changes)
+      and log.synced_size == log.size
+      and @end == log.size - journal.mark_bytes
+  }
+
+  claim if changes.is_empty() { io.Appender.add never called and @end == old @end }
+  claim if succeeds { @draft.unsaved.is_empty() }
+  claim identical(@draft.index, old @draft.index) and @header == old @header
+
+  // The mark says that the batch has been synced, so it can't share that sync.
+  claim before io.Appender.add(appender, _) {
+    io.Appender.add never called or appender.synced_size == appender.size
   }
 
   if @draft.unsaved.is_empty() { return }
   log.add(journal.batch(@header.salt, log.size, @draft.unsaved))
   log.sync()
 
-  // The mark says that the batch has been synced, so it can't share that sync.
   @end = log.size
   log.add(journal.mark(@header.salt, @end))
   log.sync()

@@ -61,6 +61,14 @@ pub fn Bounds.union(self, other: Bounds) -> Bounds {
   Bounds { time: @time, x: @x.union(other.x), y: @y.union(other.y) }
 }
 
+// The smallest box around these, as they are at `time`.
+pub spec fn union_at(boxes: [Bounds], time: Time) -> Bounds {
+  claim result.time == time
+
+  last = boxes.last() else return Bounds.empty(time)
+  union_at(boxes[..boxes.size - 1], time).union(last.at(time))
+}
+
 // False only if the query can skip every car that the box holds.
 pub fn Bounds.may_match(self, query: Query) -> Bool {
   claim every car: Car {

@@ -1,6 +1,6 @@
 // The tree of pages. A leaf has cars, a branch has other pages, and each has a box around them all.
 import ./areas { Query, is_expected }
-import ./bounds { Bounds }
+import ./bounds { Bounds, union_at }
 import ./cars { Car, Time }
 import ./layout { Layout }
 import ./placement
@@ -12,6 +12,16 @@ pub type Page { pub readonly box: Bounds, pub readonly entries: Entries }
   claim every car: Car {
     if @entries.copies(car) > 0 { @box.holds(car) }
   }
+  // It's no larger than its entries needed at its last update. Reading a page relies on this.
+  claim @box == union_at(@entries.boxes(@box.time), @box.time)
+
+// The box of each car at `time`, or of each page.
+pub spec fn Entries.boxes(self, time: Time) -> [Bounds] {
+  match self {
+    :leaf(cars) => cars.map(car => Bounds.of_car(car, time))
+    :branch(pages) => pages.map(page => page.box)
+  }
+}
 
 // How many times the car is in these entries or below them.
 pub spec fn Entries.copies(self, car: Car) -> Int {
@@ -27,7 +37,7 @@ pub spec fn Page.copies(self, car: Car) -> Int { @entries.copies(car) }
 
 // A page whose box is tight at `time`.
 pub fn Page.of(take entries: Entries, time: Time) -> Page {
-  claim result.entries == old entries
+  claim result.entries == old entries and result.box.time == time
 
   Page { box: entries.tight_box(time), entries }
 }
@@ -63,6 +73,8 @@ pub fn Page.insert(edit self, car: Car, now: Time, layout: Layout) {
     @copies(other) == (old self).copies(other) + Int(other == car)
   }
 
+  claim @box.time == now
+
   sibling = @insert_below(car, now, layout) else return
   first = replace(edit self, Page.of(:leaf([]), now))
   self = Page.of(:branch([first, sibling]), now)
@@ -74,6 +86,8 @@ fn Page.insert_below(edit self, car: Car, now: Time, layout: Layout) -> Page? {
     @copies(other) + (if result is some(sibling) { sibling.copies(other) } else { 0 })
       == (old self).copies(other) + Int(other == car)
   }
+
+  claim @box.time == now
 
   match edit @entries {
     :leaf(cars) => cars.push(car)
@@ -143,7 +157,7 @@ fn Page.remove_below(
   edit orphans: List<Car>,
 ) -> Bool {
   claim result == ((old self).copies(car) > 0)
-  claim result or (self == old self and orphans == old orphans)
+  claim if result { @box.time == now } else { self == old self and orphans == old orphans }
   claim every other: Car {
     @copies(other) + orphans.count_of(other) + Int(result and other == car)
       == (old self).copies(other) + (old orphans).count_of(other)
@@ -228,10 +242,13 @@ fn Entries.tight_box(self, time: Time) -> Bounds {
     if @copies(car) > 0 { result.holds(car) }
   }
 
+  claim result == union_at(@boxes(time), time)
+
   var box = Bounds.empty(time)
   match self {
     :leaf(cars) => for at, next in cars {
       invariant every car in cars[..at] { box.holds(car) }
+      invariant box == union_at(@boxes(time)[..at], time)
 
       box = box.union(Bounds.of_car(next, time))
     }
@@ -239,6 +256,8 @@ fn Entries.tight_box(self, time: Time) -> Bounds {
       invariant every car: Car {
         if pages[..at].sum(done => done.copies(car)) > 0 { box.holds(car) }
       }
+
+      invariant box == union_at(@boxes(time)[..at], time)
 
       box = box.union(page.box.at(time))
     }

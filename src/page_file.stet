@@ -4,6 +4,8 @@
 //     header:  magic (8)  salt (4)  page size (4)  horizon (8)  height (1)  link to the root (60)
 //              checksum (4)
 //     page:    checksum (4)  count (4)  cars or links, and then zeros
+import io
+import ./areas { Query }
 import ./bounds { Bounds }
 import ./cars { Time }
 import ./layout { Layout, PageSize, car_bytes, link_bytes, page_header_bytes }
@@ -71,25 +73,15 @@ fn put_page(edit out: List<u8>, page: Page, layout: Layout, salt: u32) -> Link {
   Link { page_number: u32(offset / layout.page_size), box: page.box }
 }
 
-// Reads the root, and below it just the pages whose boxes are `wanted`. `page_at` gives the page at
-// an offset, or none if the file ends first.
-pub fn Header.read_tree<E>(
-  self,
-  wanted: fn(Bounds) -> Bool,
-  page_at: fn(Size) -> List<u8>? fails E | Damaged,
-) -> Page {
-  @read_page(@root, @height, wanted, page_at)
+// Reads the whole tree, or with a query, the root and just the pages whose boxes may reach its
+// area.
+pub fn Header.read_tree(self, file: io.File, query: Query? = none) -> Page {
+  @read_page(file, @root, @height, query)
 }
 
-fn Header.read_page<E>(
-  self,
-  link: Link,
-  height: Int,
-  wanted: fn(Bounds) -> Bool,
-  page_at: fn(Size) -> List<u8>? fails E | Damaged,
-) -> Page fails E | Damaged {
+fn Header.read_page(self, file: io.File, link: Link, height: Int, query: Query?) -> Page {
   offset = Int(link.page_number) * @layout.page_size
-  bytes = page_at(offset) else fail Damaged { offset }
+  bytes = file.read_exact(offset, @layout.page_size) else fail Damaged { offset }
   if bytes.load_le32(0) != checksum(@salt, offset, bytes[4..]) { fail Damaged { offset } }
 
   // Queries trust the link's box, so it has to be the one that the page's entries give.
@@ -105,7 +97,8 @@ fn Header.read_page<E>(
   var box = Bounds.empty(time), pages = List<Page>()
   for child in links {
     box = box.union(child.box.at(time))
-    if wanted(child.box) { pages.push(@read_page(child, height - 1, wanted, page_at)) }
+    if query is some(asked) and not child.box.may_match(asked) { continue }
+    pages.push(@read_page(file, child, height - 1, query))
   }
 
   if links.is_empty() or box != link.box { fail Damaged { offset } }

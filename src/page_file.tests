@@ -1,9 +1,12 @@
 import random
-import ./areas { Circle, Query }
+import system { FakeDisk }
+import ./areas { Circle }
 import ./cars { Car }
 import ./index { Index }
 import ./samples { any_change, small_pages }
 import ./traffic
+
+with Fs, Disk, FileInfo, FileControl = FakeDisk.new()
 
 fn busy_index(seed: Int, steps: Int) -> Index {
   var rng = random.new(seed), index = Index.new(small_pages)
@@ -11,13 +14,14 @@ fn busy_index(seed: Int, steps: Int) -> Index {
   index
 }
 
-fn page_of(file: [u8], offset: Size, layout: Layout) -> List<u8>? {
-  copy try file.slice(offset, offset + layout.page_size)
+fn opened(file: [u8]) -> io.File {
+  Fs.write_file("index", file)
+  io.open("index")
 }
 
 fn decode(file: [u8]) -> Page {
   header = read_header(file.first_items(header_bytes)) else fail Damaged { offset: 0 }
-  header.read_tree(_ => true, offset => page_of(file, offset, header.layout))
+  header.read_tree(opened(file))
 }
 
 test "a tree reads back page for page" (seed: u32, steps: u8, salt: u32) {
@@ -69,16 +73,8 @@ test "a query two minutes ahead reads a small part of the pages" {
   (header, file) = encode(index.root, layout, 7)
 
   query = Query { area: :circle(Circle { x: 25_000, y: 13_000, radius: 1000 }), time: 140 }
-  var pages_read = 0, found = List<Car>()
-  part = header.read_tree(
-    box => box.may_match(query),
-    offset => {
-      pages_read += 1
-      page_of(file, offset, layout)
-    },
-  )
-
-  part.search(query, edit found)
+  var found = List<Car>()
+  header.read_tree(opened(file), query).search(query, edit found)
   expect not found.is_empty() and found.sorted_by(car => car.id) == index.search(query)
-  expect pages_read * 4 < file.size / layout.page_size
+  expect 0 < 4 * Disk.read_at.calls.size < file.size / layout.page_size
 }

@@ -106,13 +106,8 @@ pub fn search(folder: Path, query: Query) -> List<Car> {
   claim never uses files except [files.read, lock]
 
   (file, header, contents) = snapshot(folder)
-  part = header.read_tree(
-    box => box.may_match(query),
-    offset => file.read_exact(offset, header.layout.page_size),
-  )
-
   var in_pages = List<Car>()
-  part.search(query, edit in_pages)
+  header.read_tree(file, query).search(query, edit in_pages)
 
   // The journal is newer than the pages, and has only changes that were accepted.
   var found = Map.of(in_pages, car => (car.id, car))
@@ -206,7 +201,7 @@ fn read_journal(file: io.File, header: Header, from: Size) -> journal.Contents {
 
 fn load_pages(file: io.File) -> Loaded {
   header = read_header(file)
-  root = header.read_tree(_ => true, offset => file.read_exact(offset, header.layout.page_size))
+  root = header.read_tree(file)
   index = Index.of(root, header.layout) else fail Damaged { offset: header.layout.page_size }
   Loaded { draft: Draft { index }, header, end: header.end() }
 }

@@ -32,6 +32,7 @@ pub type Index {
   claim every id, car in @latest { car.id == id }
   // The tree has each car's latest report exactly once, and nothing else.
   claim every car: Car { @root.copies(car) == Int(@latest.get(car.id) == car) }
+  claim @root.is_balanced(@layout)
 
 // True if this index is the earlier one with these changes made, and no others.
 pub spec fn Index.follows(self, earlier: Index, changes: [Change]) -> Bool {
@@ -48,7 +49,8 @@ pub fn Index.new(layout: Layout) -> Index {
 
 // The index of a tree that was read from a file. Returns none if a car has two entries.
 pub fn Index.of(take root: Page, layout: Layout) -> Index? {
-  claim if result is some(index) { index.root == old root }
+  proved require root.is_balanced(layout)
+  claim if result is some(index) { index.root == old root and index.layout == layout }
 
   var cars = List<Car>(), latest = Map<CarId, Car>()
   root.list_cars(edit cars)

@@ -76,10 +76,14 @@ fn put_page(edit out: List<u8>, page: Page, layout: Layout, salt: u32) -> Link {
 // Reads the whole tree, or with a query, the root and just the pages whose boxes may reach its
 // area.
 pub fn Header.read_tree(self, file: io.File, query: Query? = none) -> Page {
+  claim if succeeds and query is none { result.is_balanced(@layout) }
+
   @read_page(file, @root, @height, query)
 }
 
 fn Header.read_page(self, file: io.File, link: Link, height: Int, query: Query?) -> Page {
+  claim if succeeds and query is none { result.entries.is_balanced(@layout, max(height, 1)) }
+
   offset = Int(link.page_number) * @layout.page_size
   bytes = file.read_exact(offset, @layout.page_size) else fail Damaged { offset }
   if bytes.load_le32(0) != checksum(@salt, offset, bytes[4..]) { fail Damaged { offset } }
@@ -95,20 +99,32 @@ fn Header.read_page(self, file: io.File, link: Link, height: Int, query: Query?)
 
   links = read_entries(bytes, link_bytes, records.read_link) else fail Damaged { offset }
   var box = Bounds.empty(time), pages = List<Page>()
-  for child in links {
+  for at, child in links {
+    invariant if query is none {
+      pages.size == at and every page in pages { page.entries.is_balanced(@layout, height - 1) }
+    }
+
     box = box.union(child.box.at(time))
     if query is some(asked) and not child.box.may_match(asked) { continue }
     pages.push(@read_page(file, child, height - 1, query))
   }
 
-  if links.is_empty() or box != link.box { fail Damaged { offset } }
+  if links.size < 2 or box != link.box { fail Damaged { offset } }
   Page.of(:branch(pages), time)
 }
 
 fn read_entries<T: Owned>(page: [u8], entry_bytes: Size, read_entry: fn([u8]) -> T?) -> List<T>? {
+  proved require entry_bytes > 0
+  claim if result is some(entries) { page_header_bytes + entries.size * entry_bytes <= page.size }
+
   count = Int(page.load_le32(4))
   used = try page.slice(page_header_bytes, page_header_bytes + count * entry_bytes)
   var entries = List<T>()
-  for entry in used.chunks(entry_bytes) { entries.push(try read_entry(entry)) }
+  for entry in used.chunks(entry_bytes) {
+    invariant entries.size + _rest.remaining().size == count
+
+    entries.push(try read_entry(entry))
+  }
+
   entries
 }

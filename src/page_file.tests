@@ -66,6 +66,11 @@ test "a page with an impossible count or number is refused, even with a good che
   expect decode(file) fails Damaged { offset: root }
 }
 
+test "a branch with just one page is refused" {
+  leaf = busy_index(1, 4).root
+  expect decode(encode(Page.of(:branch([leaf]), 0), small_pages, 7).1) fails Damaged { .. }
+}
+
 test "a query two minutes ahead reads a small part of the pages" {
   layout = Layout { page_size: 512, horizon: 120 }
   var index = Index.new(layout)

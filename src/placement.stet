@@ -42,6 +42,7 @@ pub data Cut { order: Order, at: Size }
 // of the entries, whose boxes must all be for the same time.
 pub fn best_cut(boxes: [Bounds], horizon: Time) -> Cut {
   require boxes.size >= 2
+  claim if boxes.size >= 4 { 2 <= result.at <= boxes.size - 2 }
 
   fewest = min((2 * boxes.size).ceil_div(5), boxes.size / 2)
   var best = Cut { order: :x, at: fewest }, least = F64.infinity()

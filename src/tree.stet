@@ -35,6 +35,41 @@ pub spec fn Entries.copies(self, car: Car) -> Int {
 
 pub spec fn Page.copies(self, car: Car) -> Int { @entries.copies(car) }
 
+// True if every leaf is `height` levels down, every page fits its size, and every branch has at
+// least two pages.
+pub spec fn Entries.is_balanced(self, layout: Layout, height: Int) -> Bool {
+  claim if result { @levels() == height }
+
+  @has_balanced_pages(layout, height) and match self {
+    :leaf(cars) => cars.size <= layout.cars_per_page()
+    :branch(pages) => 2 <= pages.size <= layout.links_per_page()
+  }
+}
+
+// The same, except that there may be too many or too few of these entries themselves.
+spec fn Entries.has_balanced_pages(self, layout: Layout, height: Int) -> Bool {
+  match self {
+    :leaf(_) => height == 1
+    :branch(pages) => height > 1
+      and every page in pages { page.entries.is_balanced(layout, height - 1) }
+  }
+}
+
+// The same, except that this may be a branch that's down to one page.
+spec fn Entries.is_balanced_but_one(self, layout: Layout, height: Int) -> Bool {
+  @is_balanced(layout, height) or (self is :branch([_]) and @has_balanced_pages(layout, height))
+}
+
+pub spec fn Page.is_balanced(self, layout: Layout) -> Bool {
+  @entries.is_balanced(layout, @entries.levels())
+}
+
+pub spec fn Entries.levels(self) -> Int {
+  claim result >= 1
+
+  if self is :branch([first, ..]) { first.entries.levels() + 1 } else { 1 }
+}
+
 // A page whose box is tight at `time`.
 pub fn Page.of(take entries: Entries, time: Time) -> Page {
   claim result.entries == old entries and result.box.time == time
@@ -74,6 +109,7 @@ pub fn Page.insert(edit self, car: Car, now: Time, layout: Layout) {
   }
 
   claim @box.time == now
+  claim if (old self).is_balanced(layout) { @is_balanced(layout) }
 
   sibling = @insert_below(car, now, layout) else return
   first = replace(edit self, Page.of(:leaf([]), now))
@@ -88,6 +124,11 @@ fn Page.insert_below(edit self, car: Car, now: Time, layout: Layout) -> Page? {
   }
 
   claim @box.time == now
+  spec height = (old @entries).levels()
+  claim if (old self).is_balanced(layout) {
+    @entries.is_balanced(layout, height)
+      and if result is some(sibling) { sibling.entries.is_balanced(layout, height) }
+  }
 
   match edit @entries {
     :leaf(cars) => cars.push(car)
@@ -96,6 +137,8 @@ fn Page.insert_below(edit self, car: Car, now: Time, layout: Layout) -> Page? {
       if pages[at].insert_below(car, now, layout) is some(sibling) { pages.push(sibling) }
     }
   }
+
+  prove if (old self).is_balanced(layout) { @entries.has_balanced_pages(layout, height) }
 
   is_overfull = @entries.size() > @entries.capacity(layout)
   sibling = if is_overfull { some(Page.of(@entries.split(now, layout.horizon), now)) } else { none }
@@ -111,6 +154,14 @@ fn cheapest_page(pages: [Page], car: Bounds, horizon: Time) -> Size {
 // Removes and returns the entries for a new page.
 fn Entries.split(edit self, now: Time, horizon: Time) -> Entries {
   claim every car: Car { @copies(car) + result.copies(car) == (old self).copies(car) }
+  claim @size() + result.size() == (old self).size()
+  claim if (old self).size() >= 4 { @size() >= 2 and result.size() >= 2 }
+  spec height = (old self).levels()
+  claim every layout: Layout {
+    if (old self).has_balanced_pages(layout, height) {
+      @has_balanced_pages(layout, height) and result.has_balanced_pages(layout, height)
+    }
+  }
 
   match edit self {
     :leaf(cars) => {
@@ -133,6 +184,8 @@ pub fn Page.remove(edit self, car: Car, now: Time, layout: Layout) {
     @copies(other) == (old self).copies(other) - Int(other == car)
   }
 
+  claim if (old self).is_balanced(layout) { @is_balanced(layout) }
+
   var orphans = List<Car>()
   _ = @remove_below(car, now, layout, edit orphans)
   if @entries is :branch([only]) { self = copy only }  // The tree gets one level lower.
@@ -142,6 +195,8 @@ pub fn Page.remove(edit self, car: Car, now: Time, layout: Layout) {
     invariant every other: Car {
       @copies(other) == pruned.copies(other) + orphans[..at].count_of(other)
     }
+
+    invariant if (old self).is_balanced(layout) { @is_balanced(layout) }
 
     @insert(orphan, now, layout)
   }
@@ -161,6 +216,10 @@ fn Page.remove_below(
   claim every other: Car {
     @copies(other) + orphans.count_of(other) + Int(result and other == car)
       == (old self).copies(other) + (old orphans).count_of(other)
+  }
+
+  claim if (old self).is_balanced(layout) {
+    @entries.is_balanced_but_one(layout, (old @entries).levels())
   }
 
   claim if not (old @box).holds(car) { remove_from_one never called }
@@ -199,6 +258,14 @@ fn remove_from_one(
       == (old pages).sum(page => page.copies(other)) + (old orphans).count_of(other)
   }
 
+  claim pages.size == (old pages).size
+  claim if result is some(at) {
+    pages == (old pages).with_item_at(at, pages[at])
+      and if (old pages)[at].is_balanced(layout) {
+        pages[at].entries.is_balanced_but_one(layout, (old pages)[at].entries.levels())
+      }
+  }
+
   for at in 0..pages.size {
     invariant pages == old pages and orphans == old orphans
 
@@ -210,6 +277,7 @@ fn remove_from_one(
 
 fn dissolve(edit pages: List<Page>, at: Size, edit orphans: List<Car>) {
   require at < pages.size
+  claim pages == (old pages).without(at)
   claim every car: Car {
     pages.sum(page => page.copies(car)) + orphans.count_of(car)
       == (old pages).sum(page => page.copies(car)) + (old orphans).count_of(car)
@@ -268,6 +336,8 @@ fn Entries.tight_box(self, time: Time) -> Bounds {
 
 // The number of levels. Every leaf is equally deep.
 pub fn Page.height(self) -> Size {
+  claim result == @entries.levels()
+
   if @entries is :branch([first, ..]) { first.height() + 1 } else { 1 }
 }
 

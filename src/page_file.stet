@@ -4,12 +4,16 @@
 //     header:  magic (8)  salt (4)  page size (4)  horizon (8)  height (1)  link to the root (60)
 //              checksum (4)
 //     page:    checksum (4)  count (4)  cars or links, and then zeros
+part proofs/page_file
+
 import io
 import ./areas { Query }
 import ./bounds { Bounds }
-import ./cars { Time }
+import ./cars { Car, Time }
 import ./layout { Layout, PageSize, car_bytes, link_bytes, page_header_bytes }
-import ./records { Damaged, Link, checksum }
+import ./records {
+  Damaged, Link, car_record, checksum, checksum_of, eight_bytes, four_bytes, link_record,
+}
 import ./tree { Page }
 
 const magic = "MOVCARS1"
@@ -21,15 +25,83 @@ pub data Header { salt: u32, layout: Layout, height: u8, root: Link }
 // The offset just past the last page.
 pub fn Header.end(self) -> Size { (Int(@root.page_number) + 1) * @layout.page_size }
 
+// ## The format, for proofs
+
+// True if the file begins with this header, and its pages are those of this tree.
+pub spec fn Header.has_tree(self, file: [u8], root: Page) -> Bool {
+  @record().is_prefix_of(file)
+    and root.entries.is_balanced(@layout, @height)
+    and has_page(file, @salt, @layout, @root, root)
+}
+
+spec fn Header.record(self) -> [u8] {
+  claim result.size == header_bytes
+
+  fields = magic.bytes
+    + four_bytes(@salt)
+    + four_bytes(@layout.page_size)
+    + eight_bytes(@layout.horizon)
+    + [@height]
+    + link_record(@root)
+  fields + four_bytes(checksum_of(0, 0, fields))
+}
+
+// True if the link leads to this page in the file, and so on for each page below it.
+spec fn has_page(file: [u8], salt: u32, layout: Layout, link: Link, page: Page) -> Bool {
+  offset = link.page_number * layout.page_size
+  if link.box != page.box or not (layout.page_size <= offset <= file.size - layout.page_size) {
+    return false
+  }
+
+  bytes = file[offset..offset + layout.page_size]
+  bytes.load_le32(0) == checksum_of(salt, offset, bytes[4..])
+    and bytes.load_le32(4) == page.entries.size()
+    and match page.entries {
+      :leaf(cars) => every at, car in cars { car_at(bytes, at) == car }
+      :branch(pages) => every at, child in pages {
+        link_at(bytes, at) is some(below) and has_page(file, salt, layout, below, child)
+      }
+    }
+}
+
+spec fn car_at(page: [u8], at: Int) -> Car? {
+  from = page_header_bytes + at * car_bytes
+  if 0 <= from <= page.size - car_bytes {
+    records.read_car(page[from..from + car_bytes])
+  } else {
+    none
+  }
+}
+
+spec fn link_at(page: [u8], at: Int) -> Link? {
+  from = page_header_bytes + at * link_bytes
+  if 0 <= from <= page.size - link_bytes {
+    records.read_link(page[from..from + link_bytes])
+  } else {
+    none
+  }
+}
+
+// ## Writing and reading
+
 pub fn encode(root: Page, layout: Layout, salt: u32) -> (Header, List<u8>) {
+  spec written = result.0
+  spec file = result.1
+  claim written.layout == layout and written.salt == salt and written.end() == file.size
+  claim if root.is_balanced(layout) { written.has_tree(file, root) }
+
   var out = List.filled(layout.page_size, u8(0))
   link = put_page(edit out, root, layout, salt)
   header = Header { salt, layout, height: u8(root.height()), root: link }
+  spec pages = out
   out[..header_bytes].copy_from(header.encode())
+  proof page_stays(pages, out, salt, layout, link, root)
   (header, out)
 }
 
 fn Header.encode(self) -> List<u8> {
+  claim result == @record()
+
   var out = copy magic.bytes
   out.put_le32(@salt)
   out.put_le32(u32(@layout.page_size))
@@ -41,6 +113,10 @@ fn Header.encode(self) -> List<u8> {
 }
 
 pub fn read_header(bytes: [u8]) -> Header? {
+  claim every header: Header {
+    if bytes == header.record() { result == header }
+  }
+
   if bytes.size != header_bytes or not bytes.starts_with(magic) { return none }
   if bytes.load_le32(85) != checksum(0, 0, bytes[..85]) { return none }
   Header {
@@ -55,12 +131,39 @@ pub fn read_header(bytes: [u8]) -> Header? {
 }
 
 fn put_page(edit out: List<u8>, page: Page, layout: Layout, salt: u32) -> Link {
+  proved require out.size >= layout.page_size and out.size % layout.page_size == 0
+  claim (old out).is_prefix_of(out) and out.size == (result.page_number + 1) * layout.page_size
+  claim has_page(out, salt, layout, result, page)
+
   var body = List<u8>()
+  spec var links = List<Link>()
   body.put_le32(u32(page.entries.size()))
   match page.entries {
-    :leaf(cars) => for car in cars { records.put_car(edit body, car) }
-    :branch(pages) => for child in pages {
-      records.put_link(edit body, put_page(edit out, child, layout, salt))
+    :leaf(cars) => for at, car in cars {
+      invariant body.size == 4 + at * car_bytes and body[..4] == four_bytes(cars.size)
+      invariant every done in 0..at {
+        appears_at(body, car_record(cars[done]), 4 + done * car_bytes)
+      }
+
+      records.put_car(edit body, car)
+    }
+    :branch(pages) => for at, child in pages {
+      invariant (old out).is_prefix_of(out) and out.size % layout.page_size == 0
+      invariant body.size == 4 + at * link_bytes
+        and body[..4] == four_bytes(pages.size)
+        and links.size == at
+      invariant every done in 0..at {
+        appears_at(body, link_record(links[done]), 4 + done * link_bytes)
+      }
+
+      invariant every done in 0..at { has_page(out, salt, layout, links[done], pages[done]) }
+
+      spec earlier = out
+      below = put_page(edit out, child, layout, salt)
+      proof pages_stay(earlier, out, salt, layout, links, pages[..at])
+
+      records.put_link(edit body, below)
+      spec links = links + [below]
     }
   }
 
@@ -68,9 +171,12 @@ fn put_page(edit out: List<u8>, page: Page, layout: Layout, salt: u32) -> Link {
     Size.of(layout.page_size - 4 - body.size) else panic("a page is split before it's too large")
   body.grow_by(padding, 0)
   offset = out.size
+  spec children = out
   out.put_le32(checksum(salt, offset, body))
   out.extend(body)
-  Link { page_number: u32(offset / layout.page_size), box: page.box }
+  link = Link { page_number: u32(offset / layout.page_size), box: page.box }
+  proof page_is_added(children, out, salt, layout, link, page, body, links)
+  link
 }
 
 // Reads the whole tree, or with a query, the root and just the pages whose boxes may reach its

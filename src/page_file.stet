@@ -7,7 +7,7 @@
 part proofs/page_file
 
 import io
-import ./areas { Query }
+import ./areas { Query, is_expected }
 import ./bounds { Bounds }
 import ./cars { Car, Time }
 import ./layout { Layout, PageSize, car_bytes, link_bytes, page_header_bytes }
@@ -80,6 +80,17 @@ spec fn link_at(page: [u8], at: Int) -> Link? {
   } else {
     none
   }
+}
+
+// True if `part` has the same cars as `page`, or with a query, the same ones that it expects.
+pub spec fn stands_for(part: Page, page: Page, query: Query?) -> Bool {
+  every car: Car {
+    if is_wanted(query, car) { part.copies(car) == page.copies(car) }
+  }
+}
+
+spec fn is_wanted(query: Query?, car: Car) -> Bool {
+  if query is some(asked) { is_expected(asked, car) } else { true }
 }
 
 // ## Writing and reading
@@ -184,11 +195,38 @@ fn put_page(edit out: List<u8>, page: Page, layout: Layout, salt: u32) -> Link {
 pub fn Header.read_tree(self, file: io.File, query: Query? = none) -> Page {
   claim if succeeds and query is none { result.is_balanced(@layout) }
 
+  // A file that's as it was written is never refused, and no page is skipped that's needed.
+  claim never uses files except [files.read]
+  claim every contents: List<u8>, root: Page {
+    if io.holds(file.name, contents) and @has_tree(contents, root) {
+      fails io.Error or (succeeds and stands_for(result, root, query))
+    }
+  }
+
   @read_page(file, @root, @height, query)
+}
+
+// True if the file has held `contents` so far, and in those the link leads to this page.
+spec fn Header.finds(
+  self,
+  file: io.File,
+  contents: [u8],
+  link: Link,
+  height: Int,
+  page: Page,
+) -> Bool {
+  io.holds(file.name, contents)
+    and has_page(contents, @salt, @layout, link, page)
+    and page.entries.is_balanced(@layout, height)
 }
 
 fn Header.read_page(self, file: io.File, link: Link, height: Int, query: Query?) -> Page {
   claim if succeeds and query is none { result.entries.is_balanced(@layout, max(height, 1)) }
+  claim every contents: List<u8>, page: Page {
+    if @finds(file, contents, link, height, page) {
+      fails io.Error or (succeeds and stands_for(result, page, query))
+    }
+  }
 
   offset = Int(link.page_number) * @layout.page_size
   bytes = file.read_exact(offset, @layout.page_size) else fail Damaged { offset }
@@ -198,16 +236,41 @@ fn Header.read_page(self, file: io.File, link: Link, height: Int, query: Query?)
   time = link.box.time
   if height <= 1 {
     cars = read_entries(bytes, car_bytes, records.read_car) else fail Damaged { offset }
-    page = Page.of(:leaf(cars), time)
-    if page.box != link.box { fail Damaged { offset } }
-    return page
+    prove every contents: List<u8>, page: Page {
+      if @finds(file, contents, link, height, page) { page.entries == :leaf(cars) }
+    }
+
+    leaf = Page.of(:leaf(cars), time)
+    if leaf.box != link.box { fail Damaged { offset } }
+    return leaf
   }
 
   links = read_entries(bytes, link_bytes, records.read_link) else fail Damaged { offset }
+  prove every contents: List<u8>, page: Page {
+    if @finds(file, contents, link, height, page) {
+      page.entries is :branch(children)
+        and children.size == links.size
+        and every at in 0..links.size {
+          has_page(contents, @salt, @layout, links[at], children[at])
+            and links[at].box == children[at].box
+        }
+    }
+  }
+
   var box = Bounds.empty(time), pages = List<Page>()
   for at, child in links {
     invariant if query is none {
       pages.size == at and every page in pages { page.entries.is_balanced(@layout, height - 1) }
+    }
+
+    invariant every contents: List<u8>, page: Page {
+      if @finds(file, contents, link, height, page) and page.entries is :branch(children) {
+        box == bounds.union_at(page.entries.boxes(time)[..at], time) and every car: Car {
+          if is_wanted(query, car) {
+            pages.sum(done => done.copies(car)) == children[..at].sum(done => done.copies(car))
+          }
+        }
+      }
     }
 
     box = box.union(child.box.at(time))
@@ -219,16 +282,33 @@ fn Header.read_page(self, file: io.File, link: Link, height: Int, query: Query?)
   Page.of(:branch(pages), time)
 }
 
+spec fn entry_at(page: [u8], at: Int, entry_bytes: Int) -> [u8] {
+  from = page_header_bytes + at * entry_bytes
+  if 0 <= from <= from + entry_bytes <= page.size { page[from..from + entry_bytes] } else { [] }
+}
+
 fn read_entries<T: Owned>(page: [u8], entry_bytes: Size, read_entry: fn([u8]) -> T?) -> List<T>? {
-  proved require entry_bytes > 0
+  proved require entry_bytes > 0 and page.size >= page_header_bytes
+  spec stated = Int(page.load_le32(4))
+  claim if result is some(entries) {
+    entries.size == stated
+      and every at in 0..stated { read_entry(entry_at(page, at, entry_bytes)) == entries[at] }
+  } else {
+    page.size < page_header_bytes + stated * entry_bytes
+      or any at in 0..stated { read_entry(entry_at(page, at, entry_bytes)) is none }
+  }
+
   claim if result is some(entries) { page_header_bytes + entries.size * entry_bytes <= page.size }
 
   count = Int(page.load_le32(4))
   used = try page.slice(page_header_bytes, page_header_bytes + count * entry_bytes)
   var entries = List<T>()
-  for entry in used.chunks(entry_bytes) {
-    invariant entries.size + _rest.remaining().size == count
+  for next in 0..count {
+    invariant entries.size == next
+    invariant every at in 0..next { read_entry(entry_at(page, at, entry_bytes)) == entries[at] }
 
+    entry = used[next * entry_bytes..(next + 1) * entry_bytes]
+    prove entry == entry_at(page, next, entry_bytes)
     entries.push(try read_entry(entry))
   }
 

@@ -34,7 +34,7 @@ pub spec fn Header.has_tree(self, file: [u8], root: Page) -> Bool {
     and has_page(file, @salt, @layout, @root, root)
 }
 
-spec fn Header.record(self) -> [u8] {
+pub spec fn Header.record(self) -> [u8] {
   claim result.size == header_bytes
 
   fields = magic.bytes

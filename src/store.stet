@@ -2,12 +2,13 @@
 // replaces both at once. Bytes in the file are never overwritten.
 import io
 import ./areas { Query }
-import ./cars { Car }
-import ./index { Change, Index, Outcome }
+import ./cars { Car, CarId }
+import ./index { Change, Index, Outcome, same_cars }
 import ./journal
 import ./layout { Layout }
 import ./page_file { Header }
 import ./records { Damaged }
+import ./stored { Stored, has_journal, is_whole_file_of }
 
 // A journal is folded into the pages once it's a quarter of their size, or this if that's more.
 const min_journal_limit = 64 * 1024
@@ -152,11 +153,24 @@ fn snapshot(folder: Path) -> (io.File, Header, journal.Contents) {
 
 // Folds the journal into the pages now.
 pub fn checkpoint(folder: Path) {
+  // The new file has the entry that the old one had, for every car.
+  claim write_pages.calls.size <= 1
+  claim before write_pages(_, index) {
+    every stored: Stored, id: CarId {
+      if is_in(index_path(folder).display(), stored) { index.latest.get(id) == stored.entry(id) }
+    }
+  }
+
   _lock = lock(folder, shared: false)
   file = io.open(index_path(folder))
   var loaded = load_pages(file)
   _ = loaded.catch_up(file)
   _ = write_pages(folder, loaded.draft.index)
+}
+
+// True if the file is sound, and every read of it so far has found it as `stored` says.
+spec fn is_in(name: Str, stored: Stored) -> Bool {
+  io.holds(name, stored.bytes) and stored.is_sound()
 }
 
 fn index_path(folder: Path) -> Path { "{folder}/index" }
@@ -168,21 +182,27 @@ fn lock(folder: Path, shared: Bool) -> io.Lock {
 
 // Replaces the file by one with these pages and an empty journal.
 fn write_pages(folder: Path, index: Index) -> Header {
+  claim if succeeds {
+    any io.save(path, file, durable) returned _ {
+      path == index_path(folder) and durable and is_whole_file_of(file, result, index, [])
+    }
+  }
+
   salt = u32(Random.below(1 << 32))
   var (header, bytes) = page_file.encode(index.root, index.layout, salt)
+  proof page_file.tree_stays(header, bytes, journal.mark_record(salt, header.end()), index.root)
   bytes.extend(journal.mark(salt, header.end()))
   io.save(index_path(folder), bytes)
   header
 }
 
 fn read_header(file: io.File) -> Header {
+  claim every stored: Stored {
+    if succeeds and is_in(file.name, stored) { result == stored.header }
+  }
+
   bytes = file.read_exact(0, page_file.header_bytes) else fail Damaged { offset: 0 }
   page_file.read_header(bytes) else fail Damaged { offset: 0 }
-}
-
-// True if the file's journal has these batches after `from`, and at most a part of another.
-spec fn has_journal(file: [u8], header: Header, from: Int, batches: [List<Change>]) -> Bool {
-  0 <= from <= file.size and journal.has_batches(header.salt, from, file[from..], batches)
 }
 
 fn read_journal(file: io.File, header: Header, from: Size) -> journal.Contents {
@@ -200,9 +220,24 @@ fn read_journal(file: io.File, header: Header, from: Size) -> journal.Contents {
 }
 
 fn load_pages(file: io.File) -> Loaded {
+  claim never uses files except [files.read]
+  claim every stored: Stored {
+    if succeeds and is_in(file.name, stored) {
+      result.header == stored.header
+        and result.end == stored.header.end()
+        and result.draft.index.follows(stored.checkpoint, [])
+    }
+  }
+
   header = read_header(file)
   root = header.read_tree(file)
   index = Index.of(root, header.layout) else fail Damaged { offset: header.layout.page_size }
+  prove every stored: Stored {
+    if is_in(file.name, stored) { index.follows(stored.checkpoint, []) }
+  } by {
+    if is_in(file.name, stored) { same_cars(index, stored.checkpoint) }
+  }
+
   Loaded { draft: Draft { index }, header, end: header.end() }
 }
 

@@ -79,3 +79,11 @@ proof fn page_is_added(
     }
   }
 }
+
+// What's added to a file doesn't disturb its tree.
+pub proof fn tree_stays(header: Header, file: [u8], added: [u8], root: Page) {
+  require header.has_tree(file, root)
+  claim header.has_tree(file + added, root)
+
+  page_stays(file, file + added, header.salt, header.layout, header.root, root)
+}

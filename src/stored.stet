@@ -1,0 +1,71 @@
+// What the index's file means. This is only for proofs, and none of it is in the built program.
+import ./cars { Car, CarId }
+import ./index { Change, Index, entry_after }
+import ./journal
+import ./page_file { Header }
+
+// A file's bytes, with the index of its last checkpoint and the batches of changes since then.
+pub data Stored { bytes: List<u8>, header: Header, checkpoint: Index, batches: List<List<Change>> }
+
+pub spec fn Stored.is_sound(self) -> Bool { is_file_of(@bytes, @header, @checkpoint, @batches) }
+
+// The one entry that the file has for a car, if it has any.
+pub spec fn Stored.entry(self, id: CarId) -> Car? {
+  entry_after(journal.all_changes(@batches), id, @checkpoint.latest.get(id))
+}
+
+// True if the file has that index's pages, and then those batches, and at most a part of another.
+pub spec fn is_file_of(
+  file: [u8],
+  header: Header,
+  checkpoint: Index,
+  batches: [List<Change>],
+) -> Bool {
+  header.has_tree(file, checkpoint.root) and has_journal(file, header, header.end(), batches)
+}
+
+// True if the file's journal has these batches after `from`, and at most a part of another.
+pub spec fn has_journal(file: [u8], header: Header, from: Int, batches: [List<Change>]) -> Bool {
+  0 <= from <= file.size and journal.has_batches(header.salt, from, file[from..], batches)
+}
+
+// True if the file is sound, and ends with the mark after its last batch.
+pub spec fn is_whole_file_of(
+  file: [u8],
+  header: Header,
+  checkpoint: Index,
+  batches: [List<Change>],
+) -> Bool {
+  header.has_tree(file, checkpoint.root)
+    and journal.are_batches(batches)
+    and header.end() <= file.size
+    and file[header.end()..] == journal.whole_journal(header.salt, header.end(), batches)
+}
+
+// A kill may stop a commit after any number of bytes. The file is then sound, and has every earlier
+// change, and all of that commit's or none. If the commit isn't stopped, the file is whole again.
+pub proof fn survives_a_kill(
+  file: [u8],
+  header: Header,
+  checkpoint: Index,
+  batches: [List<Change>],
+  changes: List<Change>,
+  size: Int,
+) {
+  require is_whole_file_of(file, header, checkpoint, batches), journal.is_batch(changes)
+
+  spec added = journal.commit_records(header.salt, file.size, changes)
+  claim is_whole_file_of(file + added, header, checkpoint, batches + [changes])
+  claim if 0 <= size <= added.size {
+    kept = if size < added.size - journal.mark_bytes { batches } else { batches + [changes] }
+    is_file_of(file + added[..size], header, checkpoint, kept)
+  }
+
+  journal.commit_is_atomic(header.salt, header.end(), batches, changes, size)
+  page_file.tree_stays(header, file, added, checkpoint.root)
+  prove (file + added)[header.end()..] == file[header.end()..] + added
+  if 0 <= size <= added.size {
+    page_file.tree_stays(header, file, added[..size], checkpoint.root)
+    prove (file + added[..size])[header.end()..] == file[header.end()..] + added[..size]
+  }
+}

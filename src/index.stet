@@ -102,12 +102,15 @@ pub fn Index.apply(edit self, change: Change) -> Outcome {
   :ok
 }
 
-// True if `found` has each of the index's cars that the query expects, once and by id, and no
-// other.
-pub spec fn Index.is_answer(self, query: Query, found: [Car]) -> Bool {
-  is_by_id(found) and every car: Car {
+// True if `found` has each of the index's cars that the query expects, once, and no other.
+pub spec fn Index.finds(self, query: Query, found: [Car]) -> Bool {
+  every car: Car {
     found.count_of(car) == Int(@latest.get(car.id) == car and is_expected(query, car))
   }
+}
+
+pub spec fn Index.is_answer(self, query: Query, found: [Car]) -> Bool {
+  @finds(query, found) and is_by_id(found)
 }
 
 pub spec fn is_by_id(cars: [Car]) -> Bool {

@@ -1,9 +1,9 @@
 // An index in a folder. Its one file has the tree's pages and then the journal, so a checkpoint
 // replaces both at once. Bytes in the file are never overwritten.
 import io
-import ./areas { Query }
+import ./areas { Query, is_expected }
 import ./cars { Car, CarId }
-import ./index { Change, Index, Outcome, same_cars }
+import ./index { Change, Index, Outcome, entry_after, is_by_id, same_cars }
 import ./journal
 import ./layout { Layout }
 import ./page_file { Header }
@@ -106,17 +106,56 @@ pub fn Store.take_turn(edit self, work: fn(edit Draft)) {
 pub fn search(folder: Path, query: Query) -> List<Car> {
   claim never uses files except [files.read, lock]
 
+  // It finds what a check of every car in the file would, each once and by id.
+  claim every stored: Stored {
+    if succeeds and is_in(index_path(folder).display(), stored) {
+      is_by_id(result) and every car: Car {
+        result.count_of(car) == Int(stored.entry(car.id) == car and is_expected(query, car))
+      }
+    }
+  }
+
   (file, header, contents) = snapshot(folder)
   var in_pages = List<Car>()
   header.read_tree(file, query).search(query, edit in_pages)
+  prove every stored: Stored {
+    if is_in(file.name, stored) { stored.checkpoint.finds(query, in_pages) }
+  }
 
-  // The journal is newer than the pages, and has only changes that were accepted.
+  merge(in_pages, contents.changes, query)
+}
+
+// Brings the cars that a query found in the pages up to date. The journal is newer than the pages,
+// and has only changes that were accepted.
+fn merge(in_pages: [Car], changes: [Change], query: Query) -> List<Car> {
+  claim is_by_id(result)
+  claim every pages: Index, car: Car {
+    if pages.finds(query, in_pages) {
+      result.count_of(car) == Int(
+        entry_after(changes, car.id, pages.latest.get(car.id)) == car and is_expected(query, car)
+      )
+    }
+  }
+
   var found = Map.of(in_pages, car => (car.id, car))
-  for change in contents.changes {
+  for at, change in changes {
+    invariant every id, car in found { car.id == id }
+    invariant every pages: Index, car: Car {
+      if pages.finds(query, in_pages) {
+        (found.get(car.id) == car)
+          == (entry_after(changes[..at], car.id, pages.latest.get(car.id)) == car
+            and is_expected(query, car))
+      }
+    }
+
     match change {
       :report(car) if query.matches(car) => found[car.id] = car
       else => _ = found.swap_remove(change.car_id())
     }
+  }
+
+  prove every car: Car {
+    found.values().count_of(car) == Int(found.get(car.id) == car)
   }
 
   found.values().sorted_by(car => car.id)
@@ -144,6 +183,13 @@ pub fn check(folder: Path) -> Summary {
 // The index as it is between two turns. The open file's pages never change, so they can be read
 // later, without holding anyone up.
 fn snapshot(folder: Path) -> (io.File, Header, journal.Contents) {
+  claim if succeeds { result.0.name == index_path(folder).display() }
+  claim every stored: Stored {
+    if succeeds and is_in(result.0.name, stored) {
+      result.1 == stored.header and result.2.changes == journal.all_changes(stored.batches)
+    }
+  }
+
   _lock = lock(folder, shared: true)
   file = io.open(index_path(folder))
   header = read_header(file)

@@ -1,5 +1,5 @@
 // An index in a folder. Its one file has the tree's pages and then the journal, so a checkpoint
-// replaces both at once. Bytes in the file are never overwritten.
+// replaces both at once. The pages and the batches in a file never change.
 import io
 import ./areas { Query, is_expected }
 import ./cars { Car, CarId }
@@ -57,7 +57,12 @@ pub fn Draft.search(self, query: Query) -> List<Car> {
 }
 
 // The index in memory, which matches the file as far as the mark at `end`.
-type Loaded { draft: Draft, header: Header, end: Size }
+type Loaded {
+  draft: Draft,
+  header: Header,
+  end: Size,
+  is_mark_synced: Bool = false,  // whether this process has seen that mark's sync succeed
+}
 
 // One process's use of an index. It keeps the tree in memory from one turn to the next.
 pub type Store { folder: Path, loaded: Loaded? = none, bookmark: io.Bookmark? = none }
@@ -86,6 +91,7 @@ pub fn Store.take_turn(edit self, work: fn(edit Draft)) {
     known else load_pages(log.file)
   }
 
+  if log.change is not :same { loaded.is_mark_synced = false }
   is_clean = loaded.catch_up(log.file)
 
   // What a crash left at the end may read well and yet not be on the disk, so don't build on it.
@@ -96,6 +102,10 @@ pub fn Store.take_turn(edit self, work: fn(edit Draft)) {
   }
 
   work(edit loaded.draft)
+  if not loaded.is_mark_synced and not loaded.draft.unsaved.is_empty() {
+    loaded.rewrite_mark(edit log)
+  }
+
   loaded.commit(edit log)
   @bookmark = log.into_bookmark()
   @loaded = loaded
@@ -322,6 +332,19 @@ fn Loaded.is_journal_long(self) -> Bool {
   @end - @header.end() > max(@header.end() / 4, min_journal_limit)
 }
 
+// If a mark's sync failed and its writer couldn't cut it off, it still reads well. But a power cut
+// would lose its block, with whatever is added there later, unless the file is first cut back.
+fn Loaded.rewrite_mark(self, edit log: io.Appender) {
+  claim every found: List<u8> {
+    if succeeds and (old log.added).is_empty() and @end <= found.size == old log.size {
+      log.contents(found) == found[..@end] + journal.mark_record(@header.salt, @end)
+    }
+  }
+
+  log.cut_to(@end)
+  log.add(journal.mark(@header.salt, @end))
+}
+
 fn Loaded.commit(edit self, edit log: io.Appender) {
   // The file gains the turn's changes as one batch, and then its mark, and nothing is left
   // unsynced.
@@ -349,5 +372,6 @@ fn Loaded.commit(edit self, edit log: io.Appender) {
   @end = log.size
   log.add(journal.mark(@header.salt, @end))
   log.sync()
+  @is_mark_synced = true
   @draft.unsaved.clear()
 }

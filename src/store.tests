@@ -76,6 +76,31 @@ test "a turn that can't be saved leaves no trace, even in its own process" {
   store.take_turn((edit draft) => expect draft.search(everywhere) == [parked(1, 10)])
 }
 
+test "an ok survives a power cut, though another process had failed and couldn't tidy up" {
+  create("db", small_pages)
+  var first = Store.new("db"), second = Store.new("db")
+  first.save(List.filled(105, Change.report(parked(1, 10))))
+  second.save([:report(parked(2, 0))])
+  first.save([])
+
+  // The failing turn's mark runs into a new block, which is lost if that mark's sync fails.
+  changes = [Change.report(parked(1, 20))]
+  mark_at = io.read("db/index").size + journal.batch(0, 0, changes).size
+  expect mark_at < 4096 < mark_at + journal.mark_bytes
+
+  // The disk fails twice in a row, as when a sync fails and its bytes can't be cut off.
+  Fs.failing_changes = [each(0..10), 0]
+  first.save(changes) catch io.Error(_) {}
+  Fs.failing_changes = []
+
+  // The next writer is new, or has been running, and may have a turn with no change first.
+  if each(false, true) { second = Store.new("db") }
+  if each(false, true) { second.save([]) }
+  second.save([:report(parked(3, 0))])
+  Disk.restart(each(0..3))
+  expect [10, 20].any(x => stored_cars() == [parked(1, x), parked(2, 0), parked(3, 0)])
+}
+
 test "work goes on after a write that was cut short at any byte" {
   create("db", small_pages)
   var store = Store.new("db")

@@ -12,6 +12,20 @@ import ./session
 import ./store { Store }
 import ./traffic
 
+// The index's file only changes in the ways that are proved, and `init` makes its folder.
+claim never uses files except [
+  files.read,
+  io.lock,
+  io.make_folders,
+  io.sync_parent,
+  io.open_appender,
+  io.write_stdout,
+  store.write_pages,
+  store.Loaded.rewrite_mark,
+  store.Loaded.commit,
+  io.Appender.into_bookmark,
+]
+
 // Keeps an index of moving cars, and says where they're expected to be.
 type Command =
   // make an empty index in a folder

@@ -101,6 +101,40 @@ test "an ok survives a power cut, though another process had failed and couldn't
   expect [10, 20].any(x => stored_cars() == [parked(1, x), parked(2, 0), parked(3, 0)])
 }
 
+test "through many faults and power cuts, a turn counts whole or not at all, and no ok is lost" (
+  seed: u32,
+) {
+  create("db", small_pages)
+  Fs.garbles_torn_writes = true
+  Fs.shows_freed_blocks = true
+  var rng = random.new(seed), stores = [Store.new("db"), Store.new("db")], saved = List<Int>()
+  for turn in 0..40 {
+    Fs.failing_changes =
+      List.filled_by(rng.below(3), fault => rng.below(if fault == 0 { 9 } else { 2 }))
+    if rng.chance(0.15) {
+      checkpoint("db") catch io.Error(_) {}
+    } else {
+      {
+        stores[rng.below(2)].save([:report(parked(turn, 0)), :report(parked(100 + turn, 0))])
+        saved.push(turn)
+      } catch io.Error(_) {}
+    }
+
+    Fs.failing_changes = []
+    Fs.lose_added_bytes()
+    if rng.chance(0.2) {
+      stores = [Store.new("db"), Store.new("db")]
+      Disk.restart(rng.below(100))
+    }
+
+    ids = search("db", everywhere).map(car => car.id)
+    expect saved.all(id => ids.has(id)) and check("db").cars == ids.size
+    for id in 0..=turn { expect ids.has(id) == ids.has(100 + id) }
+  }
+
+  expect saved.size >= 3
+}
+
 test "work goes on after a write that was cut short at any byte" {
   create("db", small_pages)
   var store = Store.new("db")
@@ -190,6 +224,20 @@ test "a file that ends before its pages do is refused" {
   io.save("db/index", io.read("db/index")[..size])
   expect search("db", everywhere) fails Damaged { .. }
   expect_refused()
+}
+
+test "a batch that's left on the disk from before a checkpoint doesn't count" {
+  create("db", small_pages)
+  var store = Store.new("db")
+  store.save([:report(parked(1, 10))])
+  earlier = io.read("db/index")
+  store.save([:remove(1)])
+  checkpoint("db")
+
+  // After a power cut, the end of a file may show what an older file had at the same place.
+  file = io.read("db/index")
+  io.save("db/index", concat([file, earlier[file.size..]]))
+  expect search("db", everywhere).is_empty() and stored_cars().is_empty()
 }
 
 // This was saved by the first version. It has two levels of pages, and both kinds of change.

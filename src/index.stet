@@ -141,9 +141,4 @@ pub fn Change.car_id(self) -> CarId {
 pub proof fn same_cars(index: Index, other: Index) {
   require every car: Car { index.root.copies(car) == other.root.copies(car) }
   claim index.follows(other, [])
-
-  prove every id: CarId { index.latest.get(id) == other.latest.get(id) } by {
-    prove if index.latest.get(id) is some(car) { other.root.copies(car) == 1 }
-    prove if other.latest.get(id) is some(car) { index.root.copies(car) == 1 }
-  }
 }

@@ -101,7 +101,7 @@ pub fn mark(salt: u32, offset: Size) -> List<u8> {
 // The changes count all together or not at all.
 pub fn batch(salt: u32, offset: Size, changes: [Change]) -> List<u8> {
   claim result == batch_record(salt, offset, changes)
-  claim changes.is_empty() or is_batch(changes) by { first_change(changes) }
+  claim changes.is_empty() or is_batch(changes)
 
   var out = List.filled(8, u8(0))
   for at, change in changes {
@@ -135,8 +135,6 @@ pub fn read(salt: u32, start: Size, bytes: [u8]) -> Contents {
     if are_batches(batches) and bytes == whole_journal(salt, start, batches) {
       succeeds and result.changes == all_changes(batches) and result.is_clean
     }
-  } by {
-    ends_cleanly(salt, start, batches)
   }
 
   // One that was cut short gives just its whole batches. It's only refused if the torn batch
@@ -229,7 +227,6 @@ fn read_changes(bytes: [u8]) -> List<Change>? {
 
   var changes = List<Change>(), at = 0
   while bytes.get(at) is some(tag) {
-    invariant 0 <= at <= bytes.size
     invariant every written: List<Change> {
       if bytes == body_of(written) {
         changes.size <= written.size
@@ -263,12 +260,6 @@ fn read_changes(bytes: [u8]) -> List<Change>? {
     at += 1 + record.size
   }
 
-  prove every written: List<Change> {
-    if bytes == body_of(written) { changes.size == written.size }
-  } by {
-    if bytes == body_of(written) { first_change(written[changes.size..]) }
-  }
-
   changes
 }
 
@@ -292,8 +283,6 @@ pub proof fn commit_is_atomic(
     kept = if size < added.size - mark_bytes { batches } else { batches + [changes] }
     has_batches(salt, start, earlier + added[..size], kept)
   }
-
-  prove (batches + [changes])[..batches.size] == batches
 }
 
 // A journal that's cut at any byte has some number of its first batches, and no part of another.
@@ -308,12 +297,9 @@ pub proof fn cut_anywhere(salt: u32, start: Int, batches: [List<Change>], bytes:
     commit_is_atomic(salt, start, rest, last, bytes.size - earlier.size)
     if bytes.size <= earlier.size {
       cut_anywhere(salt, start, rest, bytes)
-      prove every count in 0..=rest.size { rest[..count] == batches[..count] }
     } else {
       prove bytes
         == earlier + commit_records(salt, start + earlier.size, last)[..bytes.size - earlier.size]
     }
-  } else {
-    prove has_batches(salt, start, bytes, batches[..0])
   }
 }

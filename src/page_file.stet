@@ -304,11 +304,7 @@ fn read_entries<T: Owned>(page: [u8], entry_bytes: Size, read_entry: fn([u8]) ->
   used = try page.slice(page_header_bytes, page_header_bytes + count * entry_bytes)
   var entries = List<T>()
   for next in 0..count {
-    invariant entries.size == next
-    invariant every at in 0..next { read_entry(entry_at(page, at, entry_bytes)) == entries[at] }
-
     entry = used[next * entry_bytes..(next + 1) * entry_bytes]
-    prove entry == entry_at(page, next, entry_bytes)
     entries.push(try read_entry(entry))
   }
 

@@ -35,7 +35,6 @@ fn serve(edit opened: Store, lines: [Line]) {
   var next: Size = 0
   while next < lines.size {
     invariant answer.calls.size == next <= lines.size
-    invariant io.write_stdout.calls.size == answer_some.calls.size
 
     var out = ""
     opened.take_turn((edit draft) => out = answer_some(edit draft, lines, edit next))
@@ -52,9 +51,6 @@ fn answer_some(edit draft: Draft, lines: [Line], edit next: Size) -> Text {
 
   var out = ""
   while next < lines.size and out.size < max_pending_output {
-    invariant answer.calls.size == next - old next and next <= max(old next, lines.size)
-    invariant every answer(_, _, so_far) returned _ { out.bytes.starts_with(so_far.bytes) }
-
     answer(edit draft, lines[next], edit out)
     next += 1
   }

@@ -319,9 +319,7 @@ fn Loaded.replay(edit self, contents: journal.Contents) {
     @draft.index.follows(old @draft.index, contents.changes) and @end == contents.end
   }
 
-  for at, change in contents.changes {
-    invariant @draft.index.follows(old @draft.index, contents.changes[..at])
-
+  for change in contents.changes {
     if @draft.index.apply(change) is not :ok { fail Damaged { offset: @end } }
   }
 

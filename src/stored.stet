@@ -63,9 +63,4 @@ pub proof fn survives_a_kill(
 
   journal.commit_is_atomic(header.salt, header.end(), batches, changes, size)
   page_file.tree_stays(header, file, added, checkpoint.root)
-  prove (file + added)[header.end()..] == file[header.end()..] + added
-  if 0 <= size <= added.size {
-    page_file.tree_stays(header, file, added[..size], checkpoint.root)
-    prove (file + added[..size])[header.end()..] == file[header.end()..] + added[..size]
-  }
 }

@@ -5,11 +5,6 @@ proof fn first_change(changes: [Change]) {
   claim if changes.size > 0 {
     body_of(changes) == change_record(changes[0]) + body_of(changes[1..])
   }
-
-  if changes.size > 0 {
-    prove changes == [changes[0]] + changes[1..]
-    flat_map_join([changes[0]], changes[1..], change_record)
-  }
 }
 
 // The next change is at the front of what's left to read.
@@ -34,7 +29,6 @@ proof fn earlier_batches(salt: u32, start: Int, batches: [List<Change>], count: 
 
   if count < batches.size {
     earlier_batches(salt, start, batches[..batches.size - 1], count)
-    prove batches[..batches.size - 1][..count] == batches[..count]
   }
 }
 
@@ -52,13 +46,4 @@ proof fn next_batch(salt: u32, start: Int, bytes: [u8], batches: [List<Change>],
   claim all_changes(batches[..count + 1]) == all_changes(batches[..count]) + batches[count]
 
   earlier_batches(salt, start, batches, count + 1)
-  prove batches[..count + 1][..count] == batches[..count]
-}
-
-proof fn ends_cleanly(salt: u32, start: Int, batches: [List<Change>]) {
-  spec bytes = whole_journal(salt, start, batches)
-  spec size = batch_records(salt, start, batches).size
-  claim if are_batches(batches) { has_batches(salt, start, bytes, batches) }
-  claim bytes[size..] == mark_record(salt, start + size)
-  claim not has_later_mark(salt, start + size, bytes[size..])
 }

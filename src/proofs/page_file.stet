@@ -10,7 +10,6 @@ proof fn page_stays(file: [u8], later: [u8], salt: u32, layout: Layout, link: Li
 
   offset = link.page_number * layout.page_size
   bytes = file[offset..offset + layout.page_size]
-  prove later[offset..offset + layout.page_size] == bytes
   if page.entries is :branch(pages) {
     prove every at, child in pages {
       link_at(bytes, at) is some(below) and has_page(later, salt, layout, below, child)

@@ -193,10 +193,10 @@ fn put_page(edit out: List<u8>, page: Page, layout: Layout, salt: u32) -> Link {
 // Reads the whole tree, or with a query, the root and just the pages whose boxes may reach its
 // area.
 pub fn Header.read_tree(self, file: io.File, query: Query? = none) -> Page {
+  claim never uses files except [files.read]
   claim if succeeds and query is none { result.is_balanced(@layout) }
 
   // A file that's as it was written is never refused, and no page is skipped that's needed.
-  claim never uses files except [files.read]
   claim every contents: List<u8>, root: Page {
     if io.holds(file.name, contents) and @has_tree(contents, root) {
       fails io.Error or (succeeds and stands_for(result, root, query))

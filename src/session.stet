@@ -45,6 +45,7 @@ fn serve(edit opened: Store, lines: [Line]) {
 // Answers the lines from `next` on, until there's enough to print.
 fn answer_some(edit draft: Draft, lines: [Line], edit next: Size) -> Text {
   claim answer.calls.size == next - old next and next <= max(old next, lines.size)
+  claim if old next < lines.size { next > old next }
 
   // No answer is dropped from the text.
   claim every answer(_, _, out) returned _ { result.bytes.starts_with(out.bytes) }

@@ -211,6 +211,7 @@ fn snapshot(folder: Path) -> (io.File, Header, journal.Contents) {
 pub fn checkpoint(folder: Path) {
   // The new file has the entry that the old one had, for every car.
   claim write_pages.calls.size <= 1
+  claim if succeeds { write_pages returned _ }
   claim before write_pages(_, index) {
     every stored: Stored, id: CarId {
       if is_in(index_path(folder).display(), stored) { index.latest.get(id) == stored.entry(id) }

@@ -232,7 +232,14 @@ fn Page.remove_below(
     }
     :branch(pages) => {
       at = remove_from_one(edit pages, car, now, layout, edit orphans) else return false
+
+      // Dissolving a page only moves its cars. Saying so makes the proof much quicker.
+      spec (kept, earlier) = (pages, orphans)
       if pages[at].entries.is_nearly_empty(layout) { dissolve(edit pages, at, edit orphans) }
+      prove every other: Car {
+        pages.sum(page => page.entries.copies(other)) + orphans.count_of(other)
+          == kept.sum(page => page.copies(other)) + earlier.count_of(other)
+      }
     }
   }
 

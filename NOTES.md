@@ -27,7 +27,11 @@
 - If the end of the journal is lost or wiped, including its last mark, that can't be told from a
   write that a crash cut short. The whole batches before it count. If it doesn't stop at a mark,
   `check` says `unfinished`, and the next writer drops the rest.
-- A single query only notices damage in the pages that it reads. `check` reads them all.
+- A torn batch whose own bytes happen to spell a valid mark is reported as damage. That takes a
+  32-bit checksum to match by chance.
+- A single query only notices damage in the journal and in the pages that it reads. If the checksums
+  are good, it doesn't notice a car that's there twice or a change that should have been refused.
+  `check` notices all of these.
 - `run` skips blank lines. It answers a bad line with `error line N: …` and goes on. A line of over
   4,096 bytes is bad, and so is a last line with no newline, since it may have been cut short.
 - `run` exits with 0 even if some answers were `stale` or `missing`.

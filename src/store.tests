@@ -62,6 +62,29 @@ test "a long journal is folded into the pages, and another process follows" {
   expect stored_cars() == List.filled_by(19, i => parked(i + 1, 2081 + i))
 }
 
+// Runs `work` on a copy of the index, and puts the outcome in its place with the same inode and
+// times. A disk can do that: it reuses inodes, and its clock may tick just once a second.
+fn within_one_tick<E>(work: fn(Path) fails E) {
+  io.make_folders("copy")
+  io.save("copy/index", io.read("db/index"))
+  work("copy")
+  Fs.files["db/index"] = io.read("copy/index")
+}
+
+test "a running process notices a new file that has the old one's inode, size and times" {
+  create("db", small_pages)
+  var running = Store.new("db")
+  running.save([:report(parked(1, 10))])
+  within_one_tick(folder => {
+    checkpoint(folder)
+    var other = Store.new(folder)
+    other.save([:report(parked(2, 0))])
+  })
+
+  running.save([])
+  expect stored_cars() == [parked(1, 10), parked(2, 0)]
+}
+
 test "a turn that can't be saved leaves no trace, even in its own process" {
   create("db", small_pages)
   var store = Store.new("db")

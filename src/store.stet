@@ -80,6 +80,13 @@ pub fn Store.take_turn(edit self, work: fn(edit Draft)) {
   claim before Loaded.commit(_, _) { Loaded.catch_up returned true or write_pages returned _ }
   claim if fails { @loaded is none }
 
+  // The index in memory is only built on if it came from the pages that the file has now.
+  claim before Loaded.catch_up(loaded, file) {
+    every stored: Stored {
+      if is_in(file.name, stored) { loaded.header == stored.header }
+    }
+  }
+
   // These are only put back on success, so the turn after a failure reads the file afresh.
   (known, bookmark) = (@loaded.take(), @bookmark.take())
 

@@ -92,10 +92,11 @@ pub fn Store.take_turn(edit self, work: fn(edit Draft)) {
 
   _lock = lock(@folder, shared: false)
   var log = io.open_appender(index_path(@folder), bookmark)
-  var loaded = if log.change is :other {
-    load_pages(log.file)
-  } else {
-    known else load_pages(log.file)
+
+  // A new file can have an old one's inode, size and times, so its header's salt is compared too.
+  var loaded = match take known {
+    some(kept) if log.change is not :other and kept.header == read_header(log.file) => kept
+    else => load_pages(log.file)
   }
 
   if log.change is not :same { loaded.is_mark_synced = false }

@@ -124,6 +124,24 @@ test "an ok survives a power cut, though another process had failed and couldn't
   expect [10, 20].any(x => stored_cars() == [parked(1, x), parked(2, 0), parked(3, 0)])
 }
 
+test "a removal that's sent until it's answered stays done after a power cut" {
+  create("db", small_pages)
+  var store = Store.new("db")
+  store.save([:report(parked(1, 10))])
+
+  // The first try can leave its batch unsynced, and the second can fold that into a new file and
+  // fail to sync its name. The third is then told that the car is missing.
+  for _ in 0..2 {
+    Fs.failing_changes = [each(0..10), 0]
+    store.save([:remove(1)]) catch io.Error(_) {}
+  }
+
+  Fs.failing_changes = []
+  store.save([:remove(1)])
+  Disk.restart(each(0..3))
+  expect stored_cars().is_empty()
+}
+
 test "through many faults and power cuts, a turn counts whole or not at all, and no ok is lost" (
   seed: u32,
 ) {

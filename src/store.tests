@@ -176,6 +176,35 @@ test "through many faults and power cuts, a turn counts whole or not at all, and
   expect saved.size >= 3
 }
 
+// Every answer comes from the index as its turn left it, so this covers `stale`, `missing` and
+// `run`'s queries as well as `ok`.
+test "what a turn that succeeds has seen survives a power cut, whatever failed before it" (
+  seed: u32,
+) {
+  create("db", small_pages)
+  var rng = random.new(seed)
+  for now in 0..30 {
+    var store = Store.new("db"), seen = List<Car>()
+    for _ in 0..rng.below(4) {
+      Fs.failing_changes = [rng.below(8), 0]
+      if rng.chance(0.3) {
+        checkpoint("db") catch io.Error(_) {}
+      } else {
+        store.save([any_change(edit rng, 5, now)]) catch io.Error(_) {}
+      }
+    }
+
+    Fs.failing_changes = []
+    store.take_turn((edit draft) => {
+      if rng.chance(0.3) { _ = draft.apply(any_change(edit rng, 5, now)) }
+      seen = draft.search(everywhere)
+    })
+
+    Disk.restart(rng.below(100))
+    expect search("db", everywhere) == seen
+  }
+}
+
 test "work goes on after a write that was cut short at any byte" {
   create("db", small_pages)
   var store = Store.new("db")

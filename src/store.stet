@@ -69,8 +69,8 @@ pub type Store { folder: Path, loaded: Loaded? = none, bookmark: io.Bookmark? = 
 
 pub fn Store.new(folder: Path) -> Store { Store { folder } }
 
-// Runs `work` on the current index, while other processes wait. If this succeeds, its changes are
-// durable. If it fails or is killed, either all of them were saved or none was.
+// Runs `work` on the current index, while other processes wait. If this succeeds, its changes and
+// all that it saw are durable. If it fails or is killed, all of its changes were saved or none was.
 pub fn Store.take_turn(edit self, work: fn(edit Draft)) {
   // No change is left uncommitted, and none is added after a torn end.
   claim if succeeds {
@@ -96,7 +96,10 @@ pub fn Store.take_turn(edit self, work: fn(edit Draft)) {
   // A new file can have an old one's inode, size and times, so its header's salt is compared too.
   var loaded = match take known {
     some(kept) if log.change is not :other and kept.header == read_header(log.file) => kept
-    else => load_pages(log.file)
+    else => {
+      io.sync_parent(index_path(@folder))  // The file's checkpoint may have stopped short of this.
+      load_pages(log.file)
+    }
   }
 
   if log.change is not :same { loaded.is_mark_synced = false }

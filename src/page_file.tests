@@ -71,6 +71,35 @@ test "a branch with just one page is refused" {
   expect decode(encode(Page.of(:branch([leaf]), 0), small_pages, 7).1) fails Damaged { .. }
 }
 
+// A file with good checksums whose pages are empty leaves, or branches that list these pages.
+fn linked_file(pages: [List<u32>], height: u8) -> List<u8> {
+  var file = List.filled(small_pages.page_size, u8(0))
+  for numbers in pages {
+    var body = List<u8>()
+    body.put_le32(u32(numbers.size))
+    for page_number in numbers {
+      records.put_link(edit body, Link { page_number, box: Bounds.empty(0) })
+    }
+
+    body.grow_to(small_pages.page_size - 4, 0)
+    file.put_le32(checksum(7, file.size, body))
+    file.extend(body)
+  }
+
+  root = Link { page_number: u32(pages.size), box: Bounds.empty(0) }
+  file[..header_bytes].copy_from(Header { salt: 7, layout: small_pages, height, root }.encode())
+  file
+}
+
+test "a page that's linked to twice is refused, so a small file can't read as a huge tree" {
+  expect decode(linked_file([[], [], [1, 2], [], [], [4, 5], [3, 6]], 3)).height() == 3
+
+  pages: List<List<u32>> =
+    each([[], [1, 1, 1, 1], [2, 2, 2, 2]], [[], [], [1, 2], [], [2, 4], [3, 5]])
+
+  expect decode(linked_file(pages, 3)) fails Damaged { .. }
+}
+
 test "a query two minutes ahead reads a small part of the pages" {
   layout = Layout { page_size: 512, horizon: 120 }
   var index = Index.new(layout)

@@ -196,6 +196,9 @@ pub fn Header.read_tree(self, file: io.File, query: Query? = none) -> Page {
   claim never uses files except [files.read]
   claim if succeeds and query is none { result.is_balanced(@layout) }
 
+  // Whatever is in the file, this reads no more pages than it has.
+  claim io.File.read_exact.calls.size <= @root.page_number
+
   // A file that's as it was written is never refused, and no page is skipped that's needed.
   claim every contents: List<u8>, root: Page {
     if io.holds(file.name, contents) and @has_tree(contents, root) {

@@ -1,5 +1,5 @@
-// The tree as numbered pages of one size. Page 0 is the header, each other page comes before its
-// parent, and the root is last.
+// The tree as numbered pages of one size. Page 0 is the header. Each other page comes after all
+// that's below it, and before its next sibling and all that's below that. So the root is last.
 //
 //     header:  magic (8)  salt (4)  page size (4)  horizon (8)  height (1)  link to the root (60)
 //              checksum (4)
@@ -31,7 +31,7 @@ pub fn Header.end(self) -> Size { (Int(@root.page_number) + 1) * @layout.page_si
 pub spec fn Header.has_tree(self, file: [u8], root: Page) -> Bool {
   @record().is_prefix_of(file)
     and root.entries.is_balanced(@layout, @height)
-    and has_page(file, @salt, @layout, @root, root)
+    and has_page(file, @salt, @layout, 0, @root, root)
 }
 
 pub spec fn Header.record(self) -> [u8] {
@@ -46,20 +46,31 @@ pub spec fn Header.record(self) -> [u8] {
   fields + four_bytes(checksum_of(0, 0, fields))
 }
 
-// True if the link leads to this page in the file, and so on for each page below it.
-spec fn has_page(file: [u8], salt: u32, layout: Layout, link: Link, page: Page) -> Bool {
+// True if the link leads to this page in the file, and so on for each page below it. They're all
+// numbered in order, from above `after`.
+spec fn has_page(
+  file: [u8],
+  salt: u32,
+  layout: Layout,
+  after: Int,
+  link: Link,
+  page: Page,
+) -> Bool {
   offset = link.page_number * layout.page_size
   if link.box != page.box or not (layout.page_size <= offset <= file.size - layout.page_size) {
     return false
   }
 
   bytes = file[offset..offset + layout.page_size]
-  bytes.load_le32(0) == checksum_of(salt, offset, bytes[4..])
+  after < link.page_number
+    and bytes.load_le32(0) == checksum_of(salt, offset, bytes[4..])
     and bytes.load_le32(4) == page.entries.size()
     and match page.entries {
       :leaf(cars) => every at, car in cars { car_at(bytes, at) == car }
       :branch(pages) => every at, child in pages {
-        link_at(bytes, at) is some(below) and has_page(file, salt, layout, below, child)
+        link_at(bytes, at) is some(below)
+          and below.page_number < link.page_number
+          and has_page(file, salt, layout, number_before(bytes, at, after), below, child)
       }
     }
 }
@@ -80,6 +91,16 @@ spec fn link_at(page: [u8], at: Int) -> Link? {
   } else {
     none
   }
+}
+
+// The number of the page that a branch lists before this place, or `after` for its first.
+spec fn number_before(page: [u8], at: Int, after: Int) -> Int {
+  if at > 0 and link_at(page, at - 1) is some(link) { link.page_number } else { after }
+}
+
+// The same, for a branch that has these links.
+spec fn number_in(links: [Link], at: Int, after: Int) -> Int {
+  if 0 < at <= links.size { links[at - 1].page_number } else { after }
 }
 
 // True if `part` has the same cars as `page`, or with a query, the same ones that it expects.
@@ -106,7 +127,7 @@ pub fn encode(root: Page, layout: Layout, salt: u32) -> (Header, List<u8>) {
   header = Header { salt, layout, height: u8(root.height()), root: link }
   spec pages = out
   out[..header_bytes].copy_from(header.encode())
-  proof page_stays(pages, out, salt, layout, link, root)
+  proof page_stays(pages, out, salt, layout, 0, link, root)
   (header, out)
 }
 
@@ -144,7 +165,8 @@ pub fn read_header(bytes: [u8]) -> Header? {
 fn put_page(edit out: List<u8>, page: Page, layout: Layout, salt: u32) -> Link {
   proved require out.size >= layout.page_size and out.size % layout.page_size == 0
   claim (old out).is_prefix_of(out) and out.size == (result.page_number + 1) * layout.page_size
-  claim has_page(out, salt, layout, result, page)
+  spec after = (old out).size / layout.page_size - 1
+  claim has_page(out, salt, layout, after, result, page)
 
   var body = List<u8>()
   spec var links = List<Link>()
@@ -167,11 +189,16 @@ fn put_page(edit out: List<u8>, page: Page, layout: Layout, salt: u32) -> Link {
         appears_at(body, link_record(links[done]), 4 + done * link_bytes)
       }
 
-      invariant every done in 0..at { has_page(out, salt, layout, links[done], pages[done]) }
+      invariant out.size == (number_in(links, at, after) + 1) * layout.page_size
+      invariant after <= number_in(links, at, after)
+      invariant every done in 0..at { links[done].page_number <= number_in(links, at, after) }
+      invariant every done in 0..at {
+        has_page(out, salt, layout, number_in(links, done, after), links[done], pages[done])
+      }
 
       spec earlier = out
       below = put_page(edit out, child, layout, salt)
-      proof pages_stay(earlier, out, salt, layout, links, pages[..at])
+      proof pages_stay(earlier, out, salt, layout, after, links, pages[..at])
 
       records.put_link(edit body, below)
       spec links = links + [below]
@@ -186,7 +213,7 @@ fn put_page(edit out: List<u8>, page: Page, layout: Layout, salt: u32) -> Link {
   out.put_le32(checksum(salt, offset, body))
   out.extend(body)
   link = Link { page_number: u32(offset / layout.page_size), box: page.box }
-  proof page_is_added(children, out, salt, layout, link, page, body, links)
+  proof page_is_added(children, out, salt, layout, after, link, page, body, links)
   link
 }
 
@@ -206,7 +233,8 @@ pub fn Header.read_tree(self, file: io.File, query: Query? = none) -> Page {
     }
   }
 
-  @read_page(file, @root, @height, query)
+  if @root.page_number == 0 { fail Damaged { offset: 0 } }
+  @read_page(file, 0, @root, @height, query)
 }
 
 // True if the file has held `contents` so far, and in those the link leads to this page.
@@ -214,19 +242,30 @@ spec fn Header.finds(
   self,
   file: io.File,
   contents: [u8],
+  after: Int,
   link: Link,
   height: Int,
   page: Page,
 ) -> Bool {
   io.holds(file.name, contents)
-    and has_page(contents, @salt, @layout, link, page)
+    and has_page(contents, @salt, @layout, after, link, page)
     and page.entries.is_balanced(@layout, height)
 }
 
-fn Header.read_page(self, file: io.File, link: Link, height: Int, query: Query?) -> Page {
+// The pages below this one have to be numbered between `after` and it, so none is read twice.
+fn Header.read_page(
+  self,
+  file: io.File,
+  after: u32,
+  link: Link,
+  height: Int,
+  query: Query?,
+) -> Page {
+  proved require after < link.page_number
+  claim io.File.read_exact.calls.size <= link.page_number - after
   claim if succeeds and query is none { result.entries.is_balanced(@layout, max(height, 1)) }
   claim every contents: List<u8>, page: Page {
-    if @finds(file, contents, link, height, page) {
+    if @finds(file, contents, after, link, height, page) {
       fails io.Error or (succeeds and stands_for(result, page, query))
     }
   }
@@ -240,7 +279,7 @@ fn Header.read_page(self, file: io.File, link: Link, height: Int, query: Query?)
   if height <= 1 {
     cars = read_entries(bytes, car_bytes, records.read_car) else fail Damaged { offset }
     prove every contents: List<u8>, page: Page {
-      if @finds(file, contents, link, height, page) { page.entries == :leaf(cars) }
+      if @finds(file, contents, after, link, height, page) { page.entries == :leaf(cars) }
     }
 
     leaf = Page.of(:leaf(cars), time)
@@ -249,12 +288,18 @@ fn Header.read_page(self, file: io.File, link: Link, height: Int, query: Query?)
   }
 
   links = read_entries(bytes, link_bytes, records.read_link) else fail Damaged { offset }
+  prove every at in 0..links.size { link_at(bytes, at) == links[at] }
+  prove every at in 0..links.size {
+    number_before(bytes, at, after) == number_in(links, at, after)
+  }
+
   prove every contents: List<u8>, page: Page {
-    if @finds(file, contents, link, height, page) {
+    if @finds(file, contents, after, link, height, page) {
       page.entries is :branch(children)
         and children.size == links.size
         and every at in 0..links.size {
-          has_page(contents, @salt, @layout, links[at], children[at])
+          has_page(contents, @salt, @layout, number_in(links, at, after), links[at], children[at])
+            and links[at].page_number < link.page_number
             and links[at].box == children[at].box
         }
     }
@@ -262,12 +307,14 @@ fn Header.read_page(self, file: io.File, link: Link, height: Int, query: Query?)
 
   var box = Bounds.empty(time), pages = List<Page>()
   for at, child in links {
+    invariant after <= number_in(links, at, after) < link.page_number
+    invariant io.File.read_exact.calls.size <= 1 + number_in(links, at, after) - after
     invariant if query is none {
       pages.size == at and every page in pages { page.entries.is_balanced(@layout, height - 1) }
     }
 
     invariant every contents: List<u8>, page: Page {
-      if @finds(file, contents, link, height, page) and page.entries is :branch(children) {
+      if @finds(file, contents, after, link, height, page) and page.entries is :branch(children) {
         box == bounds.union_at(page.entries.boxes(time)[..at], time) and every car: Car {
           if is_wanted(query, car) {
             pages.sum(done => done.copies(car)) == children[..at].sum(done => done.copies(car))
@@ -276,9 +323,12 @@ fn Header.read_page(self, file: io.File, link: Link, height: Int, query: Query?)
       }
     }
 
+    previous = if at == 0 { after } else { links[at - 1].page_number }
+    if not (previous < child.page_number < link.page_number) { fail Damaged { offset } }
+
     box = box.union(child.box.at(time))
     if query is some(asked) and not child.box.may_match(asked) { continue }
-    pages.push(@read_page(file, child, height - 1, query))
+    pages.push(@read_page(file, previous, child, height - 1, query))
   }
 
   if links.size < 2 or box != link.box { fail Damaged { offset } }

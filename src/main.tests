@@ -69,6 +69,16 @@ test "numbers out of range and wrong folders are refused" with scenarios {
   })
 }
 
+test "a folder can be named in any of the usual ways" with scenarios {
+  scenarios.run(main, autostart: false, () => {
+    folder = each("db", "db/", "./db", "db/.", "db/./", ".")
+    expect run_command("init {folder}") == CommandResult {}
+    expect run_command("report {folder} 7 0 1 1 0 0") == printed("ok\n")
+    expect run_command("checkpoint {folder}") == CommandResult {}
+    expect run_command("near {folder} 0 0 0 9") == printed("found 1\n7 1 1\n")
+  })
+}
+
 test "an index keeps the options that it was made with" with scenarios {
   scenarios.run(main, autostart: false, () => {
     (options, layout) = each(

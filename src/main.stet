@@ -15,7 +15,8 @@ import ./traffic
 // The index's file only changes in the ways that are proved, and `init` makes its folder.
 claim never uses files except [
   files.read,
-  io.lock,
+  io.Folder.open_to_edit,
+  io.Folder.lock,
   io.make_folders,
   io.sync_parent,
   io.open_appender,

@@ -26,7 +26,7 @@ Problem is Shown {
 
 pub fn create(folder: Path, layout: Layout) {
   io.make_folders(folder)
-  _lock = io.lock("{folder}/")
+  _lock = lock_folder(folder, shared: false)
   if io.exists(index_path(folder)) {
     io.sync_parent(index_path(folder))  // The run that made it may have stopped just short of this.
     fail Problem.already_an_index
@@ -245,7 +245,12 @@ fn index_path(folder: Path) -> Path { "{folder}/index" }
 
 fn lock(folder: Path, shared: Bool) -> io.Lock {
   if not io.exists(index_path(folder)) { fail Problem.no_index }
-  io.lock("{folder}/", shared: shared)
+  lock_folder(folder, shared)
+}
+
+fn lock_folder(folder: Path, shared: Bool) -> io.Lock {
+  opened = if shared { io.Folder.open_to_read(folder) } else { io.Folder.open_to_edit(folder) }
+  opened.lock(shared: shared)
 }
 
 // Replaces the file by one with these pages and an empty journal.

@@ -176,3 +176,16 @@ test "a writer waits for a reader to finish" with scenarios {
     expect running.wait_for_exit(1s) == exit_code
   })
 }
+
+test "a writer doesn't bring back an index that was deleted while it waited" with scenarios {
+  with_fleet(:short_journal, () => {
+    holder = io.lock("db/")
+    running = start_command(Writer.move.arguments)
+    expect running.wait_for_exit(1s) is none
+    io.remove("db/index")
+
+    _ = take holder
+    expect running.wait_for_exit(1s) is not none
+    expect run_command("init db") == CommandResult {}
+  })
+}

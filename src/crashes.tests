@@ -189,3 +189,37 @@ test "a writer doesn't bring back an index that was deleted while it waited" wit
     expect run_command("init db") == CommandResult {}
   })
 }
+
+// What someone who holds the folder's lock may do to the file by hand.
+type ByHand = delete | restore | spoil
+
+// Runs a command after that, and returns its exit code, its output and what `check` then says.
+fn outcome_after(by_hand: ByHand, command: Str, starts_early: Bool) -> (Int?, Text, CommandResult) {
+  backup = read_file_bytes("db/index") else panic("init made it")
+  expect run_command("remove db 3").exit_code == 0
+
+  holder = io.lock("db/")
+  waiting = if starts_early { some(start_command(command, piped_input: "")) } else { none }
+  _ = tasks.sleep(1s)
+  match by_hand {
+    :delete => io.remove("db/index")
+    :restore => write_file("db/index", backup)
+    :spoil => write_file("db/index", "spoiled")
+  }
+
+  _ = take holder
+  running = waiting else start_command(command, piped_input: "")
+  outcome = (running.wait_for_exit(1s), running.stdout(), run_command("check db"))
+  write_file("db/index", backup)
+  outcome
+}
+
+test "a command that had to wait does just what one that started afterward would" with scenarios {
+  with_fleet(:short_journal, () => {
+    command =
+      each(Writer.move.arguments, "run db", "checkpoint db", "check db", "init db", list_all)
+    by_hand = each(ByHand.all)
+    waited = outcome_after(by_hand, command, starts_early: true)
+    expect waited.0 is not none and waited == outcome_after(by_hand, command, starts_early: false)
+  })
+}

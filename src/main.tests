@@ -64,7 +64,8 @@ test "numbers out of range and wrong folders are refused" with scenarios {
     }
 
     expect run_command("init db") == refused(2, "there's already an index here")
-    expect run_command(each("remove other 1", "near other 0 0 0 1"))
+    folder = each("other", ".", "db/index")
+    expect run_command(each("remove {folder} 1", "near {folder} 0 0 0 1"))
       == refused(2, "there's no index here (`init` makes one)")
   })
 }

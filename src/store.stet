@@ -243,9 +243,14 @@ spec fn is_in(name: Str, stored: Stored) -> Bool {
 
 fn index_path(folder: Path) -> Path { "{folder}/index" }
 
+// Waits for the folder's lock, and then makes sure that it has an index.
 fn lock(folder: Path, shared: Bool) -> io.Lock {
+  held = lock_folder(folder, shared) catch io.Error { reason: :missing | :not_folder, .. } {
+    fail Problem.no_index
+  }
+
   if not io.exists(index_path(folder)) { fail Problem.no_index }
-  lock_folder(folder, shared)
+  held
 }
 
 fn lock_folder(folder: Path, shared: Bool) -> io.Lock {

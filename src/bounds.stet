@@ -22,6 +22,9 @@ pub fn Bounds.empty(time: Time) -> Bounds { Bounds { time, x: empty_span, y: emp
 // The box of one car, which is a moving point.
 pub fn Bounds.of_car(car: Car, time: Time) -> Bounds {
   claim result.time == time and result.holds(car)
+  claim every other: Bounds {
+    if other.time == time and other.holds(car) { other.covers(result) }
+  }
 
   point = car.position_at(time)
   Bounds {
@@ -47,6 +50,8 @@ pub fn Bounds.at(self, time: Time) -> Bounds {
     if @holds(car) { result.holds(car) }
   }
 
+  claim result.x.keeps_pace_with(@x, time - @time) and result.y.keeps_pace_with(@y, time - @time)
+
   Bounds { time, x: @x.moved(@time, time), y: @y.moved(@time, time) }
 }
 
@@ -67,6 +72,19 @@ pub spec fn union_at(boxes: [Bounds], time: Time) -> Bounds {
 
   last = boxes.last() else return Bounds.empty(time)
   union_at(boxes[..boxes.size - 1], time).union(last.at(time))
+}
+
+// Any box that's around them all is around their union too, so there's no smaller one.
+pub proof fn union_is_smallest(boxes: [Bounds], other: Bounds) {
+  require every box in boxes { other.covers(box.at(other.time)) }
+  claim other.covers(union_at(boxes, other.time))
+
+  if not boxes.is_empty() { union_is_smallest(boxes[..boxes.size - 1], other) }
+}
+
+// True if no edge of `inner` is further out than this box's, or moves out faster.
+pub spec fn Bounds.covers(self, inner: Bounds) -> Bool {
+  @time == inner.time and @x.covers(inner.x) and @y.covers(inner.y)
 }
 
 // False only if the query can skip every car that the box holds.
@@ -95,6 +113,21 @@ pub proof fn stays_inside(bounds: Bounds, car: Car, time: Int) {
 
 pub spec fn Span.contains_after(self, elapsed: Int, position: Int) -> Bool {
   @low + @min_speed * elapsed <= position <= @high + @max_speed * elapsed
+}
+
+spec fn Span.covers(self, inner: Span) -> Bool {
+  @low <= inner.low
+    and inner.high <= @high
+    and @min_speed <= inner.min_speed
+    and inner.max_speed <= @max_speed
+}
+
+// True if the speeds are the same, and neither edge has moved out further than they could take it.
+pub spec fn Span.keeps_pace_with(self, earlier: Span, elapsed: Int) -> Bool {
+  (slowest, fastest) = (earlier.min_speed * elapsed, earlier.max_speed * elapsed)
+  (@min_speed, @max_speed) == (earlier.min_speed, earlier.max_speed)
+    and @low >= min(earlier.low + min(slowest, fastest), max_position)
+    and @high <= max(earlier.high + max(slowest, fastest), -max_position)
 }
 
 fn Span.holds(self, position: Position, speed: Speed) -> Bool {

@@ -76,6 +76,9 @@ pub fn Index.apply(edit self, change: Change) -> Outcome {
       and result == if (old @latest).has(id) { :ok } else { :missing }
   }
 
+  // A report tightens the tree as of its own time.
+  claim if result is :ok and change is :report(car) { @root.box.time == car.time }
+
   // No change to one car loses or moves another.
   claim every id: CarId {
     id == change.car_id() or @latest.get(id) == (old @latest).get(id)

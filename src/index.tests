@@ -47,6 +47,27 @@ test "a deep tree of the fastest, furthest cars survives jumps between the ends 
   }
 }
 
+// The time of each box from this page down to the car's leaf, or none if the car isn't below it.
+fn box_times(page: Page, car: Car) -> List<Int>? {
+  match page.entries {
+    :leaf(cars) => if cars.has(car) { [page.box.time] } else { none }
+    :branch(pages) => {
+      below = try pages.filter_map(child => box_times(child, car)).first()
+      [page.box.time] + below
+    }
+  }
+}
+
+test "a report tightens every box above its car, as of its own time" (seed: u32) {
+  var rng = random.new(seed), index = Index.new(small_pages)
+  for now in 0..200 {
+    change = any_change(edit rng, 80, now)
+    if index.apply(change) is :ok and change is :report(car) {
+      expect box_times(index.root, car) == List.filled(index.root.height(), car.time)
+    }
+  }
+}
+
 test "cars that are parked on one spot keep their own entries" {
   var index = Index.new(small_pages)
   for id in 0..60 {

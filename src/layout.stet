@@ -10,6 +10,19 @@ pub const page_header_bytes = 8
 pub const car_bytes = 32
 pub const link_bytes = 60
 
-pub fn Layout.cars_per_page(self) -> Size { (@page_size - page_header_bytes) / car_bytes }
+pub fn Layout.cars_per_page(self) -> Size {
+  claim @fills_a_page(result, car_bytes)
 
-pub fn Layout.links_per_page(self) -> Size { (@page_size - page_header_bytes) / link_bytes }
+  (@page_size - page_header_bytes) / car_bytes
+}
+
+pub fn Layout.links_per_page(self) -> Size {
+  claim @fills_a_page(result, link_bytes)
+
+  (@page_size - page_header_bytes) / link_bytes
+}
+
+// True if this many entries fit in a page, and one more wouldn't.
+pub spec fn Layout.fills_a_page(self, count: Int, entry_bytes: Int) -> Bool {
+  0 <= @page_size - page_header_bytes - count * entry_bytes < entry_bytes
+}

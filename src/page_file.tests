@@ -31,6 +31,13 @@ test "a tree reads back page for page" (seed: u32, steps: u8, salt: u32) {
   expect decode(file) == index.root
 }
 
+test "full pages read back, whatever is left over at their ends" {
+  layout = Layout { page_size: each(256..=320), horizon: 120 }
+  var index = Index.new(layout)
+  traffic.drive(200, 5, 1, change => _ = index.apply(change))
+  expect decode(encode(index.root, layout, 7).1) == index.root
+}
+
 test "any changed byte is noticed, unless it's the header's padding" {
   index = busy_index(1, 40)
   var file = encode(index.root, small_pages, 7).1

@@ -51,6 +51,8 @@ pub fn Area.between(x1: Coordinate, y1: Coordinate, x2: Coordinate, y2: Coordina
 }
 
 pub fn Area.around(x: Coordinate, y: Coordinate, radius: Radius) -> Area {
+  claim result is :circle(circle) and (circle.x, circle.y, circle.radius) == (x, y, radius)
+
   :circle(Circle { x, y, radius })
 }
 

@@ -91,6 +91,28 @@ fn main() -> u8 {
 
 // Returns the exit code.
 fn perform(command: Command) -> u8 {
+  // The index gets the command's own numbers, each in its place.
+  claim before change_one(_, change) {
+    match change {
+      :report(car) => command is :report(_, id, time, x, y, vx, vy)
+        and (car.id, car.time, car.x, car.y, car.vx, car.vy) == (id, time, x, y, vx, vy)
+      :remove(car) => command is :remove(_, id) and car == id
+    }
+  }
+
+  claim before ask(_, query) {
+    match command {
+      :near(_, time, x, y, radius) => query.time == time and query.area == Area.around(x, y, radius)
+      :within(_, time, x1, y1, x2, y2) =>
+        query.time == time and query.area == Area.between(x1, y1, x2, y2)
+      else => false
+    }
+  }
+
+  claim if succeeds and command is :near(_, _, _, _, _) | :within(_, _, _, _, _, _) {
+    ask returned _
+  }
+
   match command {
     :init(dir, Init { horizon, page_size }) =>
       store.create(dir.path(), Layout { page_size, horizon })
@@ -124,6 +146,9 @@ fn change_one(folder: Path, change: Change) -> u8 {
       made == change and bytes == answers.outcome_line(outcome)
     }
   }
+
+  // The exit code is 0 just when `ok` was printed.
+  claim if succeeds { (result == 0) == (io.printed() == answers.outcome_line(:ok)) }
 
   var opened = Store.new(folder), outcome = index.Outcome.ok, out = ""
   opened.take_turn((edit draft) => outcome = draft.apply(change))

@@ -47,8 +47,10 @@ fn answer_some(edit draft: Draft, lines: [Line], edit next: Size) -> Text {
   claim answer.calls.size == next - old next and next <= max(old next, lines.size)
   claim if old next < lines.size { next > old next }
 
-  // No answer is dropped from the text.
+  // No answer is dropped from the text, and nothing is put before, between or after them.
   claim every answer(_, _, out) returned _ { result.bytes.starts_with(out.bytes) }
+  claim before answer(_, _, out) { is_just_the_answers(out) }
+  claim is_just_the_answers(result)
 
   var out = ""
   while next < lines.size and out.size < max_pending_output {
@@ -57,6 +59,15 @@ fn answer_some(edit draft: Draft, lines: [Line], edit next: Size) -> Text {
   }
 
   out
+}
+
+// True if the text is as the latest `answer` left it, or is empty before the first.
+spec fn is_just_the_answers(text: Str) -> Bool {
+  if answer never called {
+    text.is_empty()
+  } else {
+    last answer(_, _, out) returned _ and text == out
+  }
 }
 
 fn answer(edit draft: Draft, line: Line, edit out: Text) {

@@ -87,6 +87,11 @@ pub fn Store.take_turn(edit self, work: fn(edit Draft)) {
     }
   }
 
+  // A turn's checkpoint saves the index that has just caught up with the journal.
+  claim before write_pages(_, index) {
+    last Loaded.catch_up(loaded, _) returned _ and identical(index, loaded.draft.index)
+  }
+
   // These are only put back on success, so the turn after a failure reads the file afresh.
   (known, bookmark) = (@loaded.take(), @bookmark.take())
 

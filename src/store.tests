@@ -62,6 +62,20 @@ test "a long journal is folded into the pages, and another process follows" {
   expect stored_cars() == List.filled_by(19, i => parked(i + 1, 2081 + i))
 }
 
+test "a large index isn't rewritten until its journal is a quarter of its pages" {
+  create("db", Layout { page_size: 4096, horizon: 120 })
+  var store = Store.new("db")
+  store.save(List.filled_by(10_000, id => Change.report(parked(id, id))))
+  checkpoint("db")
+  quarter = io.read("db/index").size / 4
+  expect quarter > min_journal_limit + 1000
+
+  (bytes, is_folded) = each((quarter - 100, false), (quarter + 100, true))
+  store.save(List.filled(bytes / (1 + layout.car_bytes), Change.report(parked(0, 0))))
+  store.save([])
+  expect (check("db").journaled == 0) == is_folded
+}
+
 // Runs `work` on a copy of the index, and puts the outcome in its place with the same inode and
 // times. A disk can do that: it reuses inodes, and its clock may tick just once a second.
 fn within_one_tick<E>(work: fn(Path) fails E) {

@@ -158,7 +158,6 @@ pub fn read(salt: u32, start: Size, bytes: [u8]) -> Contents {
   var changes = List<Change>(), at: Size = 0
   spec var count = 0
   while batch_at(salt, start, bytes, at + mark_bytes) is some(body) {
-    invariant at <= bytes.size and count >= 0
     invariant every batches: List<List<Change>> {
       if has_batches(salt, start, bytes, batches) {
         count <= batches.size

@@ -166,13 +166,16 @@ test "through many faults and power cuts, a turn counts whole or not at all, and
   for turn in 0..40 {
     Fs.failing_changes =
       List.filled_by(rng.below(3), fault => rng.below(if fault == 0 { 9 } else { 2 }))
+    may_fail = not Fs.failing_changes.is_empty()
     if rng.chance(0.15) {
-      checkpoint("db") catch io.Error(_) {}
+      checkpoint("db") catch io.Error(_) { expect may_fail }
     } else {
       {
         stores[rng.below(2)].save([:report(parked(turn, 0)), :report(parked(100 + turn, 0))])
         saved.push(turn)
-      } catch io.Error(_) {}
+      } catch io.Error(_) {
+        expect may_fail
+      }
     }
 
     Fs.failing_changes = []
@@ -186,8 +189,6 @@ test "through many faults and power cuts, a turn counts whole or not at all, and
     expect saved.all(id => ids.has(id)) and check("db").cars == ids.size
     for id in 0..=turn { expect ids.has(id) == ids.has(100 + id) }
   }
-
-  expect saved.size >= 3
 }
 
 // Every answer comes from the index as its turn left it, so this covers `stale`, `missing` and

@@ -79,6 +79,8 @@ type FleetSize = Int where 0 <= it <= 100_000_000
 Command is cli.Cli
 
 fn main() -> u8 {
+  claim every perform(_) returned code { result == code }
+
   command = cli.read<Command>("cars") catch e { return cli.report(e) }
   perform(command) catch e {
     return match e {
@@ -91,6 +93,8 @@ fn main() -> u8 {
 
 // Returns the exit code.
 fn perform(command: Command) -> u8 {
+  claim every change_one(_, _) returned code { succeeds and result == code }
+
   // The index gets the command's own numbers, each in its place.
   claim before change_one(_, change) {
     match change {

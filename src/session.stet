@@ -12,6 +12,8 @@ type Line = request(Request) | bad(number: Int, BadLine)
 
 // Returns the number of lines that were refused.
 pub fn run(folder: Path) -> Int {
+  claim never uses Stdout except [serve]
+
   var opened = Store.new(folder), splitter = Splitter {}
   opened.take_turn(_ => {})  // Load the index now, so that the first request isn't slow.
   while io.read_stdin_chunk() is some(chunk) { serve(edit opened, splitter.push(chunk)) }
@@ -28,7 +30,8 @@ fn serve(edit opened: Store, lines: [Line]) {
   claim before answer(_, line, _) { lines.get(answer.calls.size) == line }
   claim if succeeds { answer.calls.size == lines.size }
 
-  // Each turn's answers are printed, once.
+  // Each turn's answers are printed, once, and nothing else is.
+  claim never uses Stdout except [io.write_stdout]
   claim before io.write_stdout(bytes) { last answer_some returned out and bytes == out.bytes }
   claim if succeeds { io.write_stdout.calls.size == answer_some.calls.size }
 

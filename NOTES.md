@@ -1,53 +1,73 @@
 # Notes
 
 ## Open questions about the spec
-- **What makes a car free?** The spec gives cars no status. So the index holds only free cars: a
-  report adds one, and dispatch removes it when it takes a passenger or goes off duty.
-- **What is an area?** Both a rectangle and a circle around a pickup are offered. Edges count as inside.
-- **What about reports that arrive out of order?** One that's older than the car's entry is ignored,
-  and one with the same time replaces it. A removal leaves no trace, so a report that arrives after
-  it adds the car again, however old it is.
-- **Do reports expire?** The spec doesn't say so, and they don't. A silent car drives on along its line.
-- **Should a journal that ends badly stop the index?** Damage that reaches its last mark can't be told
-  from a write that a crash cut short, so it doesn't. Changes that were `ok` are then dropped with no
-  error. Refusing it would need someone to step in after a kill. Telling the two apart would need a
-  new format that keeps the journal's length somewhere else.
-- **Should a single query check the whole index?** It doesn't, so it can give a wrong answer from a
-  file that has good checksums and yet a car twice or a stale change. Only forgery or a bug makes
-  such a file. Checking would make a query as slow as a single `report`.
-- **May a single query show a change that was never answered?** It may, if the change's writer failed
-  or was killed, and a power cut can then take it back. Otherwise readers would have to write.
-- **What should be done with a damaged index?** There's no repair, so delete it, `init` it again and
-  let the cars report. A command could save what comes before the damage, but some cars would be
-  missing or out of date.
+None.
 
 ## Rules that must always hold
 1. A page's box contains all its cars at every time from its last update onward.
-2. A query lists exactly the cars that a check of every car's straight-line prediction would, in
-   whole units.
+2. `near` and `within` list exactly the free cars that a check of every car's straight-line
+   prediction would, in whole units. `nearest` and `book` choose just what such a check would, and
+   no query lists a booked car.
 3. A car has exactly one entry, its latest report. A kill never leaves it with two or none.
-4. A change that was answered with `ok` is never lost, even in a power cut or when several commands
-   run at once. Nor does a power cut undo what `stale`, `missing` or a query in `run` said.
-5. A damaged page or journal entry is refused, and never turned into a wrong answer. The open
-   questions give the two exceptions.
+4. No car is ever booked for two pickups at once, and no pickup has two cars, even when several
+   commands run together.
+5. A change that was answered with `ok` is never lost, even in a power cut or when several commands
+   run at once. Nor does a power cut undo what `stale`, `missing`, `none` or a query in `run` said.
+6. A booking that was answered lasts until it's released, and an answered release stays done,
+   through kills, power cuts and checkpoints.
+7. A damaged page, booking or journal entry is refused, and never turned into a wrong answer. The
+   rules about damage, below, give the two exceptions.
 
 ## Other rules
+Cars and queries:
+- A car is free when it has an entry and no booking.
+- An area is a rectangle, or a circle around a pickup. Edges count as inside.
 - A query may be for any time. One before a car's report follows the same line backward.
+- A report that's older than the car's entry is ignored, and one with the same time replaces it. A
+  removal leaves no trace, so a report that arrives after it adds the car again, however old it is.
 - Each car's times are its own. A report dated far ahead makes that car's next ones stale until it's
   removed, and doesn't affect any other car's.
-- A command that fails or is killed before it prints `ok` may still have saved its change.
-  Sending it again is safe, unless the car has had another change since. A repeated report would
-  undo a later removal, and a repeated removal a later report.
+- Reports don't expire, so a silent car drives on along its line. `nearest` and `book` pass over a
+  car whose latest report is dated before SINCE.
+- `nearest` orders cars by exact distance, and then by id. DISTANCE is rounded up to a whole unit.
+- When enough cars qualify close by, `nearest` and `book` cost about as little with a huge RADIUS as
+  with a small one.
+
+Bookings:
+- `book` takes the car that `nearest` would list first. After `none`, nothing is remembered.
+- If the pickup already has a car, `book` names that one and changes nothing, whatever its other
+  numbers are. They still have to be in range.
+- Only `release` ends a booking, and the pickup's number may then be used again.
+- A booked car's reports and removals are answered and kept like any other's, and it stays booked.
+  While it has no entry, `where` says `missing`.
+- A released car is free at its latest report. If it has no entry, it isn't listed until it reports.
+- `check` counts every entry in `cars`, booked or not, and every booking in `bookings`.
+- An index from before there were bookings opens with none.
+
+Commands that fail:
+- A command that fails or is killed before it answers may still have saved its change. Sending it
+  again is safe, unless the car or the pickup has had another change since. A repeated report would
+  undo a later removal, and a repeated removal a later report. A repeated `book` would book again
+  after a release, and a repeated `release` would end a later booking with that number.
+- A single query, which includes `nearest` and `where`, may show a change that was never answered,
+  if its writer failed or was killed. A power cut can then take it back.
 - Stop all commands before you move or replace the folder itself, since it's what they lock.
-- If the end of the journal is lost or wiped, including its last mark, that can't be told from a
-  write that a crash cut short. The whole batches before it count. If it doesn't stop at a mark,
-  `check` says `unfinished`, and the next writer drops the rest.
+
+Damage:
+- A journal that ends badly doesn't stop the index. If its end is lost or wiped, including its last
+  mark, that can't be told from a write that a crash cut short. The whole batches before it count,
+  and the rest is dropped with no error, even if it was answered. If it doesn't stop at a mark,
+  `check` says `unfinished` until the next writer has run.
 - A torn batch whose own bytes happen to spell a valid mark is reported as damage. That takes a
-  32-bit checksum to match by chance, or a sender who can read the file and picks a car's id to match.
-- A single query only notices damage in the journal and in the pages that it reads. If the checksums
-  are good, it doesn't notice a car that's there twice or a change that should have been refused.
-  `check` notices all of these.
+  32-bit checksum to match by chance, or a sender who can read the file and picks an id to match.
+- A single `near`, `within` or `nearest` only notices damage in the journal and in the pages that it
+  reads. If the checksums are good, it doesn't notice a car that's there twice or a change that
+  should have been refused, and may answer wrongly. `check` notices all of these.
+- There's no repair. Delete a damaged index, `init` it again and let the cars report. Its bookings
+  go with it.
+
+`run` and `simulate`:
 - `run` skips blank lines. It answers a bad line with `error line N: …` and goes on. A line of over
   4,096 bytes is bad, and so is a last line with no newline, since it may have been cut short.
-- `run` exits with 0 even if some answers were `stale` or `missing`.
+- `run` exits with 0 even if some answers were `stale`, `missing` or `none`.
 - `simulate` makes at most 100 million cars.

@@ -1,6 +1,7 @@
 // What's printed in answer to a request.
 import ./cars { Car, Time }
 import ./index { Outcome }
+import ./nearest { Nearest }
 import ./store { Summary }
 
 pub spec fn outcome_line(outcome: Outcome) -> [u8] {
@@ -19,6 +20,16 @@ pub spec fn listing(cars: [Car], time: Time) -> [u8] {
 spec fn car_line(car: Car, time: Time) -> [u8] {
   elapsed = time - car.time
   "{car.id} {car.x + car.vx * elapsed} {car.y + car.vy * elapsed}\n".bytes
+}
+
+// The same, with each car's distance.
+pub spec fn ranking(cars: [Car], wanted: Nearest) -> [u8] {
+  "found {cars.size}\n".bytes + cars.flat_map(car => ranked_line(car, wanted))
+}
+
+spec fn ranked_line(car: Car, wanted: Nearest) -> [u8] {
+  point = car.position_at(wanted.time)
+  "{car.id} {point.x} {point.y} {wanted.distance(car)}\n".bytes
 }
 
 pub fn add_outcome(edit out: Text, outcome: Outcome) {
@@ -40,6 +51,21 @@ pub fn add_cars(edit out: Text, cars: [Car], time: Time) {
 
     point = car.position_at(time)
     out.add("{car.id} {point.x} {point.y}\n")
+  }
+}
+
+pub fn add_nearest(edit out: Text, cars: [Car], wanted: Nearest) {
+  claim out.bytes == old out.bytes + ranking(cars, wanted)
+
+  out.add("found {cars.size}\n")
+  for at, car in cars {
+    invariant out.bytes
+      == old out.bytes
+        + "found {cars.size}\n".bytes
+        + cars[..at].flat_map(done => ranked_line(done, wanted))
+
+    point = car.position_at(wanted.time)
+    out.add("{car.id} {point.x} {point.y} {wanted.distance(car)}\n")
   }
 }
 

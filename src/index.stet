@@ -2,6 +2,7 @@
 import ./areas { Query, is_expected }
 import ./cars { Car, CarId }
 import ./layout { Layout }
+import ./nearest { Nearest }
 import ./tree { Page }
 
 pub type Change = report(Car) | remove(CarId)
@@ -128,6 +129,19 @@ pub fn Index.search(self, query: Query) -> List<Car> {
   @root.search(query, edit found)
   found.sort_by(car => car.id)
   found
+}
+
+// True if a check of every car would list these, and in this order.
+pub spec fn Index.is_nearest(self, wanted: Nearest, found: [Car]) -> Bool {
+  wanted.is_ranking(found) and every car: Car {
+    wanted.is_right_about(car, @latest.get(car.id) == car, found)
+  }
+}
+
+pub fn Index.nearest(self, wanted: Nearest) -> List<Car> {
+  claim @is_nearest(wanted, result)
+
+  wanted.choose(@search(wanted.near(wanted.circle.radius)))
 }
 
 pub fn Change.car_id(self) -> CarId {

@@ -1,7 +1,9 @@
 import random
-import ./areas { Rectangle }
+import ./areas { Circle, Rectangle }
 import ./cars { max_coordinate, max_speed, max_time }
-import ./samples { any_change, any_query, change_list, check_every_car, small_pages }
+import ./samples {
+  any_change, any_nearest, any_query, change_list, check_every_car, rank_every_car, small_pages,
+}
 
 test "the index agrees with a plain list of cars" (seed: u32) {
   var rng = random.new(seed), index = Index.new(small_pages), model = List<Car>()
@@ -10,16 +12,23 @@ test "the index agrees with a plain list of cars" (seed: u32) {
     expect index.apply(change) == change_list(edit model, change)
     query = any_query(edit rng, rng.below(60))
     expect index.search(query) == check_every_car(model, query)
+    wanted = any_nearest(edit rng, rng.below(60))
+    expect index.nearest(wanted) == rank_every_car(model, wanted)
   }
 }
 
-test "any numbers give the answers of a plain list" (changes: List<Change>, query: Query) {
+test "any numbers give the answers of a plain list" (
+  changes: List<Change>,
+  query: Query,
+  wanted: Nearest,
+) {
   var index = Index.new(small_pages), model = List<Car>()
   for change in changes {
     expect index.apply(change) == change_list(edit model, change)
   }
 
   expect index.search(query) == check_every_car(model, query)
+  expect index.nearest(wanted) == rank_every_car(model, wanted)
 }
 
 test "a deep tree of the fastest, furthest cars survives jumps between the ends of time" (
@@ -44,6 +53,9 @@ test "a deep tree of the fastest, furthest cars survives jumps between the ends 
   for time in [0, 1000, max_time / 2, max_time] {
     query = Query { area: :rectangle(area), time }
     expect index.search(query) == check_every_car(model, query)
+    circle = Circle { x: max_coordinate, y: 0, radius: max_coordinate }
+    wanted = Nearest { circle, time, since: 0, count: 1 + rng.below(9) }
+    expect index.nearest(wanted) == rank_every_car(model, wanted)
   }
 }
 

@@ -2,10 +2,11 @@
 import cli
 import io
 import ./answers
-import ./areas { Area, Query, Radius }
+import ./areas { Area, Circle, Query, Radius }
 import ./cars { Car, CarId, Coordinate, Speed, Time }
 import ./index { Change }
 import ./layout { Layout, PageSize }
+import ./nearest { Count, Nearest }
 import ./records { Damaged }
 import ./requests
 import ./session
@@ -54,7 +55,17 @@ type Command =
     x2: Coordinate,
     y2: Coordinate,
   )
-  // answer report, remove, near and within lines from standard input
+  // list the nearest cars in a circle that have reported since a time
+  | nearest(
+    dir: cli.File,
+    time: Time,
+    x: Coordinate,
+    y: Coordinate,
+    radius: Radius,
+    since: Time,
+    count: Count,
+  )
+  // answer the requests above, without DIR, from standard input
   | run(dir: cli.File)
   // read the whole index, and say whether it's sound
   | check(dir: cli.File)
@@ -117,6 +128,13 @@ fn perform(command: Command) -> u8 {
     ask returned _
   }
 
+  claim before ask_nearest(_, wanted) {
+    command is :nearest(_, time, x, y, radius, since, count)
+      and wanted == Nearest { circle: Circle { x, y, radius }, time, since, count }
+  }
+
+  claim if succeeds and command is :nearest(_, _, _, _, _, _, _) { ask_nearest returned _ }
+
   match command {
     :init(dir, Init { horizon, page_size }) =>
       store.create(dir.path(), Layout { page_size, horizon })
@@ -127,6 +145,8 @@ fn perform(command: Command) -> u8 {
       ask(dir.path(), Query { area: Area.around(x, y, radius), time })
     :within(dir, time, x1, y1, x2, y2) =>
       ask(dir.path(), Query { area: Area.between(x1, y1, x2, y2), time })
+    :nearest(dir, time, x, y, radius, since, count) =>
+      ask_nearest(dir.path(), Nearest { circle: Circle { x, y, radius }, time, since, count })
     :run(dir) => if session.run(dir.path()) > 0 { return 1 }
     :check(dir) => io.write_stdout(answers.summary_text(store.check(dir.path())))
     :checkpoint(dir) => store.checkpoint(dir.path())
@@ -170,5 +190,17 @@ fn ask(folder: Path, query: Query) {
 
   var out = ""
   answers.add_cars(edit out, store.search(folder, query), query.time)
+  io.write_stdout(out)
+}
+
+fn ask_nearest(folder: Path, wanted: Nearest) {
+  claim if succeeds {
+    any store.find_nearest(_, asked) returned found {
+      asked == wanted and io.printed() == answers.ranking(found, wanted)
+    }
+  }
+
+  var out = ""
+  answers.add_nearest(edit out, store.find_nearest(folder, wanted), wanted)
   io.write_stdout(out)
 }

@@ -45,6 +45,53 @@ test "a report replaces the car's entry unless it's older, and a removal ends it
   })
 }
 
+// The ticket's cars.
+const seven_reports = """
+  report 1 100 300 400 0 0
+  report 3 100 0 100 0 0
+  report 2 100 -1300 0 10 0
+  report 4 40 1 1 0 0
+  report 5 100 0 -501 0 0
+  report 0 100 99 15 0 0
+  report 6 100 100 1 0 0
+
+  """
+
+// A request, its answer, and the exit code that it has as a single command.
+type Exchange = (Str, Str, Int)
+
+// Sends the requests as single commands, or else all through one `run`.
+fn expect_answers(singly: Bool, exchanges: [Exchange]) {
+  if singly {
+    for (request, answer, exit_code) in exchanges {
+      (name, some(numbers)) = request.cut(' ') else panic("a request has numbers")
+      expect run_command("{name} db {numbers}") == printed("{answer}\n", exit_code)
+    }
+  } else {
+    input = exchanges.map(exchange => "{exchange.0}\n").join("")
+    expect run_command("run db", input: input)
+      == printed(exchanges.map(exchange => "{exchange.1}\n").join(""))
+  }
+}
+
+test "nearest lists the cars that have reported lately, by exact distance and then by id"
+    with scenarios {
+  with_index(() => {
+    expect run_command("run db", input: seven_reports) == printed("ok\n".repeat(7))
+    expect_answers(each(false, true), [
+      (
+        "nearest 220 0 0 500 0 10",
+        "found 6\n4 1 1 2\n2 -100 0 100\n3 0 100 100\n6 100 1 101\n0 99 15 101\n1 300 400 500",
+        0,
+      ),
+      ("nearest 220 0 0 500 40 1", "found 1\n4 1 1 2", 0),
+      ("nearest 220 0 0 500 41 1", "found 1\n2 -100 0 100", 0),
+      ("nearest 220 300 400 0 0 1000000000", "found 1\n1 300 400 0", 0),
+      ("nearest 220 0 0 1000000000 101 5", "found 0", 0),
+    ])
+  })
+}
+
 test "one car's clock being far ahead doesn't hold up the others" with scenarios {
   with_index(() => {
     expect run_command("report db 1 4000000000000 0 0 1000000 0") == printed("ok\n")
@@ -59,6 +106,9 @@ test "numbers out of range and wrong folders are refused" with scenarios {
       "report db 1 0 1000000001 0 0 0",
       "report db 1 -1 0 0 0 0",
       "near db 0 0 0 -1",
+      "nearest db 220 0 0 500 0 0",
+      "nearest db 220 0 0 500 0 1000000001",
+      "nearest db 220 0 0 500 -1 1",
     ] {
       expect run_command(command).exit_code == 2
     }

@@ -1,25 +1,29 @@
 // The lines that `run` reads. They're the commands of the same names, without the folder.
-import ./areas { Area, Query, Radius }
+import ./areas { Area, Circle, Query, Radius }
 import ./cars { Car, CarId, Coordinate, Speed, Time }
 import ./index { Change }
+import ./nearest { Count, Nearest }
 
 // No request comes near this. It keeps a stream with no newlines from filling the memory.
 pub const max_line_bytes = 4096
 
-pub type Request = change(Change) | query(Query)
+pub type Request = change(Change) | query(Query) | nearest(Nearest)
 
 pub table BadLine | message: Str {
-  unknown         | "expected report, remove, near or within"
+  unknown         | "expected report, remove, near, within or nearest"
   report_usage    | "expected report CAR TIME X Y VX VY"
   remove_usage    | "expected remove CAR"
   near_usage      | "expected near TIME X Y RADIUS"
   within_usage    | "expected within TIME X1 Y1 X2 Y2"
+  nearest_usage   | "expected nearest TIME X Y RADIUS SINCE COUNT"
   not_a_number    | "expected whole numbers that fit in 64 bits"
   bad_car         | "CAR can't be negative"
   bad_time        | "TIME must be 0 to 4000000000000"
   bad_coordinate  | "a coordinate must be -1000000000 to 1000000000"
   bad_speed       | "VX and VY must be -1000000 to 1000000"
   bad_radius      | "RADIUS must be 0 to 1000000000"
+  bad_since       | "SINCE must be 0 to 4000000000000"
+  bad_count       | "COUNT must be 1 to 1000000000"
   too_long        | "the line is too long"
   unfinished      | "the line has no newline, so it may have been cut short"
 }
@@ -46,10 +50,17 @@ pub fn parse(line: [u8]) -> Request {
       time: moment(time),
       area: Area.between(coordinate(x1), coordinate(y1), coordinate(x2), coordinate(y2)),
     })
+    ["nearest", time, x, y, distance, oldest, most] => :nearest(Nearest {
+      time: moment(time),
+      circle: Circle { x: coordinate(x), y: coordinate(y), radius: radius(distance) },
+      since: since(oldest),
+      count: count(most),
+    })
     ["report", ..] => fail BadLine.report_usage
     ["remove", ..] => fail BadLine.remove_usage
     ["near", ..] => fail BadLine.near_usage
     ["within", ..] => fail BadLine.within_usage
+    ["nearest", ..] => fail BadLine.nearest_usage
     else => fail BadLine.unknown
   }
 }
@@ -59,6 +70,8 @@ fn car_id(word: [u8]) -> CarId { CarId.of(number(word)) else fail BadLine.bad_ca
 fn moment(word: [u8]) -> Time { Time.of(number(word)) else fail BadLine.bad_time }
 fn speed(word: [u8]) -> Speed { Speed.of(number(word)) else fail BadLine.bad_speed }
 fn radius(word: [u8]) -> Radius { Radius.of(number(word)) else fail BadLine.bad_radius }
+fn since(word: [u8]) -> Time { Time.of(number(word)) else fail BadLine.bad_since }
+fn count(word: [u8]) -> Count { Count.of(number(word)) else fail BadLine.bad_count }
 
 fn coordinate(word: [u8]) -> Coordinate {
   Coordinate.of(number(word)) else fail BadLine.bad_coordinate
@@ -79,6 +92,8 @@ test "a change reads back from its line" (change: Change) {
 test "queries are read, whatever the spaces" {
   expect parse(" near  5\t-1 2 30\r") == :query(Query { area: Area.around(-1, 2, 30), time: 5 })
   expect parse("within 5 3 4 1 2") == :query(Query { area: Area.between(1, 2, 3, 4), time: 5 })
+  expect parse("nearest 1 2 3 4 5 6")
+    == :nearest(Nearest { time: 1, circle: Circle { x: 2, y: 3, radius: 4 }, since: 5, count: 6 })
 }
 
 test "a bad line is refused with its reason" {
@@ -93,5 +108,8 @@ test "a bad line is refused with its reason" {
   expect parse("near 0 0 -1000000001 0") fails BadLine.bad_coordinate
   expect parse("report 1 2 3 4 5 1000001") fails BadLine.bad_speed
   expect parse("near 0 0 0 -1") fails BadLine.bad_radius
+  expect parse("nearest 1 2 3 4 5") fails BadLine.nearest_usage
+  expect parse("nearest 0 0 0 0 {each(-1, 4_000_000_000_001)} 1") fails BadLine.bad_since
+  expect parse("nearest 0 0 0 0 0 {each(0, 1_000_000_001)}") fails BadLine.bad_count
   expect parse("remove 1".pad_end(max_line_bytes + 1)) fails BadLine.too_long
 }

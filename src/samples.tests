@@ -1,9 +1,10 @@
 // Made-up cars and queries for the tests, and the plain check that answers are compared with.
 import random
 import ./areas { Circle, Query, Rectangle }
-import ./cars { Car, CarId, Time }
+import ./cars { Car, CarId, Time, max_coordinate }
 import ./index { Change, Outcome }
 import ./layout { Layout }
+import ./nearest { Nearest }
 
 // A leaf has room for 7 cars and a branch for 4 pages, so a few dozen cars make a deep tree.
 pub const small_pages = Layout { page_size: 256, horizon: 120 }
@@ -37,6 +38,28 @@ pub fn check_every_car(cars: [Car], query: Query) -> List<Car> {
 
   found.sort_by(car => car.id)
   found
+}
+
+// Some of these find nothing, some find fewer cars than they want, and some have a huge radius.
+pub fn any_nearest(edit rng: random.Rng, time: Time) -> Nearest {
+  (x, y) = (rng.between(-80, 80), rng.between(-80, 80))
+  radius = if rng.chance(0.3) { max_coordinate } else { rng.below(70) }
+  count = 1 + rng.below(if rng.chance(0.2) { 100 } else { 4 })
+  Nearest { circle: Circle { x, y, radius }, time, since: rng.below(time + 1), count }
+}
+
+// Checks every car, as the ticket says, and lists the nearest.
+pub fn rank_every_car(cars: [Car], wanted: Nearest) -> List<Car> {
+  check_every_car(cars, Query { area: :circle(wanted.circle), time: wanted.time })
+    .filter(car => car.time >= wanted.since)
+    .sorted_by(car => (square_to(car, wanted), car.id))
+    .first_items(wanted.count)
+}
+
+pub fn square_to(car: Car, wanted: Nearest) -> Int {
+  dx = car.x + car.vx * (wanted.time - car.time) - wanted.circle.x
+  dy = car.y + car.vy * (wanted.time - car.time) - wanted.circle.y
+  dx * dx + dy * dy
 }
 
 // Most changes are reports, and some of those come late.

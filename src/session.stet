@@ -84,6 +84,10 @@ fn answer(edit draft: Draft, line: Line, edit out: Text) {
       draft.index.is_answer(query, found)
         and out.bytes == old out.bytes + answers.listing(found, query.time)
     }
+    :request(:nearest(wanted)) => identical(draft, old draft) and any found: List<Car> {
+      draft.index.is_nearest(wanted, found)
+        and out.bytes == old out.bytes + answers.ranking(found, wanted)
+    }
     :bad(_, _) =>
       identical(draft, old draft) and out.bytes.starts_with(old out.bytes + "error ".bytes)
   }
@@ -91,6 +95,7 @@ fn answer(edit draft: Draft, line: Line, edit out: Text) {
   match line {
     :request(:change(change)) => answers.add_outcome(edit out, draft.apply(change))
     :request(:query(query)) => answers.add_cars(edit out, draft.search(query), query.time)
+    :request(:nearest(wanted)) => answers.add_nearest(edit out, draft.index.nearest(wanted), wanted)
     :bad(number, reason) => out.add("error line {number}: {reason.message}\n")
   }
 }

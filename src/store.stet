@@ -6,6 +6,7 @@ import ./cars { Car, CarId }
 import ./index { Change, Index, Outcome, entry_after, is_by_id, same_cars }
 import ./journal
 import ./layout { Layout }
+import ./nearest { Nearest }
 import ./page_file { Header }
 import ./records { Damaged }
 import ./stored { Stored, has_journal, is_whole_file_of }
@@ -149,6 +150,22 @@ pub fn search(folder: Path, query: Query) -> List<Car> {
   }
 
   merge(in_pages, contents.changes, query)
+}
+
+// Finds the nearest cars without loading the index.
+pub fn find_nearest(folder: Path, wanted: Nearest) -> List<Car> {
+  claim never uses files except [files.read, lock]
+
+  // It lists what a check of every car in the file would.
+  claim every stored: Stored {
+    if succeeds and is_in(index_path(folder).display(), stored) {
+      wanted.is_ranking(result) and every car: Car {
+        wanted.is_right_about(car, stored.entry(car.id) == car, result)
+      }
+    }
+  }
+
+  wanted.choose(search(folder, wanted.near(wanted.circle.radius)))
 }
 
 // Brings the cars that a query found in the pages up to date. The journal is newer than the pages,

@@ -1,7 +1,9 @@
 import random
 import system { FakeDisk }
 import ./areas { Area, Rectangle }
-import ./samples { any_change, any_query, change_list, check_every_car, small_pages }
+import ./samples {
+  any_change, any_nearest, any_query, change_list, check_every_car, rank_every_car, small_pages,
+}
 import ./tree { Page }
 
 with Fs, Disk, FileInfo, FileControl = FakeDisk.new()
@@ -246,6 +248,8 @@ test "a search of the file agrees with a plain list, before and after checkpoint
     if rng.chance(0.3) { checkpoint("db") }
     query = any_query(edit rng, rng.below(40))
     expect search("db", query) == check_every_car(model, query)
+    wanted = any_nearest(edit rng, rng.below(40))
+    expect find_nearest("db", wanted) == rank_every_car(model, wanted)
   }
 }
 

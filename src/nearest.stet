@@ -1,0 +1,83 @@
+// Which cars are the nearest to a pickup.
+import ./areas { Circle, Query, Radius, is_expected }
+import ./cars { Car, Time }
+
+pub type Count = Int where 1 <= it <= 1_000_000_000
+
+// Asks for the `count` cars that are expected nearest to the circle's center at `time`, of those
+// inside it that have reported at `since` or later.
+pub data Nearest { circle: Circle, time: Time, since: Time, count: Count }
+
+// ## The ticket's words, for proofs
+
+pub spec fn Nearest.considers(self, car: Car) -> Bool {
+  is_expected(Query { area: :circle(@circle), time: @time }, car) and car.time >= @since
+}
+
+// The square of the car's exact distance.
+pub spec fn Nearest.square_of(self, car: Car) -> Int {
+  dx = car.x + car.vx * (@time - car.time) - @circle.x
+  dy = car.y + car.vy * (@time - car.time) - @circle.y
+  dx * dx + dy * dy
+}
+
+// True if `first` is nearer than `second`, or is as near and doesn't have a higher id.
+pub spec fn Nearest.prefers(self, first: Car, second: Car) -> Bool {
+  @square_of(first) < @square_of(second)
+    or (@square_of(first) == @square_of(second) and first.id <= second.id)
+}
+
+// True if `found` is nearest first, and has no more cars than were asked for.
+pub spec fn Nearest.is_ranking(self, found: [Car]) -> Bool {
+  found.size <= @count and every at in 1..found.size { @prefers(found[at - 1], found[at]) }
+}
+
+// The check of one car. If it's free and considered, it's listed once, unless the list is full of
+// cars that come before it. Otherwise it isn't listed.
+pub spec fn Nearest.is_right_about(self, car: Car, is_free: Bool, found: [Car]) -> Bool {
+  if is_free and @considers(car) {
+    found.count_of(car) == 1
+      or (found.count_of(car) == 0
+        and found.size == @count
+        and every chosen in found { @prefers(chosen, car) })
+  } else {
+    found.count_of(car) == 0
+  }
+}
+
+// ## Choosing
+
+// The `near` query with the same center and time, and this radius.
+pub fn Nearest.near(self, radius: Radius) -> Query {
+  Query { area: :circle(Circle { ..@circle, radius }), time: @time }
+}
+
+// Chooses among the cars that `near` finds.
+pub fn Nearest.choose(self, near: [Car]) -> List<Car> {
+  var found = near.filter(car => car.time >= @since)
+  found.sort_by(car => (@squared_distance(car), car.id))
+  found.truncate(@count)
+  found
+}
+
+// Rounded up to a whole unit. The car has to be inside the circle.
+pub fn Nearest.distance(self, car: Car) -> Int {
+  claim result >= 0 and @square_of(car) <= result * result
+  claim result == 0 or (result - 1) * (result - 1) < @square_of(car)
+
+  root_rounded_up(Int(@squared_distance(car)))
+}
+
+fn Nearest.squared_distance(self, car: Car) -> i128 {
+  claim never panics
+  claim result == @square_of(car)
+
+  point = car.position_at(@time)
+  (dx, dy) = (i128(point.x - @circle.x), i128(point.y - @circle.y))
+  dx * dx + dy * dy
+}
+
+fn root_rounded_up(square: Int) -> Int {
+  root = square.isqrt()
+  if root * root < square { root + 1 } else { root }
+}

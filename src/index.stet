@@ -141,6 +141,9 @@ pub spec fn Index.is_nearest(self, wanted: Nearest, found: [Car]) -> Bool {
 pub fn Index.nearest(self, wanted: Nearest) -> List<Car> {
   claim @is_nearest(wanted, result)
 
+  radius = @root.reach(wanted)
+  found = wanted.choose(@search(wanted.near(radius)))
+  if wanted.is_settled(found, radius) { return found }
   wanted.choose(@search(wanted.near(wanted.circle.radius)))
 }
 

@@ -60,6 +60,11 @@ pub fn Nearest.choose(self, near: [Car]) -> List<Car> {
   found
 }
 
+// True if the cars that were chosen within this radius leave no place for one that's further out.
+pub fn Nearest.is_settled(self, found: [Car], radius: Radius) -> Bool {
+  found.size == @count or radius == @circle.radius
+}
+
 // Rounded up to a whole unit. The car has to be inside the circle.
 pub fn Nearest.distance(self, car: Car) -> Int {
   claim result >= 0 and @square_of(car) <= result * result

@@ -1,9 +1,11 @@
 // The tree of pages. A leaf has cars, a branch has other pages, and each has a box around them all.
-import ./areas { Query, is_expected }
+import ./areas { Query, Radius, is_expected }
 import ./bounds { Bounds, union_at }
 import ./cars { Car, Time }
 import ./layout { Layout }
+import ./nearest { Nearest }
 import ./placement
+import ./reach { Reach }
 
 pub type Entries = leaf(List<Car>) | branch(List<Page>)
 
@@ -100,6 +102,23 @@ pub fn Page.search(self, query: Query, edit found: List<Car>) {
       page.search(query, edit found)
     }
   }
+}
+
+// The smallest radius that takes in the cars that are wanted, or the whole one if there are too
+// few.
+pub fn Page.reach(self, wanted: Nearest) -> Radius {
+  claim result <= wanted.circle.radius
+
+  var reach = Reach<read Page>.new(wanted)
+  reach.add_page(@box, self)
+  while reach.next_page() is some(page) {
+    match page.entries {
+      :leaf(cars) => for car in cars { reach.add_car(car) }
+      :branch(pages) => for child in pages { reach.add_page(child.box, child) }
+    }
+  }
+
+  reach.radius()
 }
 
 // Adds a car to the tree that has this root, and tightens the boxes above it as of `now`.

@@ -1,7 +1,7 @@
 import random
 import ./bounds { Span }
 import ./cars { CarId, Coordinate, Speed }
-import ./samples { any_car, any_query, check_every_car, small_pages }
+import ./samples { any_car, any_nearest, any_query, check_every_car, rank_every_car, small_pages }
 
 fn Page.found(self, query: Query) -> List<Car> {
   var found = List<Car>()
@@ -30,6 +30,18 @@ test "a tree that grows stays balanced, and finds what a check of every car does
   }
 
   expect root.checked_height() >= 4
+}
+
+test "a search for the nearest cars reaches just as far as the last of them" (seed: u32) {
+  var rng = random.new(seed), root = Page.of(:leaf([]), 0), all = List<Car>()
+  for id in 0..150 {
+    car = any_car(edit rng, id, id / 5)
+    root.insert(car, car.time, small_pages)
+    all.push(car)
+    wanted = any_nearest(edit rng, rng.below(60))
+    last = rank_every_car(all, wanted).get(wanted.count - 1)
+    expect root.reach(wanted) == (last.map(far => wanted.distance(far)) else wanted.circle.radius)
+  }
 }
 
 test "an insert tightens a box that has grown" {

@@ -7,10 +7,12 @@
 part proofs/page_file
 
 import io
-import ./areas { Query, is_expected }
+import ./areas { Query, Radius, is_expected }
 import ./bounds { Bounds }
-import ./cars { Car, Time }
+import ./cars { Car, CarId, Time }
 import ./layout { Layout, PageSize, car_bytes, link_bytes, page_header_bytes }
+import ./nearest { Nearest }
+import ./reach { Reach }
 import ./records {
   Damaged, Link, car_record, checksum, checksum_of, eight_bytes, four_bytes, link_record,
 }
@@ -271,8 +273,7 @@ fn Header.read_page(
   }
 
   offset = Int(link.page_number) * @layout.page_size
-  bytes = file.read_exact(offset, @layout.page_size) else fail Damaged { offset }
-  if bytes.load_le32(0) != checksum(@salt, offset, bytes[4..]) { fail Damaged { offset } }
+  bytes = @read_bytes(file, offset)
 
   // Queries trust the link's box, so it has to be the one that the page's entries give.
   time = link.box.time
@@ -333,6 +334,45 @@ fn Header.read_page(
 
   if links.size < 2 or box != link.box { fail Damaged { offset } }
   Page.of(:branch(pages), time)
+}
+
+// Like `Page.reach`, but it reads just the pages that it visits. `newer` has the cars that have
+// changed since the pages were written, with none for one that's gone.
+pub fn Header.reach(self, file: io.File, wanted: Nearest, newer: Map<CarId, Car?>) -> Radius {
+  claim never uses files except [files.read]
+  claim if succeeds { result <= wanted.circle.radius }
+
+  // Whatever is in the file, this reads no more pages than it has.
+  claim io.File.read_exact.calls.size <= @root.page_number
+
+  var reach = Reach<(u32, Int)>.new(wanted)
+  for _, entry in newer {
+    if entry is some(car) { reach.add_car(car) }
+  }
+
+  reach.add_page(@root.box, (@root.page_number, @height))
+  for _ in 0..@root.page_number {
+    (page_number, height) = reach.next_page() else break
+    offset = Int(page_number) * @layout.page_size
+    bytes = @read_bytes(file, offset)
+    if height <= 1 {
+      cars = read_entries(bytes, car_bytes, records.read_car) else fail Damaged { offset }
+      for car in cars {
+        if not newer.has(car.id) { reach.add_car(car) }
+      }
+    } else {
+      links = read_entries(bytes, link_bytes, records.read_link) else fail Damaged { offset }
+      for link in links { reach.add_page(link.box, (link.page_number, height - 1)) }
+    }
+  }
+
+  reach.radius()
+}
+
+fn Header.read_bytes(self, file: io.File, offset: Size) -> List<u8> {
+  bytes = file.read_exact(offset, @layout.page_size) else fail Damaged { offset }
+  if bytes.load_le32(0) != checksum(@salt, offset, bytes[4..]) { fail Damaged { offset } }
+  bytes
 }
 
 spec fn entry_at(page: [u8], at: Int, entry_bytes: Int) -> [u8] {

@@ -107,6 +107,20 @@ test "a page that's linked to twice is refused, so a small file can't read as a 
   expect decode(linked_file(pages, 3)) fails Damaged { .. }
 }
 
+test "the walk to the nearest cars ends, even if the pages link in a ring" {
+  var file = linked_file([[], [1, 1]], 255), link = List<u8>()
+  (page, car) = (2 * small_pages.page_size, Car { id: 1, time: 0, x: 0, y: 0, vx: 0, vy: 0 })
+  root = Link { page_number: 2, box: Bounds.of_car(car, 0) }
+  for _ in 0..2 { records.put_link(edit link, root) }
+  file[page + page_header_bytes..][..link.size].copy_from(link)
+  file.store_le32(page, checksum(7, page, file[page + 4..]))
+
+  header = Header { salt: 7, layout: small_pages, height: 255, root }
+  wanted = Nearest { circle: Circle { x: 0, y: 0, radius: 9 }, time: 0, since: 0, count: 1 }
+  expect header.reach(opened(file), wanted, Map()) == 9
+  expect header.read_tree(opened(file), wanted.near(9)) fails Damaged { .. }
+}
+
 test "a query two minutes ahead reads a small part of the pages" {
   layout = Layout { page_size: 512, horizon: 120 }
   var index = Index.new(layout)

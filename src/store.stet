@@ -143,13 +143,7 @@ pub fn search(folder: Path, query: Query) -> List<Car> {
   }
 
   (file, header, contents) = snapshot(folder)
-  var in_pages = List<Car>()
-  header.read_tree(file, query).search(query, edit in_pages)
-  prove every stored: Stored {
-    if is_in(file.name, stored) { stored.checkpoint.finds(query, in_pages) }
-  }
-
-  merge(in_pages, contents.changes, query)
+  search_file(file, header, contents.changes, query)
 }
 
 // Finds the nearest cars without loading the index.
@@ -165,7 +159,40 @@ pub fn find_nearest(folder: Path, wanted: Nearest) -> List<Car> {
     }
   }
 
-  wanted.choose(search(folder, wanted.near(wanted.circle.radius)))
+  (file, header, contents) = snapshot(folder)
+  newer = Map.of(contents.changes, change => {
+    (change.car_id(), if change is :report(car) { some(car) } else { none })
+  })
+
+  radius = header.reach(file, wanted, newer)
+  found = wanted.choose(search_file(file, header, contents.changes, wanted.near(radius)))
+  if wanted.is_settled(found, radius) { return found }
+  wanted.choose(search_file(file, header, contents.changes, wanted.near(wanted.circle.radius)))
+}
+
+// Searches a snapshot, whose journal has these changes.
+fn search_file(file: io.File, header: Header, changes: [Change], query: Query) -> List<Car> {
+  claim never uses files except [files.read]
+  claim every stored: Stored {
+    if succeeds
+        and is_in(file.name, stored)
+        and header == stored.header
+        and changes == journal.all_changes(stored.batches) {
+      is_by_id(result) and every car: Car {
+        result.count_of(car) == Int(stored.entry(car.id) == car and is_expected(query, car))
+      }
+    }
+  }
+
+  var in_pages = List<Car>()
+  header.read_tree(file, query).search(query, edit in_pages)
+  prove every stored: Stored {
+    if is_in(file.name, stored) and header == stored.header {
+      stored.checkpoint.finds(query, in_pages)
+    }
+  }
+
+  merge(in_pages, changes, query)
 }
 
 // Brings the cars that a query found in the pages up to date. The journal is newer than the pages,

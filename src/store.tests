@@ -1,6 +1,7 @@
 import random
 import system { FakeDisk }
-import ./areas { Area, Rectangle }
+import ./areas { Area, Circle, Rectangle }
+import ./cars { max_coordinate }
 import ./samples {
   any_change, any_nearest, any_query, change_list, check_every_car, rank_every_car, small_pages,
 }
@@ -253,20 +254,42 @@ test "a search of the file agrees with a plain list, before and after checkpoint
   }
 }
 
-test "a search doesn't read the pages of cars that are far away" {
+// Saves 200 cars along a street, and spoils the page that has the last one.
+fn spoil_the_far_end() {
   create("db", small_pages)
   var store = Store.new("db")
   store.save(List.filled_by(200, id => Change.report(parked(id, 10 * id))))
   checkpoint("db")
 
-  // Spoil the page that has the last car.
   var file = io.read("db/index"), last = List<u8>()
   records.put_car(edit last, parked(199, 1990))
   file[file.find_bytes(last) else panic("the car is in a page")] ^= 1
   io.save("db/index", file)
+}
 
+test "a search doesn't read the pages of cars that are far away" {
+  spoil_the_far_end()
   expect search("db", Query { area: Area.around(0, 0, 5), time: 0 }) == [parked(0, 0)]
   expect search("db", everywhere) fails Damaged { .. }
+}
+
+const nearest_three = Nearest {
+  circle: Circle { x: 0, y: 0, radius: max_coordinate },
+  time: 0,
+  since: 0,
+  count: 3,
+}
+
+test "nor does a search for the nearest cars, however large its radius" {
+  spoil_the_far_end()
+  expect find_nearest("db", nearest_three).map(car => car.id) == [0, 1, 2]
+  expect find_nearest("db", Nearest { ..nearest_three, count: 200 }) fails Damaged { .. }
+
+  // The journal takes the nearest cars away, and brings the only one that has reported lately.
+  lately = Car { ..parked(300, 55), time: 1 }
+  forge_batch([:report(parked(0, 1)), :remove(0), :report(parked(1, 900)), :report(lately)])
+  expect find_nearest("db", nearest_three).map(car => car.id) == [2, 3, 4]
+  expect find_nearest("db", Nearest { ..nearest_three, since: 1, count: 1 }) == [lately]
 }
 
 fn expect_refused() {

@@ -3,6 +3,7 @@ import ./areas { Query, is_expected }
 import ./cars { Car, CarId }
 import ./layout { Layout }
 import ./nearest { Nearest }
+import ./status { Status, status_after }
 import ./tree { Page }
 
 pub type Change = report(Car) | remove(CarId)
@@ -18,11 +19,10 @@ pub spec fn Change.outcome(self, entry: Car?) -> Outcome {
   }
 }
 
-// A car's entry after some changes that were accepted. The last one that names it decides.
-pub spec fn entry_after(changes: [Change], id: CarId, entry: Car?) -> Car? {
-  last = changes.last() else return entry
-  if last.car_id() != id { return entry_after(changes[..changes.size - 1], id, entry) }
-  if last is :report(car) { car } else { none }
+// What a change makes of its car's status. That's a list of one, or of none if it's refused.
+pub spec fn Change.effect(self, status: Status) -> [Status] {
+  if @outcome(status.entry()) is not :ok { return [] }
+  [Status.of(@car_id(), if self is :report(car) { car } else { none })]
 }
 
 pub type Index {
@@ -36,10 +36,8 @@ pub type Index {
   claim @root.is_balanced(@layout)
 
 // True if this index is the earlier one with these changes made, and no others.
-pub spec fn Index.follows(self, earlier: Index, changes: [Change]) -> Bool {
-  every id: CarId {
-    @latest.get(id) == entry_after(changes, id, earlier.latest.get(id))
-  }
+pub spec fn Index.follows(self, earlier: Index, changes: [Status]) -> Bool {
+  every id: CarId { @status(id) == status_after(changes, id, earlier.status(id)) }
 }
 
 pub fn Index.new(layout: Layout) -> Index {
@@ -63,6 +61,12 @@ pub fn Index.of(take root: Page, layout: Layout) -> Index? {
   }
 
   Index { layout, root, latest }
+}
+
+pub fn Index.status(self, id: CarId) -> Status {
+  claim result.car_id() == id and result.entry() == @latest.get(id)
+
+  Status.of(id, @latest.get(id))
 }
 
 pub fn Index.apply(edit self, change: Change) -> Outcome {
@@ -104,6 +108,13 @@ pub fn Index.apply(edit self, change: Change) -> Outcome {
   }
 
   :ok
+}
+
+// Makes a change that the journal recorded. Returns false if no request could have made it.
+pub fn Index.replay(edit self, change: Status) -> Bool {
+  claim if result { @follows(old self, [change]) }
+
+  @apply(if change.entry() is some(car) { :report(car) } else { :remove(change.car_id()) }) is :ok
 }
 
 // True if `found` has each of the index's cars that the query expects, once, and no other.

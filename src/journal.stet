@@ -11,10 +11,10 @@
 // spoil a mark too, and since it holds no data, a bad one is passed over.
 part proofs/journal
 
-import ./cars { CarId }
-import ./index { Change }
+import ./cars { Car, CarId }
 import ./layout { car_bytes }
 import ./records { Damaged, car_record, checksum, checksum_of, eight_bytes, four_bytes }
+import ./status { Status }
 
 const mark_tag = "SYNC"
 pub const mark_bytes = 8
@@ -27,24 +27,24 @@ pub spec fn mark_record(salt: u32, offset: Int) -> [u8] {
   mark_tag.bytes + four_bytes(checksum_of(salt, offset, mark_tag))
 }
 
-spec fn change_record(change: Change) -> [u8] {
+spec fn change_record(change: Status) -> [u8] {
   claim result.size > 0
 
   match change {
-    :report(car) => ['R'] + car_record(car)
-    :remove(id) => ['X'] + eight_bytes(id)
+    :free(car) => ['R'] + car_record(car)
+    :missing(id) => ['X'] + eight_bytes(id)
   }
 }
 
-spec fn body_of(changes: [Change]) -> [u8] { changes.flat_map(change_record) }
+spec fn body_of(changes: [Status]) -> [u8] { changes.flat_map(change_record) }
 
-pub spec fn is_batch(changes: [Change]) -> Bool { 0 < body_of(changes).size < 1 << 32 }
+pub spec fn is_batch(changes: [Status]) -> Bool { 0 < body_of(changes).size < 1 << 32 }
 
-pub spec fn are_batches(batches: [List<Change>]) -> Bool {
+pub spec fn are_batches(batches: [List<Status>]) -> Bool {
   every changes in batches { is_batch(changes) }
 }
 
-pub spec fn batch_record(salt: u32, offset: Int, changes: [Change]) -> [u8] {
+pub spec fn batch_record(salt: u32, offset: Int, changes: [Status]) -> [u8] {
   claim result.size == 8 + body_of(changes).size
 
   checked = four_bytes(body_of(changes).size) + body_of(changes)
@@ -52,30 +52,30 @@ pub spec fn batch_record(salt: u32, offset: Int, changes: [Change]) -> [u8] {
 }
 
 // The journal of these batches, up to the place of its last mark.
-pub spec fn batch_records(salt: u32, start: Int, batches: [List<Change>]) -> [u8] {
+pub spec fn batch_records(salt: u32, start: Int, batches: [List<Status>]) -> [u8] {
   last = batches.last() else return []
   earlier = batch_records(salt, start, batches[..batches.size - 1])
   end = start + earlier.size
   earlier + mark_record(salt, end) + batch_record(salt, end + mark_bytes, last)
 }
 
-pub spec fn whole_journal(salt: u32, start: Int, batches: [List<Change>]) -> [u8] {
+pub spec fn whole_journal(salt: u32, start: Int, batches: [List<Status>]) -> [u8] {
   records = batch_records(salt, start, batches)
   records + mark_record(salt, start + records.size)
 }
 
 // What a commit adds to a file that ends at `offset`.
-pub spec fn commit_records(salt: u32, offset: Int, changes: [Change]) -> [u8] {
+pub spec fn commit_records(salt: u32, offset: Int, changes: [Status]) -> [u8] {
   record = batch_record(salt, offset, changes)
   record + mark_record(salt, offset + record.size)
 }
 
-pub spec fn all_changes(batches: [List<Change>]) -> [Change] {
+pub spec fn all_changes(batches: [List<Status>]) -> [Status] {
   batches.flat_map(changes => changes)
 }
 
 // True if `bytes` have these batches, and then end before another one is complete.
-pub spec fn has_batches(salt: u32, start: Int, bytes: [u8], batches: [List<Change>]) -> Bool {
+pub spec fn has_batches(salt: u32, start: Int, bytes: [u8], batches: [List<Status>]) -> Bool {
   whole = batch_records(salt, start, batches)
   are_batches(batches) and whole.is_prefix_of(bytes) and is_cut_short(bytes[whole.size..])
 }
@@ -99,7 +99,7 @@ pub fn mark(salt: u32, offset: Size) -> List<u8> {
 }
 
 // The changes count all together or not at all.
-pub fn batch(salt: u32, offset: Size, changes: [Change]) -> List<u8> {
+pub fn batch(salt: u32, offset: Size, changes: [Status]) -> List<u8> {
   claim result == batch_record(salt, offset, changes)
   claim changes.is_empty() or is_batch(changes)
 
@@ -108,11 +108,11 @@ pub fn batch(salt: u32, offset: Size, changes: [Change]) -> List<u8> {
     invariant out.size >= 8 and out[8..] == body_of(changes[..at])
 
     match change {
-      :report(car) => {
+      :free(car) => {
         out.push('R')
         records.put_car(edit out, car)
       }
-      :remove(id) => {
+      :missing(id) => {
         out.push('X')
         records.put_i64(edit out, id)
       }
@@ -126,12 +126,12 @@ pub fn batch(salt: u32, offset: Size, changes: [Change]) -> List<u8> {
 
 // `end` is the offset after the last whole batch, where its mark goes. The journal `is_clean` if
 // that mark is there and nothing follows it.
-pub data Contents { changes: List<Change>, end: Size, is_clean: Bool }
+pub data Contents { changes: List<Status>, end: Size, is_clean: Bool }
 
 // `bytes` are the file's, from the place of a mark at `start` to its end.
 pub fn read(salt: u32, start: Size, bytes: [u8]) -> Contents {
   // A journal that was written to its end reads back as all its changes, in order.
-  claim every batches: List<List<Change>> {
+  claim every batches: List<List<Status>> {
     if are_batches(batches) and bytes == whole_journal(salt, start, batches) {
       succeeds and result.changes == all_changes(batches) and result.is_clean
     }
@@ -139,7 +139,7 @@ pub fn read(salt: u32, start: Size, bytes: [u8]) -> Contents {
 
   // One that was cut short gives just its whole batches. It's only refused if the torn batch
   // happens to have a mark's bytes inside it.
-  claim every batches: List<List<Change>> {
+  claim every batches: List<List<Status>> {
     if has_batches(salt, start, bytes, batches) {
       size = batch_records(salt, start, batches).size
       if succeeds {
@@ -155,10 +155,10 @@ pub fn read(salt: u32, start: Size, bytes: [u8]) -> Contents {
       and result.is_clean == (bytes[result.end - start..] == mark_record(salt, result.end))
   }
 
-  var changes = List<Change>(), at: Size = 0
+  var changes = List<Status>(), at: Size = 0
   spec var count = 0
   while batch_at(salt, start, bytes, at + mark_bytes) is some(body) {
-    invariant every batches: List<List<Change>> {
+    invariant every batches: List<List<Status>> {
       if has_batches(salt, start, bytes, batches) {
         count <= batches.size
           and at == batch_records(salt, start, batches[..count]).size
@@ -166,7 +166,7 @@ pub fn read(salt: u32, start: Size, bytes: [u8]) -> Contents {
       }
     }
 
-    prove every batches: List<List<Change>> {
+    prove every batches: List<List<Status>> {
       if has_batches(salt, start, bytes, batches) {
         count < batches.size
           and body == body_of(batches[count])
@@ -185,7 +185,7 @@ pub fn read(salt: u32, start: Size, bytes: [u8]) -> Contents {
     spec count += 1
   }
 
-  prove every batches: List<List<Change>> {
+  prove every batches: List<List<Status>> {
     if has_batches(salt, start, bytes, batches) { batches[..count] == batches }
   } by {
     if has_batches(salt, start, bytes, batches) and count < batches.size {
@@ -207,7 +207,7 @@ fn batch_at(salt: u32, start: Size, bytes: [u8], at: Size) -> [u8]? {
     at + 8 + body.size <= bytes.size and body.size == bytes.load_le32(at + 4)
   }
 
-  claim every changes: List<Change> {
+  claim every changes: List<Status> {
     if is_batch(changes) and appears_at(bytes, batch_record(salt, start + at, changes), at) {
       result == body_of(changes)
     }
@@ -219,14 +219,14 @@ fn batch_at(salt: u32, start: Size, bytes: [u8], at: Size) -> [u8]? {
   checked[4..]
 }
 
-fn read_changes(bytes: [u8]) -> List<Change>? {
-  claim every written: List<Change> {
+fn read_changes(bytes: [u8]) -> List<Status>? {
+  claim every written: List<Status> {
     if bytes == body_of(written) { result == written }
   }
 
-  var changes = List<Change>(), at = 0
-  while bytes.get(at) is some(tag) {
-    invariant every written: List<Change> {
+  var changes = List<Status>(), at = 0
+  while at < bytes.size {
+    invariant every written: List<Status> {
       if bytes == body_of(written) {
         changes.size <= written.size
           and changes == written[..changes.size]
@@ -234,32 +234,46 @@ fn read_changes(bytes: [u8]) -> List<Change>? {
       }
     }
 
-    prove every written: List<Change> {
+    prove every written: List<Status> {
       if bytes == body_of(written) {
-        changes.size < written.size and match written[changes.size] {
-          :report(car) => tag == 'R'
-            and bytes.slice(at + 1, at + 1 + car_bytes) == car_record(car)
-            and bytes[at + 1 + car_bytes..] == body_of(written[changes.size + 1..])
-          :remove(id) => tag == 'X'
-            and bytes.slice(at + 1, at + 9) == eight_bytes(id)
-            and bytes[at + 9..] == body_of(written[changes.size + 1..])
+        changes.size < written.size and {
+          record = change_record(written[changes.size])
+          record.is_prefix_of(bytes[at..])
+            and bytes[at + record.size..] == body_of(written[changes.size + 1..])
         }
       }
     } by {
       if bytes == body_of(written) { next_change(bytes, at, written, changes.size) }
     }
 
-    record = try bytes.slice(at + 1, at + 1 + if tag == 'R' { car_bytes } else { 8 })
-    changes.push(match tag {
-      'R' => :report(try records.read_car(record))
-      'X' => :remove(try CarId.of(records.i64_at(record, 0)))
-      else => return none
-    })
-
-    at += 1 + record.size
+    (change, size) = try read_change(bytes[at..])
+    changes.push(change)
+    at += size
   }
 
   changes
+}
+
+// Returns the change that `bytes` begin with, and its size.
+fn read_change(bytes: [u8]) -> (Status, Size)? {
+  claim if result is some((_, size)) { size <= bytes.size }
+  claim every written: Status {
+    if change_record(written).is_prefix_of(bytes) {
+      result is some((change, size)) and change == written and size == change_record(written).size
+    }
+  }
+
+  match try bytes.first() {
+    'R' => (:free(try car_at(bytes, 1)), 1 + car_bytes)
+    'X' => (:missing(try id_at(bytes, 1)), 9)
+    else => none
+  }
+}
+
+fn car_at(bytes: [u8], at: Size) -> Car? { records.read_car(try bytes.slice(at, at + car_bytes)) }
+
+fn id_at(bytes: [u8], at: Size) -> CarId? {
+  CarId.of(records.i64_at(try bytes.slice(at, at + 8), 0))
 }
 
 // ## What a kill can leave
@@ -269,8 +283,8 @@ fn read_changes(bytes: [u8]) -> List<Change>? {
 pub proof fn commit_is_atomic(
   salt: u32,
   start: Int,
-  batches: [List<Change>],
-  changes: List<Change>,
+  batches: [List<Status>],
+  changes: List<Status>,
   size: Int,
 ) {
   require are_batches(batches), is_batch(changes)
@@ -285,7 +299,7 @@ pub proof fn commit_is_atomic(
 }
 
 // A journal that's cut at any byte has some number of its first batches, and no part of another.
-pub proof fn cut_anywhere(salt: u32, start: Int, batches: [List<Change>], bytes: [u8]) {
+pub proof fn cut_anywhere(salt: u32, start: Int, batches: [List<Status>], bytes: [u8]) {
   require are_batches(batches), bytes.is_prefix_of(whole_journal(salt, start, batches))
   claim any count in 0..=batches.size { has_batches(salt, start, bytes, batches[..count]) }
 

@@ -3,14 +3,11 @@ import ./cars { Car }
 const salt = 7
 const start = 512
 
-const first: List<Change> = [
-  :report(Car { id: 1, time: 2, x: -3, y: 4, vx: -5, vy: 6 }),
-  :remove(9),
-]
+const first: List<Status> = [:free(Car { id: 1, time: 2, x: -3, y: 4, vx: -5, vy: 6 }), :missing(9)]
 
-const second: List<Change> = [:remove(1)]
+const second: List<Status> = [:missing(1)]
 
-fn written(batches: [List<Change>]) -> List<u8> {
+fn written(batches: [List<Status>]) -> List<u8> {
   var out = mark(salt, start)
   for changes in batches {
     out.extend(batch(salt, start + out.size, changes))
@@ -20,7 +17,7 @@ fn written(batches: [List<Change>]) -> List<u8> {
   out
 }
 
-type Batch = List<Change> where it.size > 0
+type Batch = List<Status> where it.size > 0
 
 test "batches read back in order" (batches: List<Batch>) {
   bytes = written(batches.map(changes => changes + []))

@@ -77,8 +77,9 @@ fn answer(edit draft: Draft, line: Line, edit out: Text) {
   claim match line {
     :request(:change(change)) => {
       outcome = change.outcome((old draft.index.latest).get(change.car_id()))
+      effect = change.effect((old draft.index).status(change.car_id()))
       out.bytes == old out.bytes + answers.outcome_line(outcome)
-        and draft.index.follows(old draft.index, if outcome is :ok { [change] } else { [] })
+        and draft.index.follows(old draft.index, effect)
     }
     :request(:query(query)) => identical(draft, old draft) and any found: List<Car> {
       draft.index.is_answer(query, found)

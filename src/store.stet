@@ -3,12 +3,13 @@
 import io
 import ./areas { Query, is_expected }
 import ./cars { Car, CarId }
-import ./index { Change, Index, Outcome, entry_after, is_by_id, same_cars }
+import ./index { Change, Index, Outcome, is_by_id, same_cars }
 import ./journal
 import ./layout { Layout }
 import ./nearest { Nearest }
 import ./page_file { Header }
 import ./records { Damaged }
+import ./status { Status, status_after }
 import ./stored { Stored, has_journal, is_whole_file_of }
 
 // A journal is folded into the pages once it's a quarter of their size, or this if that's more.
@@ -37,17 +38,18 @@ pub fn create(folder: Path, layout: Layout) {
 }
 
 // The index during one turn, with the changes that have yet to be journaled.
-pub type Draft { pub readonly index: Index, unsaved: List<Change> = [] }
+pub type Draft { pub readonly index: Index, unsaved: List<Status> = [] }
 
 pub fn Draft.apply(edit self, change: Change) -> Outcome {
   claim result == change.outcome((old @index.latest).get(change.car_id()))
-  claim @index.follows(old @index, if result is :ok { [change] } else { [] })
+  spec effect = change.effect((old @index).status(change.car_id()))
+  claim @index.follows(old @index, effect)
 
   // Every change that's accepted goes to the journal, and no other does.
-  claim @unsaved == if result is :ok { old @unsaved + [change] } else { old @unsaved }
+  claim @unsaved == old @unsaved + effect
 
   outcome = @index.apply(change)
-  if outcome is :ok { @unsaved.push(change) }
+  if outcome is :ok { @unsaved.push(@index.status(change.car_id())) }
   outcome
 }
 
@@ -137,7 +139,7 @@ pub fn search(folder: Path, query: Query) -> List<Car> {
   claim every stored: Stored {
     if succeeds and is_in(index_path(folder).display(), stored) {
       is_by_id(result) and every car: Car {
-        result.count_of(car) == Int(stored.entry(car.id) == car and is_expected(query, car))
+        result.count_of(car) == Int(stored.status(car.id) == :free(car) and is_expected(query, car))
       }
     }
   }
@@ -154,14 +156,14 @@ pub fn find_nearest(folder: Path, wanted: Nearest) -> List<Car> {
   claim every stored: Stored {
     if succeeds and is_in(index_path(folder).display(), stored) {
       wanted.is_ranking(result) and every car: Car {
-        wanted.is_right_about(car, stored.entry(car.id) == car, result)
+        wanted.is_right_about(car, stored.status(car.id) == :free(car), result)
       }
     }
   }
 
   (file, header, contents) = snapshot(folder)
   newer = Map.of(contents.changes, change => {
-    (change.car_id(), if change is :report(car) { some(car) } else { none })
+    (change.car_id(), if change is :free(car) { some(car) } else { none })
   })
 
   radius = header.reach(file, wanted, newer)
@@ -171,7 +173,7 @@ pub fn find_nearest(folder: Path, wanted: Nearest) -> List<Car> {
 }
 
 // Searches a snapshot, whose journal has these changes.
-fn search_file(file: io.File, header: Header, changes: [Change], query: Query) -> List<Car> {
+fn search_file(file: io.File, header: Header, changes: [Status], query: Query) -> List<Car> {
   claim never uses files except [files.read]
   claim every stored: Stored {
     if succeeds
@@ -179,7 +181,7 @@ fn search_file(file: io.File, header: Header, changes: [Change], query: Query) -
         and header == stored.header
         and changes == journal.all_changes(stored.batches) {
       is_by_id(result) and every car: Car {
-        result.count_of(car) == Int(stored.entry(car.id) == car and is_expected(query, car))
+        result.count_of(car) == Int(stored.status(car.id) == :free(car) and is_expected(query, car))
       }
     }
   }
@@ -197,12 +199,13 @@ fn search_file(file: io.File, header: Header, changes: [Change], query: Query) -
 
 // Brings the cars that a query found in the pages up to date. The journal is newer than the pages,
 // and has only changes that were accepted.
-fn merge(in_pages: [Car], changes: [Change], query: Query) -> List<Car> {
+fn merge(in_pages: [Car], changes: [Status], query: Query) -> List<Car> {
   claim is_by_id(result)
   claim every pages: Index, car: Car {
     if pages.finds(query, in_pages) {
       result.count_of(car) == Int(
-        entry_after(changes, car.id, pages.latest.get(car.id)) == car and is_expected(query, car)
+        status_after(changes, car.id, pages.status(car.id)) == :free(car)
+          and is_expected(query, car)
       )
     }
   }
@@ -213,13 +216,13 @@ fn merge(in_pages: [Car], changes: [Change], query: Query) -> List<Car> {
     invariant every pages: Index, car: Car {
       if pages.finds(query, in_pages) {
         (found.get(car.id) == car)
-          == (entry_after(changes[..at], car.id, pages.latest.get(car.id)) == car
+          == (status_after(changes[..at], car.id, pages.status(car.id)) == :free(car)
             and is_expected(query, car))
       }
     }
 
     match change {
-      :report(car) if query.matches(car) => found[car.id] = car
+      :free(car) if query.matches(car) => found[car.id] = car
       else => _ = found.swap_remove(change.car_id())
     }
   }
@@ -269,12 +272,12 @@ fn snapshot(folder: Path) -> (io.File, Header, journal.Contents) {
 
 // Folds the journal into the pages now.
 pub fn checkpoint(folder: Path) {
-  // The new file has the entry that the old one had, for every car.
+  // The new file has the status that the old one had, for every car.
   claim write_pages.calls.size <= 1
   claim if succeeds { write_pages returned _ }
   claim before write_pages(_, index) {
     every stored: Stored, id: CarId {
-      if is_in(index_path(folder).display(), stored) { index.latest.get(id) == stored.entry(id) }
+      if is_in(index_path(folder).display(), stored) { index.status(id) == stored.status(id) }
     }
   }
 
@@ -334,7 +337,7 @@ fn read_header(file: io.File) -> Header {
 
 fn read_journal(file: io.File, header: Header, from: Size) -> journal.Contents {
   claim never uses files except [files.read]
-  claim every bytes: List<u8>, batches: List<List<Change>> {
+  claim every bytes: List<u8>, batches: List<List<Status>> {
     if succeeds and io.holds(file.name, bytes) and has_journal(bytes, header, from, batches) {
       result.changes == journal.all_changes(batches)
         and result.end == from + journal.batch_records(header.salt, from, batches).size
@@ -371,7 +374,7 @@ fn load_pages(file: io.File) -> Loaded {
 // Applies the batches that follow `end`, and returns whether the journal ends cleanly.
 fn Loaded.catch_up(edit self, file: io.File) -> Bool {
   claim never uses files except [files.read]
-  claim every bytes: List<u8>, batches: List<List<Change>> {
+  claim every bytes: List<u8>, batches: List<List<Status>> {
     if succeeds
         and io.holds(file.name, bytes)
         and has_journal(bytes, old @header, old @end, batches) {
@@ -391,7 +394,7 @@ fn Loaded.replay(edit self, contents: journal.Contents) {
   }
 
   for change in contents.changes {
-    if @draft.index.apply(change) is not :ok { fail Damaged { offset: @end } }
+    if not @draft.index.replay(change) { fail Damaged { offset: @end } }
   }
 
   @end = contents.end

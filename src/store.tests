@@ -125,7 +125,7 @@ test "an ok survives a power cut, though another process had failed and couldn't
 
   // The failing turn's mark runs into a new block, which is lost if that mark's sync fails.
   changes = [Change.report(parked(1, 20))]
-  mark_at = io.read("db/index").size + journal.batch(0, 0, changes).size
+  mark_at = io.read("db/index").size + journal.batch(0, 0, [:free(parked(1, 20))]).size
   expect mark_at < 4096 < mark_at + journal.mark_bytes
 
   // The disk fails twice in a row, as when a sync fails and its bytes can't be cut off.
@@ -287,7 +287,7 @@ test "nor does a search for the nearest cars, however large its radius" {
 
   // The journal takes the nearest cars away, and brings the only one that has reported lately.
   lately = Car { ..parked(300, 55), time: 1 }
-  forge_batch([:report(parked(0, 1)), :remove(0), :report(parked(1, 900)), :report(lately)])
+  forge_batch([:free(parked(0, 1)), :missing(0), :free(parked(1, 900)), :free(lately)])
   expect find_nearest("db", nearest_three).map(car => car.id) == [2, 3, 4]
   expect find_nearest("db", Nearest { ..nearest_three, since: 1, count: 1 }) == [lately]
 }
@@ -301,7 +301,7 @@ fn expect_refused() {
 }
 
 // Adds a batch that no turn made, with good checksums.
-fn forge_batch(changes: [Change]) {
+fn forge_batch(changes: [Status]) {
   var file = io.read("db/index")
   salt = read_header(io.open("db/index")).salt
   file.extend(journal.batch(salt, file.size, changes))
@@ -314,10 +314,10 @@ test "a journal is refused if it has a stale report, or removes a car that isn't
   var store = Store.new("db")
   car = Car { ..parked(1, 10), time: 5 }
   store.save([:report(car)])
-  forge_batch([:report(parked(2, 0))])
+  forge_batch([:free(parked(2, 0))])
   expect stored_cars() == [car, parked(2, 0)]
 
-  forge_batch([:remove(2), each(Change.report(parked(1, 20)), :remove(2), :remove(3))])
+  forge_batch([:missing(2), each(Status.free(parked(1, 20)), :missing(2), :missing(3))])
   expect store.save([:remove(1)]) fails Damaged { .. }
   expect_refused()
 }

@@ -1,17 +1,18 @@
 // What the index's file means. This is only for proofs, and none of it is in the built program.
-import ./cars { Car, CarId }
-import ./index { Change, Index, entry_after }
+import ./cars { CarId }
+import ./index { Index }
 import ./journal
 import ./page_file { Header }
+import ./status { Status, status_after }
 
 // A file's bytes, with the index of its last checkpoint and the batches of changes since then.
-pub data Stored { bytes: List<u8>, header: Header, checkpoint: Index, batches: List<List<Change>> }
+pub data Stored { bytes: List<u8>, header: Header, checkpoint: Index, batches: List<List<Status>> }
 
 pub spec fn Stored.is_sound(self) -> Bool { is_file_of(@bytes, @header, @checkpoint, @batches) }
 
-// The one entry that the file has for a car, if it has any.
-pub spec fn Stored.entry(self, id: CarId) -> Car? {
-  entry_after(journal.all_changes(@batches), id, @checkpoint.latest.get(id))
+// What the file says about a car.
+pub spec fn Stored.status(self, id: CarId) -> Status {
+  status_after(journal.all_changes(@batches), id, @checkpoint.status(id))
 }
 
 // True if the file has that index's pages, and then those batches, and at most a part of another.
@@ -19,13 +20,13 @@ pub spec fn is_file_of(
   file: [u8],
   header: Header,
   checkpoint: Index,
-  batches: [List<Change>],
+  batches: [List<Status>],
 ) -> Bool {
   header.has_tree(file, checkpoint.root) and has_journal(file, header, header.end(), batches)
 }
 
 // True if the file's journal has these batches after `from`, and at most a part of another.
-pub spec fn has_journal(file: [u8], header: Header, from: Int, batches: [List<Change>]) -> Bool {
+pub spec fn has_journal(file: [u8], header: Header, from: Int, batches: [List<Status>]) -> Bool {
   0 <= from <= file.size and journal.has_batches(header.salt, from, file[from..], batches)
 }
 
@@ -34,7 +35,7 @@ pub spec fn is_whole_file_of(
   file: [u8],
   header: Header,
   checkpoint: Index,
-  batches: [List<Change>],
+  batches: [List<Status>],
 ) -> Bool {
   header.has_tree(file, checkpoint.root)
     and journal.are_batches(batches)
@@ -48,8 +49,8 @@ pub proof fn survives_a_kill(
   file: [u8],
   header: Header,
   checkpoint: Index,
-  batches: [List<Change>],
-  changes: List<Change>,
+  batches: [List<Status>],
+  changes: List<Status>,
   size: Int,
 ) {
   require is_whole_file_of(file, header, checkpoint, batches), journal.is_batch(changes)

@@ -1,28 +1,24 @@
 // The steps in the proof that the journal reads back.
 part of journal
 
-proof fn first_change(changes: [Change]) {
+proof fn first_change(changes: [Status]) {
   claim if changes.size > 0 {
     body_of(changes) == change_record(changes[0]) + body_of(changes[1..])
   }
 }
 
 // The next change is at the front of what's left to read.
-proof fn next_change(bytes: [u8], at: Int, changes: [Change], count: Int) {
+proof fn next_change(bytes: [u8], at: Int, changes: [Status], count: Int) {
   require 0 <= at < bytes.size, 0 <= count <= changes.size
   require bytes[at..] == body_of(changes[count..])
   claim count < changes.size
-  claim match changes[count] {
-    :report(car) => bytes[at] == 'R' and appears_at(bytes, car_record(car), at + 1)
-    :remove(id) => bytes[at] == 'X' and appears_at(bytes, eight_bytes(id), at + 1)
-  }
-
+  claim change_record(changes[count]).is_prefix_of(bytes[at..])
   claim bytes[at + change_record(changes[count]).size..] == body_of(changes[count + 1..])
 
   first_change(changes[count..])
 }
 
-proof fn earlier_batches(salt: u32, start: Int, batches: [List<Change>], count: Int) {
+proof fn earlier_batches(salt: u32, start: Int, batches: [List<Status>], count: Int) {
   require 0 <= count <= batches.size
   claim batch_records(salt, start, batches[..count])
     .is_prefix_of(batch_records(salt, start, batches))
@@ -33,7 +29,7 @@ proof fn earlier_batches(salt: u32, start: Int, batches: [List<Change>], count: 
 }
 
 // A batch is just after the mark that follows those before it.
-proof fn next_batch(salt: u32, start: Int, bytes: [u8], batches: [List<Change>], count: Int) {
+proof fn next_batch(salt: u32, start: Int, bytes: [u8], batches: [List<Status>], count: Int) {
   require has_batches(salt, start, bytes, batches), 0 <= count < batches.size
   claim {
     at = batch_records(salt, start, batches[..count]).size + mark_bytes

@@ -1,5 +1,7 @@
-// The index in memory: the tree, and each car's latest report, which says where to find its entry.
+// The index in memory: each car's latest report, the bookings, and the tree of the free cars. A
+// booked car is kept out of the tree, so that it costs a query nothing.
 import ./areas { Query, is_expected }
+import ./bookings { Bookings, PickupId }
 import ./cars { Car, CarId }
 import ./layout { Layout }
 import ./nearest { Nearest }
@@ -8,7 +10,8 @@ import ./tree { Page }
 
 pub type Change = report(Car) | remove(CarId)
 
-// A report is `stale` if the car has a later one, and a car to remove may be `missing`.
+// A report is `stale` if the car has a later one, and a car to remove or a booking to release may
+// be `missing`.
 pub type Outcome = ok | stale | missing
 
 // The outcome of a change, if that's its car's entry.
@@ -22,18 +25,26 @@ pub spec fn Change.outcome(self, entry: Car?) -> Outcome {
 // What a change makes of its car's status. That's a list of one, or of none if it's refused.
 pub spec fn Change.effect(self, status: Status) -> [Status] {
   if @outcome(status.entry()) is not :ok { return [] }
-  [Status.of(@car_id(), if self is :report(car) { car } else { none })]
+  [Status.of(@car_id(), if self is :report(car) { car } else { none }, status.pickup())]
 }
 
 pub type Index {
   pub readonly layout: Layout,
   pub readonly root: Page,
   pub readonly latest: Map<CarId, Car>,
+  pub readonly bookings: Bookings,
 }
   claim every id, car in @latest { car.id == id }
-  // The tree has each car's latest report exactly once, and nothing else.
-  claim every car: Car { @root.copies(car) == Int(@latest.get(car.id) == car) }
+  // The tree has each free car's latest report exactly once, and nothing else.
+  claim every car: Car {
+    @root.copies(car) == Int(@latest.get(car.id) == car and not @bookings.pickups.has(car.id))
+  }
   claim @root.is_balanced(@layout)
+
+// A car is free when it has an entry and no booking.
+pub spec fn Index.is_free(self, car: Car) -> Bool {
+  @latest.get(car.id) == car and not @bookings.pickups.has(car.id)
+}
 
 // True if this index is the earlier one with these changes made, and no others.
 pub spec fn Index.follows(self, earlier: Index, changes: [Status]) -> Bool {
@@ -41,9 +52,9 @@ pub spec fn Index.follows(self, earlier: Index, changes: [Status]) -> Bool {
 }
 
 pub fn Index.new(layout: Layout) -> Index {
-  claim result.latest.is_empty()
+  claim result.latest.is_empty() and result.bookings.cars.is_empty()
 
-  Index { layout, root: Page.of(:leaf([]), 0), latest: Map() }
+  Index { layout, root: Page.of(:leaf([]), 0), latest: Map(), bookings: Bookings.new() }
 }
 
 // The index of a tree that was read from a file. Returns none if a car has two entries.
@@ -60,13 +71,14 @@ pub fn Index.of(take root: Page, layout: Layout) -> Index? {
     latest[next.id] = next
   }
 
-  Index { layout, root, latest }
+  Index { layout, root, latest, bookings: Bookings.new() }
 }
 
 pub fn Index.status(self, id: CarId) -> Status {
   claim result.car_id() == id and result.entry() == @latest.get(id)
+  claim result.pickup() == @bookings.pickups.get(id)
 
-  Status.of(id, @latest.get(id))
+  Status.of(id, @latest.get(id), @bookings.pickups.get(id))
 }
 
 pub fn Index.apply(edit self, change: Change) -> Outcome {
@@ -81,46 +93,122 @@ pub fn Index.apply(edit self, change: Change) -> Outcome {
       and result == if (old @latest).has(id) { :ok } else { :missing }
   }
 
-  // A report tightens the tree as of its own time.
-  claim if result is :ok and change is :report(car) { @root.box.time == car.time }
+  // A free car's report tightens the tree as of its own time.
+  claim if result is :ok and change is :report(car) and @is_free(car) { @root.box.time == car.time }
+
+  // No report or removal ends a booking.
+  claim identical(@bookings, old @bookings)
 
   // No change to one car loses or moves another.
   claim every id: CarId {
     id == change.car_id() or @latest.get(id) == (old @latest).get(id)
   }
 
+  is_booked = @bookings.pickups.has(change.car_id())
   match change {
     :report(car) => {
       if @latest.get(car.id) is some(known) {
         if known.time > car.time { return :stale }
-        @root.remove(known, car.time, @layout)
+        if not is_booked { @root.remove(known, car.time, @layout) }
       }
 
-      @root.insert(car, car.time, @layout)
+      if not is_booked { @root.insert(car, car.time, @layout) }
       @latest[car.id] = car
     }
     :remove(id) => {
       known = @latest.swap_remove(id) else return :missing
 
       // A removal has no time of its own, so it tightens boxes as of the last report.
-      @root.remove(known, @root.box.time, @layout)
+      if not is_booked { @root.remove(known, @root.box.time, @layout) }
     }
   }
 
   :ok
 }
 
+// True if this is the pickup's car, or if it has none, the one that `nearest` would list first.
+pub spec fn Index.is_car_for(self, pickup: PickupId, wanted: Nearest, answer: CarId?) -> Bool {
+  if @bookings.cars.get(pickup) is some(id) { return answer == id }
+  any found: List<Car> { @is_nearest(wanted, found) and answer == found.first()?.id }
+}
+
+// What a `book` with this answer changes.
+pub spec fn Index.booking_effect(self, pickup: PickupId, answer: CarId?) -> [Status] {
+  id = answer else return []
+  if @bookings.cars.has(pickup) { [] } else { [Status.of(id, @latest.get(id), pickup)] }
+}
+
+// Returns the pickup's car, or none if there's no car to book.
+pub fn Index.book(edit self, pickup: PickupId, wanted: Nearest) -> CarId? {
+  claim (old self).is_car_for(pickup, wanted, result)
+  claim @follows(old self, (old self).booking_effect(pickup, result))
+  claim @bookings.cars.get(pickup) == result
+
+  // No pickup loses its car to another, and asking again changes nothing.
+  claim every other, id in old @bookings.cars { @bookings.cars.get(other) == id }
+  claim if result is none or (old @bookings.cars).has(pickup) { identical(self, old self) }
+
+  if @bookings.cars.get(pickup) is some(id) { return id }
+  found = @nearest(wanted)
+  car = try found.first()
+  @keep_for(pickup, car)
+  car.id
+}
+
+fn Index.keep_for(edit self, pickup: PickupId, car: Car) {
+  proved require @is_free(car) and not @bookings.cars.has(pickup)
+  claim @follows(old self, [:booked(pickup, car)])
+
+  @root.remove(car, @root.box.time, @layout)
+  @bookings.add(pickup, car.id)
+}
+
+// What a `release` changes.
+pub spec fn Index.release_effect(self, pickup: PickupId) -> [Status] {
+  id = @bookings.cars.get(pickup) else return []
+  [Status.of(id, @latest.get(id), none)]
+}
+
+// Returns the car that the pickup had, if it had one.
+pub fn Index.release(edit self, pickup: PickupId) -> CarId? {
+  claim result == (old @bookings.cars).get(pickup) and not @bookings.cars.has(pickup)
+  claim @follows(old self, (old self).release_effect(pickup))
+
+  // No other pickup loses its car.
+  claim every other, id in old @bookings.cars { other == pickup or @bookings.cars.get(other) == id }
+
+  id = try @bookings.remove(pickup)
+
+  // Its report may be an old one, and boxes that were tightened as of then would be looser now.
+  if @latest.get(id) is some(car) { @root.insert(car, @root.box.time, @layout) }
+  id
+}
+
 // Makes a change that the journal recorded. Returns false if no request could have made it.
 pub fn Index.replay(edit self, change: Status) -> Bool {
   claim if result { @follows(old self, [change]) }
 
-  @apply(if change.entry() is some(car) { :report(car) } else { :remove(change.car_id()) }) is :ok
+  id = change.car_id()
+  if change.pickup() == @bookings.pickups.get(id) {
+    return @apply(if change.entry() is some(car) { :report(car) } else { :remove(id) }) is :ok
+  }
+
+  // A booking or a release leaves the entry as it was.
+  earlier = @status(id)
+  if change.entry() != earlier.entry() { return false }
+  match (earlier, change.pickup()) {
+    (:free(car), some(pickup)) if not @bookings.cars.has(pickup) => @keep_for(pickup, car)
+    (:booked(pickup, _) | :booked_but_missing(pickup, _), none) => _ = @release(pickup)
+    else => return false
+  }
+
+  true
 }
 
-// True if `found` has each of the index's cars that the query expects, once, and no other.
+// True if `found` has each of the index's free cars that the query expects, once, and no other.
 pub spec fn Index.finds(self, query: Query, found: [Car]) -> Bool {
   every car: Car {
-    found.count_of(car) == Int(@latest.get(car.id) == car and is_expected(query, car))
+    found.count_of(car) == Int(@is_free(car) and is_expected(query, car))
   }
 }
 
@@ -132,7 +220,7 @@ pub spec fn is_by_id(cars: [Car]) -> Bool {
   every at in 1..cars.size { cars[at - 1].id <= cars[at].id }
 }
 
-// Lists the cars that the query expects, by id.
+// Lists the free cars that the query expects, by id.
 pub fn Index.search(self, query: Query) -> List<Car> {
   claim @is_answer(query, result)
 
@@ -144,9 +232,7 @@ pub fn Index.search(self, query: Query) -> List<Car> {
 
 // True if a check of every car would list these, and in this order.
 pub spec fn Index.is_nearest(self, wanted: Nearest, found: [Car]) -> Bool {
-  wanted.is_ranking(found) and every car: Car {
-    wanted.is_right_about(car, @latest.get(car.id) == car, found)
-  }
+  wanted.is_ranking(found) and every car: Car { wanted.is_right_about(car, @is_free(car), found) }
 }
 
 pub fn Index.nearest(self, wanted: Nearest) -> List<Car> {
@@ -171,5 +257,6 @@ pub fn Change.car_id(self) -> CarId {
 // An index's entries follow from the cars in its tree.
 pub proof fn same_cars(index: Index, other: Index) {
   require every car: Car { index.root.copies(car) == other.root.copies(car) }
+  require index.bookings.pickups.is_empty() and other.bookings.pickups.is_empty()
   claim index.follows(other, [])
 }

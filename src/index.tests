@@ -1,8 +1,10 @@
+import arrays
 import random
 import ./areas { Circle, Rectangle }
 import ./cars { max_coordinate, max_speed, max_time }
 import ./samples {
-  any_change, any_nearest, any_query, change_list, check_every_car, rank_every_car, small_pages,
+  Model, any_change, any_nearest, any_query, change_list, check_every_car, rank_every_car,
+  small_pages,
 }
 
 test "the index agrees with a plain list of cars" (seed: u32) {
@@ -15,6 +17,70 @@ test "the index agrees with a plain list of cars" (seed: u32) {
     wanted = any_nearest(edit rng, rng.below(60))
     expect index.nearest(wanted) == rank_every_car(model, wanted)
   }
+}
+
+test "so does one with bookings, and a replay of each new status keeps up with it" (seed: u32) {
+  var rng = random.new(seed), model = Model {}
+  var index = Index.new(small_pages), replayed = Index.new(small_pages)
+  for step in 0..400 {
+    (pickup, wanted) = (rng.below(30), any_nearest(edit rng, rng.below(60)))
+    changed: CarId? = match rng.below(5) {
+      0 => {
+        is_new = not index.bookings.cars.has(pickup)
+        booked = index.book(pickup, wanted)
+        expect booked == model.book(pickup, wanted)
+        if is_new { booked } else { none }
+      }
+      1 => {
+        released = index.release(pickup)
+        expect (released is none) == (model.release(pickup) is :missing)
+        released
+      }
+      else => {
+        change = any_change(edit rng, 60, step / 10)
+        outcome = index.apply(change)
+        expect outcome == change_list(edit model.cars, change)
+        if outcome is :ok { change.car_id() } else { none }
+      }
+    }
+
+    if changed is some(id) { expect replayed.replay(index.status(id)) }
+    query = any_query(edit rng, rng.below(60))
+    expect index.search(query) == check_every_car(model.free_cars(), query)
+    expect index.nearest(wanted) == rank_every_car(model.free_cars(), wanted)
+  }
+
+  expect replayed == index
+  for id in 0..60 { expect index.status(id) == model.status(id) }
+}
+
+test "a replay refuses what no request could have done" {
+  var index = Index.new(small_pages)
+  [free, booked, gone] = arrays.map([1, 2, 3], id => Car { id, time: 5, x: 0, y: 0, vx: 0, vy: 0 })
+  for change in [
+    Status.free(free),
+    :free(booked),
+    :booked(20, booked),
+    :free(gone),
+    :booked(30, gone),
+    :booked_but_missing(30, 3),
+  ] {
+    expect index.replay(change)
+  }
+
+  expect not index.replay(
+    each(
+      Status.booked(20, free),             // a second car for a pickup
+      :booked(21, booked),                 // a second pickup for a car
+      :booked(40, Car { ..free, id: 4 }),  // a car with no entry
+      :booked_but_missing(40, 4),
+      :booked(10, Car { ..free, x: 1 }),  // a booking that moves its car
+      :free(Car { ..booked, x: 1 }),      // a report or a removal that ends a booking
+      :missing(2),
+      :booked(20, Car { ..booked, time: 4 }),  // a stale report
+      :booked_but_missing(30, 3),              // a second removal
+    )
+  )
 }
 
 test "any numbers give the answers of a plain list" (

@@ -4,6 +4,7 @@
 //
 //     batch:   checksum (4)  size (4)  changes
 //     change:  "R" and a car, or "X" and a car's id (8)
+//              for a booked car, "B" or "H" and its pickup (8), and then the same car or id
 //     mark:    "SYNC"  checksum (4)
 //
 // A mark is written only once all that's before it has been synced. So a bad batch with a mark
@@ -33,6 +34,8 @@ spec fn change_record(change: Status) -> [u8] {
   match change {
     :free(car) => ['R'] + car_record(car)
     :missing(id) => ['X'] + eight_bytes(id)
+    :booked(pickup, car) => ['B'] + eight_bytes(pickup) + car_record(car)
+    :booked_but_missing(pickup, id) => ['H'] + eight_bytes(pickup) + eight_bytes(id)
   }
 }
 
@@ -107,21 +110,29 @@ pub fn batch(salt: u32, offset: Size, changes: [Status]) -> List<u8> {
   for at, change in changes {
     invariant out.size >= 8 and out[8..] == body_of(changes[..at])
 
-    match change {
-      :free(car) => {
-        out.push('R')
-        records.put_car(edit out, car)
-      }
-      :missing(id) => {
-        out.push('X')
-        records.put_i64(edit out, id)
-      }
-    }
+    put_change(edit out, change)
   }
 
   out.store_le32(4, u32(out.size - 8))
   out.store_le32(0, checksum(salt, offset, out[4..]))
   out
+}
+
+fn put_change(edit out: List<u8>, change: Status) {
+  claim out == old out + change_record(change)
+
+  out.push(match change {
+    :free(_) => 'R'
+    :missing(_) => 'X'
+    :booked(_, _) => 'B'
+    :booked_but_missing(_, _) => 'H'
+  })
+
+  if change.pickup() is some(pickup) { records.put_i64(edit out, pickup) }
+  match change.entry() {
+    some(car) => records.put_car(edit out, car)
+    none => records.put_i64(edit out, change.car_id())
+  }
 }
 
 // `end` is the offset after the last whole batch, where its mark goes. The journal `is_clean` if
@@ -266,12 +277,15 @@ fn read_change(bytes: [u8]) -> (Status, Size)? {
   match try bytes.first() {
     'R' => (:free(try car_at(bytes, 1)), 1 + car_bytes)
     'X' => (:missing(try id_at(bytes, 1)), 9)
+    'B' => (:booked(try id_at(bytes, 1), try car_at(bytes, 9)), 9 + car_bytes)
+    'H' => (:booked_but_missing(try id_at(bytes, 1), try id_at(bytes, 9)), 17)
     else => none
   }
 }
 
 fn car_at(bytes: [u8], at: Size) -> Car? { records.read_car(try bytes.slice(at, at + car_bytes)) }
 
+// A pickup's number has the range of a car's id.
 fn id_at(bytes: [u8], at: Size) -> CarId? {
   CarId.of(records.i64_at(try bytes.slice(at, at + 8), 0))
 }

@@ -6,7 +6,7 @@ pub type Count = Int where 1 <= it <= 1_000_000_000
 
 // Asks for the `count` cars that are expected nearest to the circle's center at `time`, of those
 // inside it that have reported at `since` or later.
-pub data Nearest { circle: Circle, time: Time, since: Time, count: Count }
+pub data Nearest { circle: Circle, time: Time, since: Time, count: Count = 1 }
 
 // ## The ticket's words, for proofs
 

@@ -1,10 +1,12 @@
 // Made-up cars and queries for the tests, and the plain check that answers are compared with.
 import random
 import ./areas { Circle, Query, Rectangle }
+import ./bookings { PickupId }
 import ./cars { Car, CarId, Time, max_coordinate }
 import ./index { Change, Outcome }
 import ./layout { Layout }
 import ./nearest { Nearest }
+import ./status { Status }
 
 // A leaf has room for 7 cars and a branch for 4 pages, so a few dozen cars make a deep tree.
 pub const small_pages = Layout { page_size: 256, horizon: 120 }
@@ -83,4 +85,33 @@ pub fn change_list(edit cars: List<Car>, change: Change) -> Outcome {
   }
 
   :ok
+}
+
+// The ticket's rules, on plain lists.
+pub data Model { cars: List<Car> = [], bookings: List<(PickupId, CarId)> = [] }
+
+pub fn Model.free_cars(self) -> List<Car> {
+  @cars.filter(car => not @bookings.any(booking => booking.1 == car.id))
+}
+
+pub fn Model.book(edit self, pickup: PickupId, wanted: Nearest) -> CarId? {
+  if @bookings.first_where(booking => booking.0 == pickup) is some(booking) { return booking.1 }
+  id = (try rank_every_car(@free_cars(), wanted).first()).id
+  @bookings.push((pickup, id))
+  id
+}
+
+pub fn Model.release(edit self, pickup: PickupId) -> Outcome {
+  at = @bookings.find_where(booking => booking.0 == pickup) else return :missing
+  _ = @bookings.remove(at)
+  :ok
+}
+
+pub fn Model.status(self, id: CarId) -> Status {
+  entry = @cars.first_where(car => car.id == id)
+  if @bookings.first_where(booking => booking.1 == id) is some((pickup, _)) {
+    if entry is some(car) { :booked(pickup, car) } else { :booked_but_missing(pickup, id) }
+  } else {
+    if entry is some(car) { :free(car) } else { :missing(id) }
+  }
 }

@@ -1,25 +1,44 @@
 // All that the index knows about one car. The journal records each change as the car's new status,
 // so a single query can use it without knowing what came before.
+import ./bookings { PickupId }
 import ./cars { Car, CarId }
 
-pub type Status = free(Car) | missing(CarId)
+pub type Status =
+  | free(Car)
+  | missing(CarId)
+  | booked(PickupId, Car)
+  | booked_but_missing(PickupId, CarId)  // it was removed, and its booking stands
 
-pub fn Status.of(id: CarId, entry: Car?) -> Status {
-  if entry is some(car) { :free(car) } else { :missing(id) }
+pub fn Status.of(id: CarId, entry: Car?, pickup: PickupId?) -> Status {
+  claim result.entry() == entry and result.pickup() == pickup
+
+  match (entry, pickup) {
+    (some(car), none) => :free(car)
+    (none, none) => :missing(id)
+    (some(car), some(booking)) => :booked(booking, car)
+    (none, some(booking)) => :booked_but_missing(booking, id)
+  }
 }
 
 pub fn Status.car_id(self) -> CarId {
   match self {
-    :free(car) => car.id
-    :missing(id) => id
+    :free(car) | :booked(_, car) => car.id
+    :missing(id) | :booked_but_missing(_, id) => id
   }
 }
 
 // The car's latest report.
 pub fn Status.entry(self) -> Car? {
   match self {
-    :free(car) => car
-    :missing(_) => none
+    :free(car) | :booked(_, car) => car
+    :missing(_) | :booked_but_missing(_, _) => none
+  }
+}
+
+pub fn Status.pickup(self) -> PickupId? {
+  match self {
+    :free(_) | :missing(_) => none
+    :booked(pickup, _) | :booked_but_missing(pickup, _) => pickup
   }
 }
 

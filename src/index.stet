@@ -57,10 +57,12 @@ pub fn Index.new(layout: Layout) -> Index {
   Index { layout, root: Page.of(:leaf([]), 0), latest: Map(), bookings: Bookings.new() }
 }
 
-// The index of a tree that was read from a file. Returns none if a car has two entries.
-pub fn Index.of(take root: Page, layout: Layout) -> Index? {
+// The index of a tree and the booked cars that were read from a file. Returns none if a car or a
+// pickup is there twice.
+pub fn Index.of(take root: Page, layout: Layout, booked: [Status] = []) -> Index? {
   proved require root.is_balanced(layout)
   claim if result is some(index) { index.root == old root and index.layout == layout }
+  claim if result is some(index) { index.has_booked(booked) }
 
   var cars = List<Car>(), latest = Map<CarId, Car>()
   root.list_cars(edit cars)
@@ -71,7 +73,28 @@ pub fn Index.of(take root: Page, layout: Layout) -> Index? {
     latest[next.id] = next
   }
 
-  Index { layout, root, latest, bookings: Bookings.new() }
+  var bookings = Bookings.new()
+  for status in booked {
+    (id, pickup) = (status.car_id(), try status.pickup())
+    if latest.has(id) or bookings.pickups.has(id) or bookings.cars.has(pickup) { return none }
+    bookings.add(pickup, id)
+    if status.entry() is some(car) { latest[id] = car }
+  }
+
+  Index { layout, root, latest, bookings }
+}
+
+// True if these are the statuses of all the booked cars, and of no others.
+pub spec fn Index.has_booked(self, booked: [Status]) -> Bool {
+  every status in booked {
+    status.pickup() is not none and @status(status.car_id()) == status
+  } and every id, _ in @bookings.pickups { booked.has(@status(id)) }
+}
+
+pub fn Index.booked_cars(self) -> List<Status> {
+  claim @has_booked(result)
+
+  @bookings.pickups.map((id, _) => @status(id))
 }
 
 pub fn Index.status(self, id: CarId) -> Status {
@@ -254,9 +277,9 @@ pub fn Change.car_id(self) -> CarId {
   }
 }
 
-// An index's entries follow from the cars in its tree.
-pub proof fn same_cars(index: Index, other: Index) {
+// Every status in an index follows from the cars in its tree and its booked cars.
+pub proof fn same_cars(index: Index, other: Index, booked: [Status]) {
   require every car: Car { index.root.copies(car) == other.root.copies(car) }
-  require index.bookings.pickups.is_empty() and other.bookings.pickups.is_empty()
+  require index.has_booked(booked) and other.has_booked(booked)
   claim index.follows(other, [])
 }

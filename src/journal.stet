@@ -212,6 +212,16 @@ pub fn read(salt: u32, start: Size, bytes: [u8]) -> Contents {
   Contents { changes, end, is_clean: rest == mark(salt, end) }
 }
 
+// Reads one batch, which has to fill `bytes`.
+pub fn read_batch(salt: u32, offset: Size, bytes: [u8]) -> List<Status>? {
+  claim every changes: List<Status> {
+    if is_batch(changes) and bytes == batch_record(salt, offset, changes) { result == changes }
+  }
+
+  body = try batch_at(salt, offset, bytes, 0)
+  if 8 + body.size == bytes.size { read_changes(body) } else { none }
+}
+
 // Returns the bytes of the batch's changes, if all of it is there and intact.
 fn batch_at(salt: u32, start: Size, bytes: [u8], at: Size) -> [u8]? {
   claim if result is some(body) {

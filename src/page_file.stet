@@ -4,28 +4,39 @@
 //     header:  magic (8)  salt (4)  page size (4)  horizon (8)  height (1)  link to the root (60)
 //              checksum (4)
 //     page:    checksum (4)  count (4)  cars or links, and then zeros
+//
+// If there are bookings, the booked cars' statuses follow the pages, as one batch in the journal's
+// form. The header then has another magic, and that batch's size (4) before its checksum. So a
+// query can step over the bookings, and a build that knows none refuses the file.
 part proofs/page_file
 
 import io
 import ./areas { Query, Radius, is_expected }
 import ./bounds { Bounds }
 import ./cars { Car, CarId, Time }
+import ./journal
 import ./layout { Layout, PageSize, car_bytes, link_bytes, page_header_bytes }
 import ./nearest { Nearest }
 import ./reach { Reach }
 import ./records {
   Damaged, Link, car_record, checksum, checksum_of, eight_bytes, four_bytes, link_record,
 }
+import ./status { Status }
 import ./tree { Page }
 
 const magic = "MOVCARS1"
-pub const header_bytes = 89
+const magic_with_bookings = "MOVCARS2"
+pub const header_bytes = 89  // with no bookings
+pub const max_header_bytes = 93
 
 // `height` counts the levels of pages, and is 1 if the root is a leaf.
-pub data Header { salt: u32, layout: Layout, height: u8, root: Link }
+pub data Header { salt: u32, layout: Layout, height: u8, root: Link, booking_bytes: u32 = 0 }
 
 // The offset just past the last page.
-pub fn Header.end(self) -> Size { (Int(@root.page_number) + 1) * @layout.page_size }
+pub fn Header.pages_end(self) -> Size { (Int(@root.page_number) + 1) * @layout.page_size }
+
+// The offset just past the pages and the bookings, where the journal starts.
+pub fn Header.end(self) -> Size { @pages_end() + @booking_bytes }
 
 // ## The format, for proofs
 
@@ -36,15 +47,25 @@ pub spec fn Header.has_tree(self, file: [u8], root: Page) -> Bool {
     and has_page(file, @salt, @layout, 0, @root, root)
 }
 
-pub spec fn Header.record(self) -> [u8] {
-  claim result.size == header_bytes
+// True if the file has these booked cars after its pages.
+pub spec fn Header.has_bookings(self, file: [u8], booked: [Status]) -> Bool {
+  if booked.is_empty() { return @booking_bytes == 0 }
+  record = journal.batch_record(@salt, @pages_end(), booked)
+  journal.is_batch(booked)
+    and @booking_bytes == record.size
+    and appears_at(file, record, @pages_end())
+}
 
-  fields = magic.bytes
+pub spec fn Header.record(self) -> [u8] {
+  claim result.size == if @booking_bytes == 0 { header_bytes } else { max_header_bytes }
+
+  fields = (if @booking_bytes == 0 { magic.bytes } else { magic_with_bookings.bytes })
     + four_bytes(@salt)
     + four_bytes(@layout.page_size)
     + eight_bytes(@layout.horizon)
     + [@height]
     + link_record(@root)
+    + if @booking_bytes == 0 { [] } else { four_bytes(@booking_bytes) }
   fields + four_bytes(checksum_of(0, 0, fields))
 }
 
@@ -118,17 +139,23 @@ spec fn is_wanted(query: Query?, car: Car) -> Bool {
 
 // ## Writing and reading
 
-pub fn encode(root: Page, layout: Layout, salt: u32) -> (Header, List<u8>) {
+pub fn encode(root: Page, layout: Layout, salt: u32, booked: [Status] = []) -> (Header, List<u8>) {
   spec written = result.0
   spec file = result.1
   claim written.layout == layout and written.salt == salt and written.end() == file.size
   claim if root.is_balanced(layout) { written.has_tree(file, root) }
+  claim written.has_bookings(file, booked)
 
   var out = List.filled(layout.page_size, u8(0))
   link = put_page(edit out, root, layout, salt)
-  header = Header { salt, layout, height: u8(root.height()), root: link }
   spec pages = out
-  out[..header_bytes].copy_from(header.encode())
+  pages_end = out.size
+  if not booked.is_empty() { out.extend(journal.batch(salt, pages_end, booked)) }
+
+  booking_bytes = u32(out.size - pages_end)
+  header = Header { salt, layout, height: u8(root.height()), root: link, booking_bytes }
+  record = header.encode()
+  out[..record.size].copy_from(record)
   proof page_stays(pages, out, salt, layout, 0, link, root)
   (header, out)
 }
@@ -136,23 +163,28 @@ pub fn encode(root: Page, layout: Layout, salt: u32) -> (Header, List<u8>) {
 fn Header.encode(self) -> List<u8> {
   claim result == @record()
 
-  var out = copy magic.bytes
+  var out = List<u8>()
+  out.extend(if @booking_bytes == 0 { magic } else { magic_with_bookings })
   out.put_le32(@salt)
   out.put_le32(u32(@layout.page_size))
   records.put_i64(edit out, @layout.horizon)
   out.push(@height)
   records.put_link(edit out, @root)
+  if @booking_bytes > 0 { out.put_le32(@booking_bytes) }
   out.put_le32(checksum(0, 0, out))
   out
 }
 
+// Reads the header that `bytes` begin with.
 pub fn read_header(bytes: [u8]) -> Header? {
   claim every header: Header {
-    if bytes == header.record() { result == header }
+    if header.record().is_prefix_of(bytes) { result == header }
   }
 
-  if bytes.size != header_bytes or not bytes.starts_with(magic) { return none }
-  if bytes.load_le32(85) != checksum(0, 0, bytes[..85]) { return none }
+  has_bookings = bytes.starts_with(magic_with_bookings)
+  if not has_bookings and not bytes.starts_with(magic) { return none }
+  checksum_at = if has_bookings { 89 } else { 85 }
+  if try bytes.le32(checksum_at) != checksum(0, 0, bytes[..checksum_at]) { return none }
   Header {
     salt: bytes.load_le32(8),
     layout: Layout {
@@ -161,6 +193,7 @@ pub fn read_header(bytes: [u8]) -> Header? {
     },
     height: bytes[24],
     root: try records.read_link(bytes[25..85]),
+    booking_bytes: if has_bookings { bytes.load_le32(85) } else { 0 },
   }
 }
 
@@ -217,6 +250,20 @@ fn put_page(edit out: List<u8>, page: Page, layout: Layout, salt: u32) -> Link {
   link = Link { page_number: u32(offset / layout.page_size), box: page.box }
   proof page_is_added(children, out, salt, layout, after, link, page, body, links)
   link
+}
+
+pub fn Header.read_bookings(self, file: io.File) -> List<Status> {
+  claim never uses files except [files.read]
+  claim every contents: List<u8>, booked: List<Status> {
+    if io.holds(file.name, contents) and @has_bookings(contents, booked) {
+      fails io.Error or (succeeds and result == booked)
+    }
+  }
+
+  if @booking_bytes == 0 { return [] }
+  offset = @pages_end()
+  bytes = file.read_exact(offset, @booking_bytes) else fail Damaged { offset }
+  journal.read_batch(@salt, offset, bytes) else fail Damaged { offset }
 }
 
 // Reads the whole tree, or with a query, the root and just the pages whose boxes may reach its

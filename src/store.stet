@@ -1,7 +1,8 @@
-// An index in a folder. Its one file has the tree's pages and then the journal, so a checkpoint
-// replaces both at once. The pages and the batches in a file never change.
+// An index in a folder. Its one file has the tree's pages, the bookings and then the journal, so a
+// checkpoint replaces them all at once. The pages and the batches in a file never change.
 import io
 import ./areas { Query, is_expected }
+import ./bookings { PickupId }
 import ./cars { Car, CarId }
 import ./index { Change, Index, Outcome, is_by_id, same_cars }
 import ./journal
@@ -51,6 +52,27 @@ pub fn Draft.apply(edit self, change: Change) -> Outcome {
   outcome = @index.apply(change)
   if outcome is :ok { @unsaved.push(@index.status(change.car_id())) }
   outcome
+}
+
+pub fn Draft.book(edit self, pickup: PickupId, wanted: Nearest) -> CarId? {
+  claim (old @index).is_car_for(pickup, wanted, result)
+  spec effect = (old @index).booking_effect(pickup, result)
+  claim @index.follows(old @index, effect) and @unsaved == old @unsaved + effect
+
+  had_a_car = @index.bookings.cars.has(pickup)
+  id = try @index.book(pickup, wanted)
+  if not had_a_car { @unsaved.push(@index.status(id)) }
+  id
+}
+
+pub fn Draft.release(edit self, pickup: PickupId) -> Outcome {
+  claim result == if (old @index.bookings.cars).has(pickup) { :ok } else { :missing }
+  spec effect = (old @index).release_effect(pickup)
+  claim @index.follows(old @index, effect) and @unsaved == old @unsaved + effect
+
+  id = @index.release(pickup) else return :missing
+  @unsaved.push(@index.status(id))
+  :ok
 }
 
 pub fn Draft.search(self, query: Query) -> List<Car> {
@@ -310,7 +332,7 @@ fn lock_folder(folder: Path, shared: Bool) -> io.Lock {
   opened.lock(shared: shared)
 }
 
-// Replaces the file by one with these pages and an empty journal.
+// Replaces the file by one with this index and an empty journal.
 fn write_pages(folder: Path, index: Index) -> Header {
   claim if succeeds {
     any io.save(path, file, durable) returned _ {
@@ -319,7 +341,7 @@ fn write_pages(folder: Path, index: Index) -> Header {
   }
 
   salt = u32(Random.below(1 << 32))
-  var (header, bytes) = page_file.encode(index.root, index.layout, salt)
+  var (header, bytes) = page_file.encode(index.root, index.layout, salt, index.booked_cars())
   proof page_file.tree_stays(header, bytes, journal.mark_record(salt, header.end()), index.root)
   bytes.extend(journal.mark(salt, header.end()))
   io.save(index_path(folder), bytes)
@@ -331,7 +353,7 @@ fn read_header(file: io.File) -> Header {
     if succeeds and is_in(file.name, stored) { result == stored.header }
   }
 
-  bytes = file.read_exact(0, page_file.header_bytes) else fail Damaged { offset: 0 }
+  bytes = file.read_exact(0, page_file.max_header_bytes) else fail Damaged { offset: 0 }
   page_file.read_header(bytes) else fail Damaged { offset: 0 }
 }
 
@@ -361,11 +383,13 @@ fn load_pages(file: io.File) -> Loaded {
 
   header = read_header(file)
   root = header.read_tree(file)
-  index = Index.of(root, header.layout) else fail Damaged { offset: header.layout.page_size }
+  booked = header.read_bookings(file)
+  index = Index.of(root, header.layout, booked)
+    else fail Damaged { offset: header.layout.page_size }
   prove every stored: Stored {
     if is_in(file.name, stored) { index.follows(stored.checkpoint, []) }
   } by {
-    if is_in(file.name, stored) { same_cars(index, stored.checkpoint) }
+    if is_in(file.name, stored) { same_cars(index, stored.checkpoint, booked) }
   }
 
   Loaded { draft: Draft { index }, header, end: header.end() }

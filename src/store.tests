@@ -3,7 +3,8 @@ import system { FakeDisk }
 import ./areas { Area, Circle, Rectangle }
 import ./cars { max_coordinate }
 import ./samples {
-  any_change, any_nearest, any_query, change_list, check_every_car, rank_every_car, small_pages,
+  Model, any_change, any_nearest, any_query, change_list, check_every_car, rank_every_car,
+  small_pages,
 }
 import ./tree { Page }
 
@@ -254,6 +255,35 @@ test "a search of the file agrees with a plain list, before and after checkpoint
   }
 }
 
+test "bookings agree with plain lists, across processes, checkpoints and power cuts" (seed: u32) {
+  create("db", small_pages)
+  var rng = random.new(seed), stores = [Store.new("db"), Store.new("db")], model = Model {}
+  for now in 0..25 {
+    stores[rng.below(2)].take_turn((edit draft) => {
+      for id in 0..30 { expect draft.index.status(id) == model.status(id) }
+      for _ in 0..rng.below(12) {
+        (pickup, wanted) = (rng.below(15), any_nearest(edit rng, now))
+        change = any_change(edit rng, 30, now)
+        match rng.below(5) {
+          0 => expect draft.book(pickup, wanted) == model.book(pickup, wanted)
+          1 => expect draft.release(pickup) == model.release(pickup)
+          else => expect draft.apply(change) == change_list(edit model.cars, change)
+        }
+      }
+    })
+
+    if rng.chance(0.2) { checkpoint("db") }
+    if rng.chance(0.2) {
+      stores = [Store.new("db"), Store.new("db")]
+      Disk.restart(rng.below(100))
+    }
+
+    (query, wanted) = (any_query(edit rng, now), any_nearest(edit rng, now))
+    expect search("db", query) == check_every_car(model.free_cars(), query)
+    expect find_nearest("db", wanted) == rank_every_car(model.free_cars(), wanted)
+  }
+}
+
 // Saves 200 cars along a street, and spoils the page that has the last one.
 fn spoil_the_far_end() {
   create("db", small_pages)
@@ -327,6 +357,64 @@ test "pages that have a car twice are refused" {
   root = Page.of(:leaf([parked(1, 10), parked(1, each(10, 20))]), 0)
   (header, pages) = page_file.encode(root, small_pages, 7)
   io.save("db/index", pages + journal.mark(7, header.end()))
+  expect_refused()
+}
+
+const booked_pair: List<Status> = [:booked(7, parked(2, 20)), :booked_but_missing(8, 3)]
+
+// Writes a checkpoint that has car 1 in its pages.
+fn save_with_bookings(booked: [Status]) -> Header {
+  io.make_folders("db")
+  (header, bytes) = page_file.encode(Page.of(:leaf([parked(1, 10)]), 0), small_pages, 7, booked)
+  io.save("db/index", bytes + journal.mark(7, header.end()))
+  header
+}
+
+test "saved bookings are refused if a car or a pickup is there twice" {
+  _ = save_with_bookings(booked_pair)
+  expect stored_cars() == [parked(1, 10)] and check("db").cars == 2
+
+  _ = save_with_bookings(
+    booked_pair + [
+      each(
+        Status.booked(7, parked(4, 0)),
+        :booked_but_missing(8, 4),
+        :booked(9, parked(each(1, 2, 3), 10)),
+        :booked_but_missing(9, each(1, 2, 3)),
+        :free(parked(4, 0)),
+      ),
+    ]
+  )
+
+  expect_refused()
+}
+
+test "a journal is refused if it books a car twice, or two cars for a pickup" {
+  _ = save_with_bookings(booked_pair)
+  forge_batch([each(Status.booked(9, parked(2, 20)), :booked(7, parked(1, 10)))])
+  expect_refused()
+}
+
+test "a changed byte in the bookings is refused, and a search doesn't read them" {
+  header = save_with_bookings(booked_pair)
+  var file = io.read("db/index")
+  file[each(header.pages_end()..header.end())] ^= 0x10
+  io.save("db/index", file)
+  expect_refused()
+  expect search("db", everywhere) == [parked(1, 10)]
+}
+
+test "so is a changed byte in the header of a file with bookings, or one that ends among them" {
+  header = save_with_bookings(booked_pair)
+  var file = io.read("db/index")
+  if each(false, true) {
+    file[each(0..page_file.max_header_bytes)] ^= each(u8(3), 0x10)
+  } else {
+    file.truncate(each(header.pages_end(), header.end() - 1))
+  }
+
+  io.save("db/index", file)
+  expect search("db", everywhere) fails Damaged { .. }
   expect_refused()
 }
 

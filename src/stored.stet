@@ -15,14 +15,21 @@ pub spec fn Stored.status(self, id: CarId) -> Status {
   status_after(journal.all_changes(@batches), id, @checkpoint.status(id))
 }
 
-// True if the file has that index's pages, and then those batches, and at most a part of another.
+// True if the file has that checkpoint, and then those batches, and at most a part of another.
 pub spec fn is_file_of(
   file: [u8],
   header: Header,
   checkpoint: Index,
   batches: [List<Status>],
 ) -> Bool {
-  header.has_tree(file, checkpoint.root) and has_journal(file, header, header.end(), batches)
+  has_checkpoint(file, header, checkpoint) and has_journal(file, header, header.end(), batches)
+}
+
+// True if the file has that index's pages and its bookings.
+pub spec fn has_checkpoint(file: [u8], header: Header, checkpoint: Index) -> Bool {
+  header.has_tree(file, checkpoint.root) and any booked: List<Status> {
+    checkpoint.has_booked(booked) and header.has_bookings(file, booked)
+  }
 }
 
 // True if the file's journal has these batches after `from`, and at most a part of another.
@@ -37,7 +44,7 @@ pub spec fn is_whole_file_of(
   checkpoint: Index,
   batches: [List<Status>],
 ) -> Bool {
-  header.has_tree(file, checkpoint.root)
+  has_checkpoint(file, header, checkpoint)
     and journal.are_batches(batches)
     and header.end() <= file.size
     and file[header.end()..] == journal.whole_journal(header.salt, header.end(), batches)

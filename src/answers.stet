@@ -1,7 +1,8 @@
 // What's printed in answer to a request.
-import ./cars { Car, Time }
+import ./cars { Car, CarId, Point, Time }
 import ./index { Outcome }
 import ./nearest { Nearest }
+import ./status { Status }
 import ./store { Summary }
 
 pub spec fn outcome_line(outcome: Outcome) -> [u8] {
@@ -9,6 +10,20 @@ pub spec fn outcome_line(outcome: Outcome) -> [u8] {
     :ok => "ok\n".bytes
     :stale => "stale\n".bytes
     :missing => "missing\n".bytes
+  }
+}
+
+pub spec fn booking_line(booked: CarId?) -> [u8] {
+  if booked is some(id) { "booked {id}\n".bytes } else { "none\n".bytes }
+}
+
+pub spec fn status_line(status: Status, time: Time) -> [u8] {
+  car = status.entry() else return "missing\n".bytes
+  Point { x, y } = car.position_at(time)
+  if status.pickup() is some(pickup) {
+    "booked {pickup} {x} {y}\n".bytes
+  } else {
+    "free {x} {y}\n".bytes
   }
 }
 
@@ -36,6 +51,28 @@ pub fn add_outcome(edit out: Text, outcome: Outcome) {
   claim out.bytes == old out.bytes + outcome_line(outcome)
 
   out.add("{outcome.name}\n")
+}
+
+pub fn add_booking(edit out: Text, booked: CarId?) {
+  claim out.bytes == old out.bytes + booking_line(booked)
+
+  if booked is some(id) { out.add("booked {id}\n") } else { out.add("none\n") }
+}
+
+pub fn add_status(edit out: Text, status: Status, time: Time) {
+  claim out.bytes == old out.bytes + status_line(status, time)
+
+  match status {
+    :free(car) => {
+      point = car.position_at(time)
+      out.add("free {point.x} {point.y}\n")
+    }
+    :booked(pickup, car) => {
+      point = car.position_at(time)
+      out.add("booked {pickup} {point.x} {point.y}\n")
+    }
+    :missing(_) | :booked_but_missing(_, _) => out.add("missing\n")
+  }
 }
 
 // The count comes first, so that a program knows how many lines to read.
@@ -76,6 +113,7 @@ pub fn summary_text(summary: Summary) -> Text {
     pages {summary.pages}
     height {summary.height}
     journal {summary.journaled} {ending}
+    bookings {summary.bookings}
 
     """
 }

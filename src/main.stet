@@ -3,6 +3,7 @@ import cli
 import io
 import ./answers
 import ./areas { Area, Circle, Query, Radius }
+import ./bookings { PickupId }
 import ./cars { Car, CarId, Coordinate, Speed, Time }
 import ./index { Change }
 import ./layout { Layout, PageSize }
@@ -42,11 +43,11 @@ type Command =
     vx: Speed,
     vy: Speed,
   )
-  // take out a car that's no longer free
+  // take out a car's entry
   | remove(dir: cli.File, car: CarId)
-  // list the cars expected in a circle at a time
+  // list the free cars expected in a circle at a time
   | near(dir: cli.File, time: Time, x: Coordinate, y: Coordinate, radius: Radius)
-  // list the cars expected between two corners at a time
+  // list the free cars expected between two corners at a time
   | within(
     dir: cli.File,
     time: Time,
@@ -55,7 +56,7 @@ type Command =
     x2: Coordinate,
     y2: Coordinate,
   )
-  // list the nearest cars in a circle that have reported since a time
+  // list the nearest free cars in a circle that have reported since a time
   | nearest(
     dir: cli.File,
     time: Time,
@@ -65,7 +66,21 @@ type Command =
     since: Time,
     count: Count,
   )
-  // answer the requests above, without DIR, from standard input
+  // keep the nearest of those cars for a pickup
+  | book(
+    dir: cli.File,
+    pickup: PickupId,
+    time: Time,
+    x: Coordinate,
+    y: Coordinate,
+    radius: Radius,
+    since: Time,
+  )
+  // end a pickup's booking
+  | release(dir: cli.File, pickup: PickupId)
+  // say where a car is expected at a time, and whether it's booked
+  | where(dir: cli.File, car: CarId, time: Time)
+  // answer the requests from report to where, without DIR, from standard input
   | run(dir: cli.File)
   // read the whole index, and say whether it's sound
   | check(dir: cli.File)
@@ -105,6 +120,9 @@ fn main() -> u8 {
 // Returns the exit code.
 fn perform(command: Command) -> u8 {
   claim every change_one(_, _) returned code { succeeds and result == code }
+  claim every book_one(_, _, _) returned code { succeeds and result == code }
+  claim every release_one(_, _) returned code { succeeds and result == code }
+  claim every ask_where(_, _, _) returned code { succeeds and result == code }
 
   // The index gets the command's own numbers, each in its place.
   claim before change_one(_, change) {
@@ -135,6 +153,15 @@ fn perform(command: Command) -> u8 {
 
   claim if succeeds and command is :nearest(_, _, _, _, _, _, _) { ask_nearest returned _ }
 
+  claim before book_one(_, asked, wanted) {
+    command is :book(_, pickup, time, x, y, radius, since)
+      and asked == pickup
+      and wanted == Nearest { circle: Circle { x, y, radius }, time, since }
+  }
+
+  claim before release_one(_, asked) { command is :release(_, pickup) and asked == pickup }
+  claim before ask_where(_, id, at) { command is :where(_, car, time) and (id, at) == (car, time) }
+
   match command {
     :init(dir, Init { horizon, page_size }) =>
       store.create(dir.path(), Layout { page_size, horizon })
@@ -147,6 +174,10 @@ fn perform(command: Command) -> u8 {
       ask(dir.path(), Query { area: Area.between(x1, y1, x2, y2), time })
     :nearest(dir, time, x, y, radius, since, count) =>
       ask_nearest(dir.path(), Nearest { circle: Circle { x, y, radius }, time, since, count })
+    :book(dir, pickup, time, x, y, radius, since) =>
+      return book_one(dir.path(), pickup, Nearest { circle: Circle { x, y, radius }, time, since })
+    :release(dir, pickup) => return release_one(dir.path(), pickup)
+    :where(dir, id, time) => return ask_where(dir.path(), id, time)
     :run(dir) => if session.run(dir.path()) > 0 { return 1 }
     :check(dir) => io.write_stdout(answers.summary_text(store.check(dir.path())))
     :checkpoint(dir) => store.checkpoint(dir.path())
@@ -181,6 +212,42 @@ fn change_one(folder: Path, change: Change) -> u8 {
   if outcome is :ok { 0 } else { 1 }
 }
 
+fn book_one(folder: Path, pickup: PickupId, wanted: Nearest) -> u8 {
+  // The booking is printed, and only once its turn has been saved.
+  claim before io.write_stdout(bytes) {
+    Store.take_turn returned _ and any store.Draft.book(_, made, asked) returned booked {
+      made == pickup and asked == wanted and bytes == answers.booking_line(booked)
+    }
+  }
+
+  // The exit code is 1 if `none` was printed, and otherwise 0.
+  claim if succeeds { result == Int(io.printed() == answers.booking_line(none)) }
+
+  var opened = Store.new(folder), booked: CarId? = none, out = ""
+  opened.take_turn((edit draft) => booked = draft.book(pickup, wanted))
+  answers.add_booking(edit out, booked)
+  io.write_stdout(out)
+  if booked is none { 1 } else { 0 }
+}
+
+fn release_one(folder: Path, pickup: PickupId) -> u8 {
+  // The outcome is printed, and only once its turn has been saved.
+  claim before io.write_stdout(bytes) {
+    Store.take_turn returned _ and any store.Draft.release(_, made) returned outcome {
+      made == pickup and bytes == answers.outcome_line(outcome)
+    }
+  }
+
+  // The exit code is 0 if `ok` was printed, and otherwise 1.
+  claim if succeeds { result == Int(io.printed() != answers.outcome_line(:ok)) }
+
+  var opened = Store.new(folder), outcome = index.Outcome.ok, out = ""
+  opened.take_turn((edit draft) => outcome = draft.release(pickup))
+  answers.add_outcome(edit out, outcome)
+  io.write_stdout(out)
+  if outcome is :ok { 0 } else { 1 }
+}
+
 fn ask(folder: Path, query: Query) {
   claim if succeeds {
     any store.search(_, asked) returned found {
@@ -203,4 +270,20 @@ fn ask_nearest(folder: Path, wanted: Nearest) {
   var out = ""
   answers.add_nearest(edit out, store.find_nearest(folder, wanted), wanted)
   io.write_stdout(out)
+}
+
+fn ask_where(folder: Path, id: CarId, time: Time) -> u8 {
+  claim if succeeds {
+    any store.find_car(_, asked) returned status {
+      asked == id
+        and io.printed() == answers.status_line(status, time)
+        and result == Int(status.entry() is none)
+    }
+  }
+
+  status = store.find_car(folder, id)
+  var out = ""
+  answers.add_status(edit out, status, time)
+  io.write_stdout(out)
+  if status.entry() is none { 1 } else { 0 }
 }

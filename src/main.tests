@@ -92,6 +92,84 @@ test "nearest lists the cars that have reported lately, by exact distance and th
   })
 }
 
+test "a car is kept for its pickup, through reports and removals, until it's released"
+    with scenarios {
+  with_index(() => {
+    singly = each(false, true)
+    _ = run_command("run db", input: seven_reports)
+    expect_answers(singly, [
+      ("book 900 220 0 0 500 100", "booked 2", 0),
+      ("book 901 220 0 0 500 100", "booked 3", 0),
+      ("book 900 999 5000 5000 0 0", "booked 2", 0),
+      ("book 902 220 0 0 100 100", "none", 1),
+      ("near 220 0 0 100", "found 1\n4 1 1", 0),
+      ("report 2 110 -1100 0 10 0", "ok", 0),
+      ("report 2 105 0 0 0 0", "stale", 1),
+      ("where 2 230", "booked 900 100 0", 0),
+      ("remove 3", "ok", 0),
+      ("where 3 220", "missing", 1),
+      ("report 3 90 0 50 0 0", "ok", 0),
+      ("where 3 220", "booked 901 0 50", 0),
+      ("within 220 -100 -100 100 100", "found 3\n0 99 15\n4 1 1\n6 100 1", 0),
+      ("where 6 220", "free 100 1", 0),
+    ])
+
+    expect run_command("checkpoint db") == CommandResult {}
+    expect_answers(true, [
+      (
+        "nearest 220 0 0 1000000000 50 4",
+        "found 4\n6 100 1 101\n0 99 15 101\n1 300 400 500\n5 0 -501 501",
+        0,
+      ),
+      ("book 902 220 0 0 100 50", "none", 1),
+    ])
+
+    expect_answers(singly, [
+      ("release 902", "missing", 1),
+      ("release 900", "ok", 0),
+      ("release 900", "missing", 1),
+      ("nearest 220 0 0 50 0 9", "found 2\n2 0 0 0\n4 1 1 2", 0),
+      ("book 900 220 300 400 1000 100", "booked 1", 0),
+      ("book 902 220 0 0 100 100", "booked 2", 0),
+      ("remove 3", "ok", 0),
+      ("book 901 220 0 0 500 0", "booked 3", 0),
+      ("release 901", "ok", 0),
+      ("near 220 0 50 10", "found 0", 0),
+      ("report 3 200 0 50 0 0", "ok", 0),
+      ("where 3 220", "free 0 50", 0),
+      ("book 901 220 0 0 500 200", "booked 3", 0),
+    ])
+  })
+}
+
+test "asking again for a pickup's car, or finding none, writes nothing" with scenarios {
+  with_index(() => {
+    pickup = Int.max_value()
+    _ = run_command("run db", input: "{seven_reports}book {pickup} 220 0 0 500 0\n")
+    file = read_file_bytes("db/index")
+    expect_answers(each(false, true), [
+      ("book {pickup} 0 9 9 0 9999", "booked 4", 0),
+      ("book 0 220 0 0 2 0", "none", 1),
+      ("release 0", "missing", 1),
+      ("where 4 0", "booked {pickup} 1 1", 0),
+    ])
+
+    expect read_file_bytes("db/index") == file
+  })
+}
+
+test "check counts every entry and every booking" with scenarios {
+  with_index(() => {
+    input = "{seven_reports}book 1 220 0 0 500 0\nbook 2 220 0 0 500 0\nremove 4\n"
+    _ = run_command("run db", input: input)
+    expect run_command("check db")
+      == printed("cars 6\npages 1\nheight 1\njournal 10 clean\nbookings 2\n")
+    expect run_command("checkpoint db") == CommandResult {}
+    expect run_command("check db")
+      == printed("cars 6\npages 1\nheight 1\njournal 0 clean\nbookings 2\n")
+  })
+}
+
 test "one car's clock being far ahead doesn't hold up the others" with scenarios {
   with_index(() => {
     expect run_command("report db 1 4000000000000 0 0 1000000 0") == printed("ok\n")
@@ -109,6 +187,10 @@ test "numbers out of range and wrong folders are refused" with scenarios {
       "nearest db 220 0 0 500 0 0",
       "nearest db 220 0 0 500 0 1000000001",
       "nearest db 220 0 0 500 -1 1",
+      "book db -1 0 0 0 0 0",
+      "book db 1 0 0 0 0 4000000000001",
+      "release db 9223372036854775808",
+      "where db 1 -1",
     ] {
       expect run_command(command).exit_code == 2
     }
@@ -152,7 +234,17 @@ test "a damaged index is refused, and left as it is" with scenarios {
     (at, near) = each((20, 0), (300, 256), (540, 512))
     file[at] ^= 1
     write_file("db/index", file)
-    for command in ["near db 10 0 0 9", "remove db 7", "run db", "check db", "checkpoint db"] {
+    for command in [
+      "near db 10 0 0 9",
+      "nearest db 10 0 0 9 0 1",
+      "where db 7 10",
+      "remove db 7",
+      "book db 1 10 0 0 9 0",
+      "release db 1",
+      "run db",
+      "check db",
+      "checkpoint db",
+    ] {
       expect run_command(command) == refused(4, "the index is damaged near byte {near}")
     }
 
@@ -229,13 +321,16 @@ test "run answers as lines arrive, and sees what other commands do meanwhile" wi
 test "check counts the cars, the pages and the journal" with scenarios {
   with_index(() => {
     _ = run_command("run db", input: run_command("simulate --cars 8 --seconds 5").stdout)
-    expect run_command("check db") == printed("cars 8\npages 1\nheight 1\njournal 8 clean\n")
+    expect run_command("check db")
+      == printed("cars 8\npages 1\nheight 1\njournal 8 clean\nbookings 0\n")
 
     file = read_file_bytes("db/index") else panic("init made it")
     write_file("db/index", file[..file.size - 1])
-    expect run_command("check db") == printed("cars 8\npages 1\nheight 1\njournal 8 unfinished\n")
+    expect run_command("check db")
+      == printed("cars 8\npages 1\nheight 1\njournal 8 unfinished\nbookings 0\n")
 
     expect run_command("checkpoint db") == CommandResult {}
-    expect run_command("check db") == printed("cars 8\npages 3\nheight 2\njournal 0 clean\n")
+    expect run_command("check db")
+      == printed("cars 8\npages 3\nheight 2\njournal 0 clean\nbookings 0\n")
   })
 }

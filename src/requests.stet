@@ -1,5 +1,6 @@
 // The lines that `run` reads. They're the commands of the same names, without the folder.
 import ./areas { Area, Circle, Query, Radius }
+import ./bookings { PickupId }
 import ./cars { Car, CarId, Coordinate, Speed, Time }
 import ./index { Change }
 import ./nearest { Count, Nearest }
@@ -7,17 +8,27 @@ import ./nearest { Count, Nearest }
 // No request comes near this. It keeps a stream with no newlines from filling the memory.
 pub const max_line_bytes = 4096
 
-pub type Request = change(Change) | query(Query) | nearest(Nearest)
+pub type Request =
+  | change(Change)
+  | query(Query)
+  | nearest(Nearest)
+  | book(PickupId, Nearest)
+  | release(PickupId)
+  | where(CarId, Time)
 
 pub table BadLine | message: Str {
-  unknown         | "expected report, remove, near, within or nearest"
+  unknown         | "expected report, remove, near, within, nearest, book, release or where"
   report_usage    | "expected report CAR TIME X Y VX VY"
   remove_usage    | "expected remove CAR"
   near_usage      | "expected near TIME X Y RADIUS"
   within_usage    | "expected within TIME X1 Y1 X2 Y2"
   nearest_usage   | "expected nearest TIME X Y RADIUS SINCE COUNT"
+  book_usage      | "expected book PICKUP TIME X Y RADIUS SINCE"
+  release_usage   | "expected release PICKUP"
+  where_usage     | "expected where CAR TIME"
   not_a_number    | "expected whole numbers that fit in 64 bits"
   bad_car         | "CAR can't be negative"
+  bad_pickup      | "PICKUP can't be negative"
   bad_time        | "TIME must be 0 to 4000000000000"
   bad_coordinate  | "a coordinate must be -1000000000 to 1000000000"
   bad_speed       | "VX and VY must be -1000000 to 1000000"
@@ -56,17 +67,28 @@ pub fn parse(line: [u8]) -> Request {
       since: since(oldest),
       count: count(most),
     })
+    ["book", pickup, time, x, y, distance, oldest] => :book(pickup_id(pickup), Nearest {
+      time: moment(time),
+      circle: Circle { x: coordinate(x), y: coordinate(y), radius: radius(distance) },
+      since: since(oldest),
+    })
+    ["release", pickup] => :release(pickup_id(pickup))
+    ["where", id, time] => :where(car_id(id), moment(time))
     ["report", ..] => fail BadLine.report_usage
     ["remove", ..] => fail BadLine.remove_usage
     ["near", ..] => fail BadLine.near_usage
     ["within", ..] => fail BadLine.within_usage
     ["nearest", ..] => fail BadLine.nearest_usage
+    ["book", ..] => fail BadLine.book_usage
+    ["release", ..] => fail BadLine.release_usage
+    ["where", ..] => fail BadLine.where_usage
     else => fail BadLine.unknown
   }
 }
 
 fn number(word: [u8]) -> Int { word.to_int() else fail BadLine.not_a_number }
 fn car_id(word: [u8]) -> CarId { CarId.of(number(word)) else fail BadLine.bad_car }
+fn pickup_id(word: [u8]) -> PickupId { PickupId.of(number(word)) else fail BadLine.bad_pickup }
 fn moment(word: [u8]) -> Time { Time.of(number(word)) else fail BadLine.bad_time }
 fn speed(word: [u8]) -> Speed { Speed.of(number(word)) else fail BadLine.bad_speed }
 fn radius(word: [u8]) -> Radius { Radius.of(number(word)) else fail BadLine.bad_radius }
@@ -111,5 +133,11 @@ test "a bad line is refused with its reason" {
   expect parse("nearest 1 2 3 4 5") fails BadLine.nearest_usage
   expect parse("nearest 0 0 0 0 {each(-1, 4_000_000_000_001)} 1") fails BadLine.bad_since
   expect parse("nearest 0 0 0 0 0 {each(0, 1_000_000_001)}") fails BadLine.bad_count
+  expect parse("book 1 2 3 4 5") fails BadLine.book_usage
+  expect parse("release") fails BadLine.release_usage
+  expect parse("where 1") fails BadLine.where_usage
+  expect parse(each("book -1 0 0 0 0 0", "release -1")) fails BadLine.bad_pickup
+  expect parse("book 1 0 0 0 0 -1") fails BadLine.bad_since
+  expect parse("where -1 0") fails BadLine.bad_car
   expect parse("remove 1".pad_end(max_line_bytes + 1)) fails BadLine.too_long
 }

@@ -89,6 +89,19 @@ fn answer(edit draft: Draft, line: Line, edit out: Text) {
       draft.index.is_nearest(wanted, found)
         and out.bytes == old out.bytes + answers.ranking(found, wanted)
     }
+    :request(:book(pickup, wanted)) => {
+      booked = draft.index.bookings.cars.get(pickup)
+      (old draft.index).is_car_for(pickup, wanted, booked)
+        and out.bytes == old out.bytes + answers.booking_line(booked)
+        and draft.index.follows(old draft.index, (old draft.index).booking_effect(pickup, booked))
+    }
+    :request(:release(pickup)) => {
+      was_booked = (old draft.index.bookings.cars).has(pickup)
+      out.bytes == old out.bytes + answers.outcome_line(if was_booked { :ok } else { :missing })
+        and draft.index.follows(old draft.index, (old draft.index).release_effect(pickup))
+    }
+    :request(:where(id, time)) => identical(draft, old draft)
+      and out.bytes == old out.bytes + answers.status_line(draft.index.status(id), time)
     :bad(_, _) =>
       identical(draft, old draft) and out.bytes.starts_with(old out.bytes + "error ".bytes)
   }
@@ -97,6 +110,9 @@ fn answer(edit draft: Draft, line: Line, edit out: Text) {
     :request(:change(change)) => answers.add_outcome(edit out, draft.apply(change))
     :request(:query(query)) => answers.add_cars(edit out, draft.search(query), query.time)
     :request(:nearest(wanted)) => answers.add_nearest(edit out, draft.index.nearest(wanted), wanted)
+    :request(:book(pickup, wanted)) => answers.add_booking(edit out, draft.book(pickup, wanted))
+    :request(:release(pickup)) => answers.add_outcome(edit out, draft.release(pickup))
+    :request(:where(id, time)) => answers.add_status(edit out, draft.index.status(id), time)
     :bad(number, reason) => out.add("error line {number}: {reason.message}\n")
   }
 }

@@ -56,6 +56,7 @@ pub fn Draft.apply(edit self, change: Change) -> Outcome {
 
 pub fn Draft.book(edit self, pickup: PickupId, wanted: Nearest) -> CarId? {
   claim (old @index).is_car_for(pickup, wanted, result)
+  claim @index.bookings.cars.get(pickup) == result
   spec effect = (old @index).booking_effect(pickup, result)
   claim @index.follows(old @index, effect) and @unsaved == old @unsaved + effect
 
@@ -257,7 +258,14 @@ fn merge(in_pages: [Car], changes: [Status], query: Query) -> List<Car> {
 }
 
 // `pages` and `height` are those of the last checkpoint, and `journaled` counts the changes since.
-pub data Summary { cars: Size, pages: Size, height: Size, journaled: Size, is_clean: Bool }
+pub data Summary {
+  cars: Size,
+  pages: Size,
+  height: Size,
+  journaled: Size,
+  is_clean: Bool,
+  bookings: Size,
+}
 
 // Reads the whole index, and fails if any of it is damaged.
 pub fn check(folder: Path) -> Summary {
@@ -272,7 +280,21 @@ pub fn check(folder: Path) -> Summary {
     height: header.height,
     journaled: contents.changes.size,
     is_clean: contents.is_clean,
+    bookings: loaded.draft.index.bookings.cars.size,
   }
+}
+
+// The pages aren't arranged by id, so this has to load the whole index.
+pub fn find_car(folder: Path, id: CarId) -> Status {
+  claim never uses files except [files.read, lock]
+  claim every stored: Stored {
+    if succeeds and is_in(index_path(folder).display(), stored) { result == stored.status(id) }
+  }
+
+  (file, _, contents) = snapshot(folder)
+  var loaded = load_pages(file)
+  loaded.replay(contents)
+  loaded.draft.index.status(id)
 }
 
 // The index as it is between two turns. The open file's pages never change, so they can be read

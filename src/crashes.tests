@@ -12,6 +12,9 @@ import ./page_file
 
 const list_all = "near db 0 0 0 1000000"
 
+// These show which cars are free, and who has those that the tests book.
+const list_bookings: List<Text> = [list_all, "where db 0 0", "where db 14 0", "where db 1 0"]
+
 // How the index stands before the command that's tried.
 type Start = short_journal | long_journal | torn_journal
 
@@ -31,12 +34,27 @@ fn with_fleet(start: Start, scene: fn()) {
     match start {
       :short_journal => {}
       :long_journal => _ = run_command("run db", input: "report 14 0 5 5 0 0\n".repeat(2000))
-      :torn_journal => {
-        file = read_file_bytes("db/index") else panic("init made it")
-        write_file("db/index", concat([file, "half of a batch"]))
-      }
+      :torn_journal => tear_journal()
     }
 
+    scene()
+  })
+}
+
+fn tear_journal() {
+  file = read_file_bytes("db/index") else panic("init made it")
+  write_file("db/index", concat([file, "half of a batch"]))
+}
+
+// Pickup 100 has car 0 in the checkpoint, and pickup 101 has car 14 in the journal. Car 1 is the
+// next nearest to the origin.
+fn with_bookings(is_torn: Bool, scene: fn()) {
+  with_fleet(:short_journal, () => {
+    for command in ["book db 100 0 0 0 999 0", "checkpoint db", "book db 101 0 0 0 999 0"] {
+      expect run_command(command).exit_code == 0
+    }
+
+    if is_torn { tear_journal() }
     scene()
   })
 }
@@ -101,6 +119,60 @@ test "every ok survives, through a fault, more work and a power cut" with scenar
   })
 }
 
+test "whatever fails, a booking or a release is made or it isn't, and the others stand"
+    with scenarios {
+  set_time_limit(120s)
+  (arguments, input) = each(
+    ("book db 102 0 0 0 999 0", ""),
+    ("run db", "release 100\nreport 14 6 1 1 0 0\n"),
+    ("checkpoint db", ""),
+  )
+
+  with_bookings(is_torn: false, () => {
+    check_all_or_nothing(arguments, input: input, reads: list_bookings, ignored_files: ["db/index"])
+    expect run_command("check db").exit_code == 0
+  })
+}
+
+test "a booking and a release that are sent until they're answered survive a power cut"
+    with scenarios {
+  set_time_limit(120s)
+  with_bookings(is_torn: each(false, true), () => {
+    (book, release) = ("book db 102 0 0 0 999 0", "release db 100")
+    booked = simulate(() => run_command(book).stdout)
+    expect (if booked == "" { run_command(book).stdout } else { booked }) == "booked 1\n"
+    power_loss()
+
+    if simulate(() => run_command(release).stdout) != "ok\n" {
+      expect run_command(release).stdout is "ok\n" | "missing\n"
+    }
+
+    power_loss()
+    expect run_command("run db", input: "where 0 0\nwhere 14 0\nwhere 1 0\n").stdout
+      == "free 0 0\nbooked 101 5 5\nbooked 102 10 0\n"
+    expect run_command("check db").stdout.ends_with("bookings 2\n")
+  })
+}
+
+test "a booking or a release that overlaps another command acts as if they took turns"
+    with scenarios {
+  set_time_limit(120s)
+  (book, release) = ("book db 102 0 0 0 999 0", "release db 100")
+  (first, second) = each(
+    (book, "book db 103 0 0 0 999 0"),    // Two pickups want the same car.
+    (book, "book db 102 0 130 0 999 0"),  // One pickup is asked for from two places.
+    (book, release),
+    (book, "remove db 1"),
+    (release, release),
+    ("checkpoint db", book),
+    ("checkpoint db", release),
+    ("nearest db 0 0 0 999 0 2", book),
+    ("where db 0 0", release),
+  )
+
+  with_bookings(is_torn: false, () => check_concurrent(first, second, reads: list_bookings))
+}
+
 table Overlapping | arguments: Str {
   move            | "report db 3 5 900 900 0 0"
   move_later      | "report db 3 6 800 800 0 0"
@@ -147,7 +219,7 @@ fn remove_and_take_back() {
 
 test "a reader never sees a change that's taken back, wherever it's held up" with scenarios {
   with_fleet(:short_journal, () => {
-    (reader, operation) = (each(list_all, "check db"), each(1..=30))
+    (reader, operation) = (each(list_all, "check db", "where db 3 0"), each(1..=30))
     undisturbed = run_command(reader)
 
     // The reader goes on after a second, when the writer is halfway through its turn.

@@ -224,6 +224,32 @@ test "what a turn that succeeds has seen survives a power cut, whatever failed b
   }
 }
 
+test "so do the bookings that it has seen, which a repeated `book` is answered from" (seed: u32) {
+  create("db", small_pages)
+  var rng = random.new(seed), store = Store.new("db")
+  store.save(List.filled_by(5, id => Change.report(parked(id, id))))
+  for _ in 0..30 {
+    for _ in 0..rng.below(4) {
+      Fs.failing_changes = [rng.below(8), 0]
+      store.take_turn((edit draft) => {
+        pickup = rng.below(4)
+        if rng.chance(0.5) {
+          _ = draft.book(pickup, nearest_three)
+        } else {
+          _ = draft.release(pickup)
+        }
+      }) catch io.Error(_) {}
+    }
+
+    Fs.failing_changes = []
+    var seen = List<Status>()
+    store.take_turn((edit draft) => seen = List.filled_by(5, id => draft.index.status(id)))
+    store = Store.new("db")
+    Disk.restart(rng.below(100))
+    expect List.filled_by(5, id => find_car("db", id)) == seen
+  }
+}
+
 test "work goes on after a write that was cut short at any byte" {
   create("db", small_pages)
   var store = Store.new("db")

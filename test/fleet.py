@@ -3,6 +3,8 @@
 
 Every answer is compared with a check of every car, which is written here from the spec.
 """
+import heapq
+import math
 import os
 import random
 import subprocess
@@ -35,6 +37,13 @@ def answer(points, is_inside):
     return f"found {len(rows)}\n" + "".join(rows)
 
 
+def ranking(points, px, py, count):
+    squares = (((x - px) ** 2 + (y - py) ** 2, car, x, y) for car, (x, y) in points.items())
+    rows = [f"{car} {x} {y} {math.isqrt(square - 1) + 1 if square else 0}\n"
+            for square, car, x, y in heapq.nsmallest(count, squares)]
+    return f"found {len(rows)}\n" + "".join(rows)
+
+
 def test_full_size():
     lines = cars("simulate --cars 100000 --seconds 30").splitlines(keepends=True)
     cars("init full")
@@ -58,6 +67,36 @@ def test_full_size():
     expected += [answer(points, lambda x, y: True)] * 3
     assert cars("run full", requests) == "".join(expected)
     assert cars("check full").startswith(f"cars {len(fleet)}\n")
+    book_a_third(fleet, points)
+
+
+def book_a_third(fleet, points):
+    """Each of these has the largest radius, so they'd take many minutes if it cost much."""
+    rng = random.Random(3)
+    pickups = [(rng.randrange(50000), rng.randrange(27000)) for _ in range(len(fleet) // 3)]
+    lines = [f"book {n} 150 {px} {py} 1000000000 27\n" for n, (px, py) in enumerate(pickups)]
+    start = time.monotonic()
+    booked = cars("run full", lines)
+    print(f"{len(lines)} bookings in {time.monotonic() - start:.1f} s")
+
+    free = dict(points)
+    lately = {car: point for car, point in points.items() if fleet[car][0] >= 27}
+    for n, row in enumerate(booked.splitlines()):
+        car = int(row.removeprefix("booked "))
+        if n % 2000 == 0:
+            assert ranking(lately, *pickups[n], 1).split()[2] == str(car), lines[n]
+        del free[car], lately[car]
+
+    assert cars("run full", lines) == booked
+    assert cars(f"within full 150 {EVERYWHERE}") == answer(free, lambda x, y: True)
+    for (px, py), count in zip(pickups, [1, 10, 1000, 1000000000]):
+        numbers, expected = f"150 {px} {py} 1000000000 27 {count}", ranking(lately, px, py, count)
+        assert cars(f"nearest full {numbers}") == expected, numbers
+        assert cars("run full", [f"nearest {numbers}\n"]) == expected, numbers
+    assert cars("check full").endswith(f"bookings {len(lines)}\n")
+
+    assert cars("run full", [f"release {n}\n" for n in range(len(lines))]) == "ok\n" * len(lines)
+    assert cars(f"within full 150 {EVERYWHERE}") == answer(points, lambda x, y: True)
 
 
 def test_kills():
@@ -109,6 +148,38 @@ def test_writers_at_once():
     assert cars(f"within shared 0 {EVERYWHERE}") == answer(points, lambda x, y: True)
 
 
+def test_dispatchers_at_once():
+    """Three ask for the same pickups in different orders, and are killed before they all finish."""
+    cars("init dispatch")
+    cars("run dispatch", [f"report {car} 0 {car % 200} {car // 200} 0 0\n" for car in range(20000)])
+    rng, answered = random.Random(4), {}
+    for is_last in [False] * 5 + [True]:
+        dispatchers = []
+        for number in range(3):
+            pickups = rng.sample(range(15000), 15000)
+            with open(f"input{number}", "w") as file:
+                file.writelines(f"book {n} 0 {rng.randrange(200)} {rng.randrange(100)} 999 0\n"
+                                for n in pickups)
+            with open(f"input{number}") as file, open(f"output{number}", "w") as output:
+                process = subprocess.Popen([PROGRAM, "run", "dispatch"], stdin=file, stdout=output)
+            dispatchers.append((process, pickups))
+        if not is_last:
+            time.sleep(rng.uniform(0.02, 0.1))
+            for process, _ in dispatchers:
+                process.kill()
+
+        for number, (process, pickups) in enumerate(dispatchers):
+            assert process.wait() == 0 or not is_last
+            with open(f"output{number}") as output:
+                for pickup, row in zip(pickups, output.read().split("\n")[:-1]):
+                    car = int(row.removeprefix("booked "))
+                    assert answered.setdefault(pickup, car) == car, "a pickup has two cars"
+
+    assert len(set(answered.values())) == len(answered) == 15000, "a car has two pickups"
+    assert cars("check dispatch").endswith("bookings 15000\n")
+
+
 test_full_size()
 test_kills()
 test_writers_at_once()
+test_dispatchers_at_once()

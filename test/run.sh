@@ -23,3 +23,10 @@ expect 0 'found 2\n3 6200 2500\n7 6200 2400' near fleet 1120 6200 2400 500
 expect 0 '' checkpoint fleet
 expect 0 'ok' remove fleet 3
 expect 0 'found 1\n7 6200 2400' within fleet 1120 6000 2000 7000 3000
+expect 0 'found 1\n7 6200 2400 2' nearest fleet 1120 6201 2401 500 1000 5
+expect 0 'booked 7' book fleet 900 1120 6200 2400 500 1000
+expect 1 'none' book fleet 901 1120 6200 2400 500 1000
+expect 0 'booked 900 6200 2400' where fleet 7 1120
+expect 0 'ok' release fleet 900
+expect 1 'missing' release fleet 900
+expect 0 'free 6200 2400' where fleet 7 1120

@@ -1,6 +1,6 @@
 // The index in memory: each car's latest report, the bookings, and the tree of the free cars. A
 // booked car is kept out of the tree, so that it costs a query nothing.
-import ./areas { Query, is_expected }
+import ./areas { Query, Radius, is_expected }
 import ./bookings { Bookings, PickupId }
 import ./cars { Car, CarId }
 import ./layout { Layout }
@@ -74,7 +74,17 @@ pub fn Index.of(take root: Page, layout: Layout, booked: [Status] = []) -> Index
   }
 
   var bookings = Bookings.new()
-  for status in booked {
+  for at, status in booked {
+    invariant every done in booked[..at] {
+      done.pickup() is some(pickup)
+        and bookings.pickups.get(done.car_id()) == pickup
+        and latest.get(done.car_id()) == done.entry()
+    }
+
+    invariant every id, _ in bookings.pickups {
+      any done in booked[..at] { done.car_id() == id }
+    }
+
     (id, pickup) = (status.car_id(), try status.pickup())
     if latest.has(id) or bookings.pickups.has(id) or bookings.cars.has(pickup) { return none }
     bookings.add(pickup, id)
@@ -88,7 +98,10 @@ pub fn Index.of(take root: Page, layout: Layout, booked: [Status] = []) -> Index
 pub spec fn Index.has_booked(self, booked: [Status]) -> Bool {
   every status in booked {
     status.pickup() is not none and @status(status.car_id()) == status
-  } and every id, _ in @bookings.pickups { booked.has(@status(id)) }
+  }
+    and every id, _ in @bookings.pickups {
+      any status in booked { status.car_id() == id }
+    }
 }
 
 pub fn Index.booked_cars(self) -> List<Status> {
@@ -262,9 +275,22 @@ pub fn Index.nearest(self, wanted: Nearest) -> List<Car> {
   claim @is_nearest(wanted, result)
 
   radius = @root.reach(wanted)
-  found = wanted.choose(@search(wanted.near(radius)))
-  if wanted.is_settled(found, radius) { return found }
-  wanted.choose(@search(wanted.near(wanted.circle.radius)))
+  found = @choose_within(wanted, radius)
+  if wanted.is_settled(found, radius) {
+    found
+  } else {
+    @choose_within(wanted, wanted.circle.radius)
+  }
+}
+
+fn Index.choose_within(self, wanted: Nearest, radius: Radius) -> List<Car> {
+  proved require radius <= wanted.circle.radius
+  claim if wanted.is_settled(result, radius) { @is_nearest(wanted, result) }
+
+  near = @search(wanted.near(radius))
+  found = wanted.choose(near)
+  proof wanted.settles(radius, near, found)
+  found
 }
 
 pub fn Change.car_id(self) -> CarId {

@@ -16,6 +16,8 @@ pub spec fn Nearest.considers(self, car: Car) -> Bool {
 
 // The square of the car's exact distance.
 pub spec fn Nearest.square_of(self, car: Car) -> Int {
+  opaque
+
   dx = car.x + car.vx * (@time - car.time) - @circle.x
   dy = car.y + car.vy * (@time - car.time) - @circle.y
   dx * dx + dy * dy
@@ -45,6 +47,43 @@ pub spec fn Nearest.is_right_about(self, car: Car, is_free: Bool, found: [Car]) 
   }
 }
 
+// True if `found` has the first of these cars that have reported lately.
+pub spec fn Nearest.is_choice(self, near: [Car], found: [Car]) -> Bool {
+  @is_ranking(found)
+    and every car: Car {
+      found.count_of(car) <= if car.time >= @since { near.count_of(car) } else { 0 }
+    }
+    and every car: Car {
+      if car.time >= @since and found.count_of(car) < near.count_of(car) {
+        found.size == @count and every chosen in found { @prefers(chosen, car) }
+      }
+    }
+}
+
+// A choice that's settled within a smaller radius is right about the cars outside it too.
+pub proof fn Nearest.settles(self, radius: Radius, near: [Car], found: [Car]) {
+  require radius <= @circle.radius, @is_choice(near, found)
+  require every car in near { is_expected(@near(radius), car) }
+  claim every car: Car, is_free: Bool {
+    if (found.size == @count or radius == @circle.radius)
+        and near.count_of(car) == Int(is_free and is_expected(@near(radius), car)) {
+      @is_right_about(car, is_free, found)
+    }
+  }
+
+  prove radius * radius <= @circle.radius * @circle.radius
+  prove every car: Car {
+    is_expected(@near(radius), car) == (@square_of(car) <= radius * radius)
+  }
+
+  prove every car: Car {
+    @considers(car) == (@square_of(car) <= @circle.radius * @circle.radius and car.time >= @since)
+  }
+
+  prove every chosen in found { near.count_of(chosen) > 0 }
+  prove every chosen in found { @square_of(chosen) <= radius * radius }
+}
+
 // ## Choosing
 
 // The `near` query with the same center and time, and this radius.
@@ -54,9 +93,28 @@ pub fn Nearest.near(self, radius: Radius) -> Query {
 
 // Chooses among the cars that `near` finds.
 pub fn Nearest.choose(self, near: [Car]) -> List<Car> {
+  claim @is_choice(near, result)
+
   var found = near.filter(car => car.time >= @since)
   found.sort_by(car => (@squared_distance(car), car.id))
+  spec all = found
+  prove every car: Car {
+    all.count_of(car) == if car.time >= @since { near.count_of(car) } else { 0 }
+  }
+
+  prove every j in 0..all.size {
+    every i in 0..j { @prefers(all[i], all[j]) }
+  }
+
   found.truncate(@count)
+  prove every car: Car {
+    all.count_of(car) == found.count_of(car) + all[found.size..].count_of(car)
+  }
+
+  prove every car in all[found.size..] {
+    every chosen in found { @prefers(chosen, car) }
+  }
+
   found
 }
 

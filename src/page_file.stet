@@ -184,6 +184,16 @@ pub fn read_header(bytes: [u8]) -> Header? {
   has_bookings = bytes.starts_with(magic_with_bookings)
   if not has_bookings and not bytes.starts_with(magic) { return none }
   checksum_at = if has_bookings { 89 } else { 85 }
+  prove every header: Header {
+    if header.record().is_prefix_of(bytes) {
+      has_bookings == (header.booking_bytes > 0)
+        and bytes[8..12] == four_bytes(header.salt)
+        and bytes[12..16] == four_bytes(header.layout.page_size)
+        and bytes[16..24] == eight_bytes(header.layout.horizon)
+        and if has_bookings { bytes[85..89] == four_bytes(header.booking_bytes) }
+    }
+  }
+
   if try bytes.le32(checksum_at) != checksum(0, 0, bytes[..checksum_at]) { return none }
   Header {
     salt: bytes.load_le32(8),
@@ -413,7 +423,7 @@ pub fn Header.reach(self, file: io.File, wanted: Nearest, newer: Map<CarId, Car?
     }
   }
 
-  reach.radius()
+  reach.radius
 }
 
 fn Header.read_bytes(self, file: io.File, offset: Size) -> List<u8> {

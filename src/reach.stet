@@ -8,20 +8,22 @@ import ./nearest { Nearest }
 // `P` is whatever the caller needs to open a page.
 pub type Reach<P> {
   wanted: Nearest,
-  radius: Radius,                     // enough cars have been seen within this, or it's the limit
+  pub readonly radius: Radius,        // enough cars have been seen within this, or it's the limit
   pages: Heap<(Radius, P)> = Heap(),  // yet to be visited, each with its box's distance
   distances: Heap<Radius> = Heap(),   // of the nearest cars so far, with the furthest on top
 }
 
 pub fn Reach.new<P>(wanted: Nearest) -> Reach<P> { Reach { wanted, radius: wanted.circle.radius } }
 
-pub fn Reach.radius(self) -> Radius { @radius }
-
 pub fn Reach.add_car(edit self, car: Car) {
+  claim @radius <= old @radius
+
   if car.time < @wanted.since or not @wanted.near(@radius).matches(car) { return }
   @distances.push(@wanted.distance(car), (a, b) => a > b)
   if @distances.size > @wanted.count { @distances.pop((a, b) => a > b) }
-  if @distances.size == @wanted.count and @distances.peek() is some(furthest) { @radius = furthest }
+  if @distances.size == @wanted.count and @distances.peek() is some(furthest) {
+    @radius = min(@radius, furthest)
+  }
 }
 
 pub fn Reach.add_page(edit self, box: Bounds, take page: P) {

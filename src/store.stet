@@ -1,7 +1,7 @@
 // An index in a folder. Its one file has the tree's pages, the bookings and then the journal, so a
 // checkpoint replaces them all at once. The pages and the batches in a file never change.
 import io
-import ./areas { Query, is_expected }
+import ./areas { Query, Radius, is_expected }
 import ./bookings { PickupId }
 import ./cars { Car, CarId }
 import ./index { Change, Index, Outcome, is_by_id, same_cars }
@@ -178,9 +178,7 @@ pub fn find_nearest(folder: Path, wanted: Nearest) -> List<Car> {
   // It lists what a check of every car in the file would.
   claim every stored: Stored {
     if succeeds and is_in(index_path(folder).display(), stored) {
-      wanted.is_ranking(result) and every car: Car {
-        wanted.is_right_about(car, stored.status(car.id) == :free(car), result)
-      }
+      stored.is_nearest(wanted, result)
     }
   }
 
@@ -190,19 +188,53 @@ pub fn find_nearest(folder: Path, wanted: Nearest) -> List<Car> {
   })
 
   radius = header.reach(file, wanted, newer)
-  found = wanted.choose(search_file(file, header, contents.changes, wanted.near(radius)))
+  found = choose_within(file, header, contents.changes, wanted, radius)
   if wanted.is_settled(found, radius) { return found }
-  wanted.choose(search_file(file, header, contents.changes, wanted.near(wanted.circle.radius)))
+  choose_within(file, header, contents.changes, wanted, wanted.circle.radius)
+}
+
+fn choose_within(
+  file: io.File,
+  header: Header,
+  changes: [Status],
+  wanted: Nearest,
+  radius: Radius,
+) -> List<Car> {
+  proved require radius <= wanted.circle.radius
+  claim never uses files except [files.read]
+  claim every stored: Stored {
+    if succeeds
+        and is_snapshot(file, header, changes, stored)
+        and wanted.is_settled(result, radius) {
+      stored.is_nearest(wanted, result)
+    }
+  }
+
+  near = search_file(file, header, changes, wanted.near(radius))
+  found = wanted.choose(near)
+  prove every stored: Stored {
+    if is_snapshot(file, header, changes, stored) {
+      stored.is_nearest(wanted, found) or not wanted.is_settled(found, radius)
+    }
+  } by {
+    if is_snapshot(file, header, changes, stored) { wanted.settles(radius, near, found) }
+  }
+
+  found
+}
+
+// True if this header and this journal are those of the file.
+spec fn is_snapshot(file: io.File, header: Header, changes: [Status], stored: Stored) -> Bool {
+  is_in(file.name, stored)
+    and header == stored.header
+    and changes == journal.all_changes(stored.batches)
 }
 
 // Searches a snapshot, whose journal has these changes.
 fn search_file(file: io.File, header: Header, changes: [Status], query: Query) -> List<Car> {
   claim never uses files except [files.read]
   claim every stored: Stored {
-    if succeeds
-        and is_in(file.name, stored)
-        and header == stored.header
-        and changes == journal.all_changes(stored.batches) {
+    if succeeds and is_snapshot(file, header, changes, stored) {
       is_by_id(result) and every car: Car {
         result.count_of(car) == Int(stored.status(car.id) == :free(car) and is_expected(query, car))
       }

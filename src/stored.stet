@@ -1,7 +1,8 @@
 // What the index's file means. This is only for proofs, and none of it is in the built program.
-import ./cars { CarId }
+import ./cars { Car, CarId }
 import ./index { Index }
 import ./journal
+import ./nearest { Nearest }
 import ./page_file { Header }
 import ./status { Status, status_after }
 
@@ -13,6 +14,13 @@ pub spec fn Stored.is_sound(self) -> Bool { is_file_of(@bytes, @header, @checkpo
 // What the file says about a car.
 pub spec fn Stored.status(self, id: CarId) -> Status {
   status_after(journal.all_changes(@batches), id, @checkpoint.status(id))
+}
+
+// True if a check of every car in the file would list these, and in this order.
+pub spec fn Stored.is_nearest(self, wanted: Nearest, found: [Car]) -> Bool {
+  wanted.is_ranking(found) and every car: Car {
+    wanted.is_right_about(car, @status(car.id) == :free(car), found)
+  }
 }
 
 // True if the file has that checkpoint, and then those batches, and at most a part of another.

@@ -118,7 +118,7 @@ pub fn Page.reach(self, wanted: Nearest) -> Radius {
     }
   }
 
-  reach.radius()
+  reach.radius
 }
 
 // Adds a car to the tree that has this root, and tightens the boxes above it as of `now`.

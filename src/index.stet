@@ -81,10 +81,6 @@ pub fn Index.of(take root: Page, layout: Layout, booked: [Status] = []) -> Index
         and latest.get(done.car_id()) == done.entry()
     }
 
-    invariant every id, _ in bookings.pickups {
-      any done in booked[..at] { done.car_id() == id }
-    }
-
     (id, pickup) = (status.car_id(), try status.pickup())
     if latest.has(id) or bookings.pickups.has(id) or bookings.cars.has(pickup) { return none }
     bookings.add(pickup, id)

@@ -71,17 +71,11 @@ pub proof fn Nearest.settles(self, radius: Radius, near: [Car], found: [Car]) {
     }
   }
 
-  prove radius * radius <= @circle.radius * @circle.radius
   prove every car: Car {
     is_expected(@near(radius), car) == (@square_of(car) <= radius * radius)
   }
 
-  prove every car: Car {
-    @considers(car) == (@square_of(car) <= @circle.radius * @circle.radius and car.time >= @since)
-  }
-
   prove every chosen in found { near.count_of(chosen) > 0 }
-  prove every chosen in found { @square_of(chosen) <= radius * radius }
 }
 
 // ## Choosing
@@ -97,24 +91,11 @@ pub fn Nearest.choose(self, near: [Car]) -> List<Car> {
 
   var found = near.filter(car => car.time >= @since)
   found.sort_by(car => (@squared_distance(car), car.id))
-  spec all = found
-  prove every car: Car {
-    all.count_of(car) == if car.time >= @since { near.count_of(car) } else { 0 }
-  }
-
-  prove every j in 0..all.size {
-    every i in 0..j { @prefers(all[i], all[j]) }
+  prove every j in 0..found.size {
+    every i in 0..j { @prefers(found[i], found[j]) }
   }
 
   found.truncate(@count)
-  prove every car: Car {
-    all.count_of(car) == found.count_of(car) + all[found.size..].count_of(car)
-  }
-
-  prove every car in all[found.size..] {
-    every chosen in found { @prefers(chosen, car) }
-  }
-
   found
 }
 

@@ -191,7 +191,9 @@ fn Index.keep_for(edit self, pickup: PickupId, car: Car) {
   proved require @is_free(car) and not @bookings.cars.has(pickup)
   claim @follows(old self, [:booked(pickup, car)])
 
-  @root.remove(car, @root.box.time, @layout)
+  // The last report's time won't do here or for a release. If that car's clock were far ahead, each
+  // booking would spoil more boxes.
+  @root.remove(car, car.time, @layout)
   @bookings.add(pickup, car.id)
 }
 
@@ -210,9 +212,7 @@ pub fn Index.release(edit self, pickup: PickupId) -> CarId? {
   claim every other, id in old @bookings.cars { other == pickup or @bookings.cars.get(other) == id }
 
   id = try @bookings.remove(pickup)
-
-  // Its report may be an old one, and boxes that were tightened as of then would be looser now.
-  if @latest.get(id) is some(car) { @root.insert(car, @root.box.time, @layout) }
+  if @latest.get(id) is some(car) { @root.insert(car, car.time, @layout) }
   id
 }
 

@@ -146,6 +146,21 @@ test "a report tightens every box above its car, as of its own time" (seed: u32)
   }
 }
 
+test "a booking and a release tighten as of their own car's time, whoever reported last" {
+  var index = Index.new(small_pages)
+  for id in 0..40 {
+    _ = index.apply(:report(Car { id, time: 9, x: id, y: 0, vx: 0, vy: 1 }))
+  }
+
+  far_ahead = Change.report(Car { id: 40, time: max_time, x: 99, y: 0, vx: 0, vy: 0 })
+  _ = index.apply(far_ahead)
+  wanted = Nearest { circle: Circle { x: 0, y: 0, radius: 5 }, time: 9, since: 0 }
+  expect index.book(7, wanted) == 0 and index.root.box.time == 9
+
+  _ = index.apply(far_ahead)
+  expect index.release(7) == 0 and index.root.box.time == 9
+}
+
 test "cars that are parked on one spot keep their own entries" {
   var index = Index.new(small_pages)
   for id in 0..60 {

@@ -475,4 +475,23 @@ test "a file that an earlier build saved still reads the same" {
   cars =
     List.filled_by(8, i => Car { id: i + 1, time: 5, x: 10 * i + 10, y: -2 - i, vx: 2, vy: -3 })
   expect search("db", everywhere) == cars and stored_cars() == cars
+  expect check("db").bookings == 0
+}
+
+// This was saved by the first version with bookings. Its checkpoint and its journal each have a
+// booked car with an entry and one without, and the journal has a release.
+const format2: [u8] = embed "../test/samples/format2.index"
+
+test "and so does one with bookings" {
+  io.make_folders("db")
+  io.save("db/index", format2)
+  cars = List.filled_by(7, id => Car { id, time: 5, x: 10 * id, y: 0, vx: 1, vy: 0 })
+  expect search("db", everywhere) == [cars[3], cars[6]]
+  expect [1, 2, 3, 4, 5].map(id => find_car("db", id)) == [
+    :booked(11, cars[1]),
+    :booked_but_missing(12, 2),
+    :free(cars[3]),
+    :booked(14, cars[4]),
+    :booked_but_missing(15, 5),
+  ]
 }

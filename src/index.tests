@@ -1,4 +1,3 @@
-import arrays
 import random
 import ./areas { Circle, Rectangle }
 import ./cars { max_coordinate, max_speed, max_time }
@@ -56,7 +55,8 @@ test "so does one with bookings, and a replay of each new status keeps up with i
 
 test "a replay refuses what no request could have done" {
   var index = Index.new(small_pages)
-  [free, booked, gone] = arrays.map([1, 2, 3], id => Car { id, time: 5, x: 0, y: 0, vx: 0, vy: 0 })
+  free = Car { id: 1, time: 5, x: 0, y: 0, vx: 0, vy: 0 }
+  (booked, gone) = (Car { ..free, id: 2 }, Car { ..free, id: 3 })
   for change in [
     Status.free(free),
     :free(booked),

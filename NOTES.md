@@ -1,7 +1,9 @@
 # Notes
 
 ## Open questions about the spec
-None.
+- Should `assign` be able to take a car from another pickup? The ticket doesn't say. It prints `none`
+  for now, since that pickup's answered booking has to last (rules 4 and 6). To move a car, dispatch
+  first releases that pickup or assigns it another car.
 
 ## Rules that must always hold
 1. A page's box contains all its cars at every time from its last update onward.
@@ -13,8 +15,10 @@ None.
    commands run together.
 5. A change that was answered with `ok` is never lost, even in a power cut or when several commands
    run at once. Nor does a power cut undo what `stale`, `missing`, `none` or a query in `run` said.
-6. A booking that was answered lasts until it's released, and an answered release stays done,
-   through kills, power cuts and checkpoints.
+6. A booking that was answered lasts until it's released, by a `release` or an `assign` for its own
+   pickup, and an answered release stays done, through kills, power cuts and checkpoints. An `assign`
+   that's cut short has happened whole or not at all, so its pickup never loses one car without
+   getting the other.
 7. A damaged page, booking or journal entry is refused, and never turned into a wrong answer. The
    rules about damage, below, give the two exceptions.
 
@@ -37,7 +41,12 @@ Bookings:
 - `book` takes the car that `nearest` would list first. After `none`, nothing is remembered.
 - If the pickup already has a car, `book` names that one and changes nothing, whatever its other
   numbers are. They still have to be in range.
-- Only `release` ends a booking, and the pickup's number may then be used again.
+- `assign` books any free car, wherever it is and however old its report, and releases the pickup's
+  other car in the same step. If the car has no entry or is another pickup's, it prints `none`, and
+  the pickup keeps what it had.
+- If the pickup already has that car, `assign` names it and changes nothing, even if it has no entry.
+- Only `release`, or an `assign` of another car to its pickup, ends a booking. After a release, the
+  pickup's number may be used again.
 - A booked car's reports and removals are answered and kept like any other's, and it stays booked.
   While it has no entry, `where` says `missing`.
 - A released car is free at its latest report. If it has no entry, it isn't listed until it reports.
@@ -48,7 +57,8 @@ Commands that fail:
 - A command that fails or is killed before it answers may still have saved its change. Sending it
   again is safe, unless the car or the pickup has had another change since. A repeated report would
   undo a later removal, and a repeated removal a later report. A repeated `book` would book again
-  after a release, and a repeated `release` would end a later booking with that number.
+  after a release, and a repeated `release` would end a later booking with that number. A repeated
+  `assign` would undo a later `release` or `assign` for its pickup, if its car is still free.
 - A single query, which includes `nearest` and `where`, may show a change that was never answered,
   if its writer failed or was killed. A power cut can then take it back.
 - Stop all commands before you move or replace the folder itself, since it's what they lock.

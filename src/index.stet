@@ -216,6 +216,40 @@ pub fn Index.release(edit self, pickup: PickupId) -> CarId? {
   id
 }
 
+// True if the pickup has this car already, or the car is free.
+pub spec fn Index.can_assign(self, pickup: PickupId, id: CarId) -> Bool {
+  @bookings.cars.get(pickup) == id or @status(id) is :free(_)
+}
+
+// What an `assign` changes. The release comes first, or a replay would give the pickup two cars.
+pub spec fn Index.assignment_effect(self, pickup: PickupId, id: CarId) -> [Status] {
+  :free(car) = @status(id) else return []
+  @release_effect(pickup) + [Status.booked(pickup, car)]
+}
+
+// Gives the pickup this car in place of any other. Returns the car, or none if it can't be booked.
+pub fn Index.assign(edit self, pickup: PickupId, id: CarId) -> CarId? {
+  claim if (old self).can_assign(pickup, id) { result == id } else { result is none }
+  claim @follows(old self, (old self).assignment_effect(pickup, id))
+
+  // The pickup has the car that it's told of. A refusal, or asking again, changes nothing.
+  claim if result is some(booked) { @bookings.cars.get(pickup) == booked }
+  claim if result is none or (old @bookings.cars).get(pickup) == id { identical(self, old self) }
+
+  // No other pickup loses its car or gains one, and no car's entry changes.
+  claim every other: PickupId {
+    other == pickup or @bookings.cars.get(other) == (old @bookings.cars).get(other)
+  }
+
+  claim identical(@latest, old @latest)
+
+  if @bookings.cars.get(pickup) == id { return id }
+  :free(car) = @status(id) else return none
+  _ = @release(pickup)
+  @keep_for(pickup, car)
+  id
+}
+
 // Makes a change that the journal recorded. Returns false if no request could have made it.
 pub fn Index.replay(edit self, change: Status) -> Bool {
   claim if result { @follows(old self, [change]) }

@@ -53,6 +53,31 @@ test "so does one with bookings, and a replay of each new status keeps up with i
   for id in 0..60 { expect index.status(id) == model.status(id) }
 }
 
+// There are few cars and pickups, so a car is often the pickup's own, another's, or removed.
+test "assignments agree with plain lists, and a refused one changes nothing" (seed: u32) {
+  var rng = random.new(seed), index = Index.new(small_pages), model = Model {}
+  for step in 0..300 {
+    (pickup, id) = (rng.below(8), rng.below(20))
+    match rng.below(6) {
+      0 | 1 | 2 => {
+        earlier = index
+        booked = index.assign(pickup, id)
+        expect booked == model.assign(pickup, id)
+        if booked is none { expect index == earlier }
+      }
+      3 => expect (index.release(pickup) is none) == (model.release(pickup) is :missing)
+      else => {
+        change = any_change(edit rng, 20, step / 10)
+        expect index.apply(change) == change_list(edit model.cars, change)
+      }
+    }
+
+    for car in 0..20 { expect index.status(car) == model.status(car) }
+    query = any_query(edit rng, rng.below(60))
+    expect index.search(query) == check_every_car(model.free_cars(), query)
+  }
+}
+
 test "a replay refuses what no request could have done" {
   var index = Index.new(small_pages)
   free = Car { id: 1, time: 5, x: 0, y: 0, vx: 0, vy: 0 }

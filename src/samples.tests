@@ -107,6 +107,14 @@ pub fn Model.release(edit self, pickup: PickupId) -> Outcome {
   :ok
 }
 
+pub fn Model.assign(edit self, pickup: PickupId, id: CarId) -> CarId? {
+  if @bookings.has((pickup, id)) { return id }
+  if not @free_cars().any(car => car.id == id) { return none }
+  @bookings.retain(booking => booking.0 != pickup)
+  @bookings.push((pickup, id))
+  id
+}
+
 pub fn Model.status(self, id: CarId) -> Status {
   entry = @cars.first_where(car => car.id == id)
   if @bookings.first_where(booking => booking.1 == id) is some((pickup, _)) {

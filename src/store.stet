@@ -66,6 +66,22 @@ pub fn Draft.book(edit self, pickup: PickupId, wanted: Nearest) -> CarId? {
   id
 }
 
+// The release and the booking are in one turn's batch, so a crash keeps both or neither.
+pub fn Draft.assign(edit self, pickup: PickupId, id: CarId) -> CarId? {
+  claim if (old @index).can_assign(pickup, id) { result == id } else { result is none }
+  spec effect = (old @index).assignment_effect(pickup, id)
+  claim @index.follows(old @index, effect) and @unsaved == old @unsaved + effect
+
+  earlier = @index.bookings.cars.get(pickup)
+  booked = try @index.assign(pickup, id)
+  if earlier != booked {
+    if earlier is some(released) { @unsaved.push(@index.status(released)) }
+    @unsaved.push(@index.status(booked))
+  }
+
+  booked
+}
+
 pub fn Draft.release(edit self, pickup: PickupId) -> Outcome {
   claim result == if (old @index.bookings.cars).has(pickup) { :ok } else { :missing }
   spec effect = (old @index).release_effect(pickup)

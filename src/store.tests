@@ -224,7 +224,9 @@ test "what a turn that succeeds has seen survives a power cut, whatever failed b
   }
 }
 
-test "so do the bookings that it has seen, which a repeated `book` is answered from" (seed: u32) {
+test "so do the bookings that it has seen, which a repeated `book` or `assign` is answered from" (
+  seed: u32,
+) {
   create("db", small_pages)
   var rng = random.new(seed), store = Store.new("db")
   store.save(List.filled_by(5, id => Change.report(parked(id, id))))
@@ -233,10 +235,10 @@ test "so do the bookings that it has seen, which a repeated `book` is answered f
       Fs.failing_changes = [rng.below(8), 0]
       store.take_turn((edit draft) => {
         pickup = rng.below(4)
-        if rng.chance(0.5) {
-          _ = draft.book(pickup, nearest_three)
-        } else {
-          _ = draft.release(pickup)
+        match rng.below(3) {
+          0 => _ = draft.book(pickup, nearest_three)
+          1 => _ = draft.assign(pickup, rng.below(5))
+          else => _ = draft.release(pickup)
         }
       }) catch io.Error(_) {}
     }
@@ -266,6 +268,34 @@ test "work goes on after a write that was cut short at any byte" {
   }
 }
 
+test "an assignment that was cut short at any byte leaves its pickup one car, the old or the new" {
+  create("db", small_pages)
+  var store = Store.new("db")
+  (first, second) = (parked(1, 10), parked(2, 20))
+  store.save([:report(first), :report(second)])
+  store.take_turn((edit draft) => expect draft.assign(7, 1) == 1)
+  is_removed = each(false, true)
+  if is_removed { store.save([:remove(1)]) }
+  (kept, released) = if is_removed {
+    (Status.booked_but_missing(7, 1), Status.missing(1))
+  } else {
+    (Status.booked(7, first), Status.free(first))
+  }
+
+  before = io.read("db/index").size
+  store.take_turn((edit draft) => expect draft.assign(7, 2) == 2)
+  whole = io.read("db/index")
+  for size in before..=whole.size {
+    io.save("db/index", whole[..size])
+    statuses = (find_car("db", 1), find_car("db", 2))
+    if size >= whole.size - journal.mark_bytes {
+      expect statuses == (released, :booked(7, second))
+    } else {
+      expect statuses == (kept, :free(second))
+    }
+  }
+}
+
 test "a search of the file agrees with a plain list, before and after checkpoints" (seed: u32) {
   create("db", small_pages)
   var rng = random.new(seed), store = Store.new("db"), model = List<Car>()
@@ -290,9 +320,13 @@ test "bookings agree with plain lists, across processes, checkpoints and power c
       for _ in 0..rng.below(12) {
         (pickup, wanted) = (rng.below(15), any_nearest(edit rng, now))
         change = any_change(edit rng, 30, now)
-        match rng.below(5) {
+        match rng.below(6) {
           0 => expect draft.book(pickup, wanted) == model.book(pickup, wanted)
           1 => expect draft.release(pickup) == model.release(pickup)
+          2 => {
+            id = change.car_id()
+            expect draft.assign(pickup, id) == model.assign(pickup, id)
+          }
           else => expect draft.apply(change) == change_list(edit model.cars, change)
         }
       }
@@ -494,4 +528,17 @@ test "and so does one with bookings" {
     :booked(14, cars[4]),
     :booked_but_missing(15, 5),
   ]
+}
+
+test "an earlier build's bookings can be given other cars, and their cars aren't taken" {
+  io.make_folders("db")
+  io.save("db/index", format2)
+  var store = Store.new("db")
+  store.take_turn((edit draft) => {
+    expect draft.assign(12, 4) is none and draft.assign(15, 5) == 5
+    expect draft.assign(11, 3) == 3 and draft.assign(12, 1) == 1
+  })
+
+  if each(false, true) { checkpoint("db") }
+  expect [1, 2, 3, 4, 5, 6].map(id => find_car("db", id).pickup()) == [12, none, 11, 14, 15, none]
 }

@@ -76,6 +76,8 @@ type Command =
     radius: Radius,
     since: Time,
   )
+  // keep a named car for a pickup, in place of any that it had
+  | assign(dir: cli.File, pickup: PickupId, car: CarId)
   // end a pickup's booking
   | release(dir: cli.File, pickup: PickupId)
   // say where a car is expected at a time, and whether it's booked
@@ -121,6 +123,7 @@ fn main() -> u8 {
 fn perform(command: Command) -> u8 {
   claim every change_one(_, _) returned code { succeeds and result == code }
   claim every book_one(_, _, _) returned code { succeeds and result == code }
+  claim every assign_one(_, _, _) returned code { succeeds and result == code }
   claim every release_one(_, _) returned code { succeeds and result == code }
   claim every ask_where(_, _, _) returned code { succeeds and result == code }
 
@@ -159,6 +162,10 @@ fn perform(command: Command) -> u8 {
       and wanted == Nearest { circle: Circle { x, y, radius }, time, since }
   }
 
+  claim before assign_one(_, asked, id) {
+    command is :assign(_, pickup, car) and (asked, id) == (pickup, car)
+  }
+
   claim before release_one(_, asked) { command is :release(_, pickup) and asked == pickup }
   claim before ask_where(_, id, at) { command is :where(_, car, time) and (id, at) == (car, time) }
 
@@ -176,6 +183,7 @@ fn perform(command: Command) -> u8 {
       ask_nearest(dir.path(), Nearest { circle: Circle { x, y, radius }, time, since, count })
     :book(dir, pickup, time, x, y, radius, since) =>
       return book_one(dir.path(), pickup, Nearest { circle: Circle { x, y, radius }, time, since })
+    :assign(dir, pickup, id) => return assign_one(dir.path(), pickup, id)
     :release(dir, pickup) => return release_one(dir.path(), pickup)
     :where(dir, id, time) => return ask_where(dir.path(), id, time)
     :run(dir) => if session.run(dir.path()) > 0 { return 1 }
@@ -225,6 +233,24 @@ fn book_one(folder: Path, pickup: PickupId, wanted: Nearest) -> u8 {
 
   var opened = Store.new(folder), booked: CarId? = none, out = ""
   opened.take_turn((edit draft) => booked = draft.book(pickup, wanted))
+  answers.add_booking(edit out, booked)
+  io.write_stdout(out)
+  if booked is none { 1 } else { 0 }
+}
+
+fn assign_one(folder: Path, pickup: PickupId, id: CarId) -> u8 {
+  // The booking is printed, and only once its turn has been saved.
+  claim before io.write_stdout(bytes) {
+    Store.take_turn returned _ and any store.Draft.assign(_, made, asked) returned booked {
+      made == pickup and asked == id and bytes == answers.booking_line(booked)
+    }
+  }
+
+  // The exit code is 1 if `none` was printed, and otherwise 0.
+  claim if succeeds { result == Int(io.printed() == answers.booking_line(none)) }
+
+  var opened = Store.new(folder), booked: CarId? = none, out = ""
+  opened.take_turn((edit draft) => booked = draft.assign(pickup, id))
   answers.add_booking(edit out, booked)
   io.write_stdout(out)
   if booked is none { 1 } else { 0 }

@@ -142,6 +142,85 @@ test "a car is kept for its pickup, through reports and removals, until it's rel
   })
 }
 
+test "a pickup gets the car that dispatch names, and its other car is released" with scenarios {
+  with_index(() => {
+    (singly, last) = (each(false, true), Int.max_value())
+    expect_answers(singly, [
+      ("report 1 100 30 40 0 0", "ok", 0),
+      ("report 2 100 -1300 0 10 0", "ok", 0),
+      ("report 3 5 900000 0 0 1", "ok", 0),
+      ("report 4 100 0 200 0 0", "ok", 0),
+      ("report {last} 100 0 -300 0 0", "ok", 0),
+      ("book 900 220 0 0 500 100", "booked 1", 0),
+      ("nearest 220 0 0 500 100 1", "found 1\n2 -100 0 100", 0),
+      ("assign 900 2", "booked 2", 0),
+      ("where 1 220", "free 30 40", 0),
+      ("where 2 220", "booked 900 -100 0", 0),
+      ("near 220 0 0 200", "found 2\n1 30 40\n4 0 200", 0),
+      ("book 900 220 0 0 500 100", "booked 2", 0),
+      ("assign 900 2", "booked 2", 0),
+    ])
+
+    expect_answers(true, [("assign 901 3", "booked 3", 0), ("assign 900 77", "none", 1)])
+    expect_answers(singly, [
+      ("where 2 230", "booked 900 0 0", 0),
+      ("where 3 105", "booked 901 900000 100", 0),
+      ("assign 902 77", "none", 1),
+      ("release 902", "missing", 1),
+      ("report 2 110 -1100 5 10 0", "ok", 0),
+      ("assign 900 4", "booked 4", 0),
+      ("nearest 220 0 0 500 110 5", "found 1\n2 0 5 5", 0),
+      ("remove 3", "ok", 0),
+      ("assign 901 3", "booked 3", 0),
+      ("assign 901 1", "booked 1", 0),
+      ("where 3 220", "missing", 1),
+      ("assign 901 3", "none", 1),
+      ("assign {last} {last}", "booked {last}", 0),
+      ("assign 0 2", "booked 2", 0),
+      ("assign 0 2", "booked 2", 0),
+      ("release 0", "ok", 0),
+      ("release 0", "missing", 1),
+    ])
+
+    expect run_command("checkpoint db") == CommandResult {}
+    expect_answers(singly, [
+      ("within 220 -1000000 -1000000 1000000 1000000", "found 1\n2 0 5", 0),
+      ("where 1 220", "booked 901 30 40", 0),
+      ("where 4 220", "booked 900 0 200", 0),
+      ("where {last} 0", "booked {last} 0 -300", 0),
+      ("report 3 200 7 7 0 0", "ok", 0),
+      ("where 3 220", "free 7 7", 0),
+      ("release 900", "ok", 0),
+      ("assign 901 4", "booked 4", 0),
+      ("near 220 0 0 500", "found 3\n1 30 40\n2 0 5\n3 7 7", 0),
+      ("book 900 220 30 40 0 0", "booked 1", 0),
+    ])
+
+    expect run_command("check db").stdout.ends_with("bookings 3\n")
+  })
+}
+
+test "an assign doesn't take another pickup's car, and a refused or repeated one writes nothing"
+    with scenarios {
+  with_index(() => {
+    input = "{seven_reports}book 900 220 0 0 500 0\nassign 901 2\nassign 902 3\nremove 3\n"
+    _ = run_command("run db", input: input)
+    file = read_file_bytes("db/index")
+    expect_answers(each(false, true), [
+      ("assign 901 4", "none", 1),
+      ("assign 903 2", "none", 1),
+      ("assign 901 3", "none", 1),
+      ("assign 901 77", "none", 1),
+      ("assign 900 4", "booked 4", 0),
+      ("assign 902 3", "booked 3", 0),
+      ("where 4 220", "booked 900 1 1", 0),
+      ("where 2 220", "booked 901 -100 0", 0),
+    ])
+
+    expect read_file_bytes("db/index") == file
+  })
+}
+
 test "asking again for a pickup's car, or finding none, writes nothing" with scenarios {
   with_index(() => {
     pickup = Int.max_value()
@@ -189,6 +268,9 @@ test "numbers out of range and wrong folders are refused" with scenarios {
       "nearest db 220 0 0 500 -1 1",
       "book db -1 0 0 0 0 0",
       "book db 1 0 0 0 0 4000000000001",
+      "assign db -1 0",
+      "assign db 0 -1",
+      "assign db 900 9223372036854775808",
       "release db 9223372036854775808",
       "where db 1 -1",
     ] {
@@ -240,6 +322,7 @@ test "a damaged index is refused, and left as it is" with scenarios {
       "where db 7 10",
       "remove db 7",
       "book db 1 10 0 0 9 0",
+      "assign db 1 7",
       "release db 1",
       "run db",
       "check db",

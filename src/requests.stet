@@ -13,17 +13,19 @@ pub type Request =
   | query(Query)
   | nearest(Nearest)
   | book(PickupId, Nearest)
+  | assign(PickupId, CarId)
   | release(PickupId)
   | where(CarId, Time)
 
 pub table BadLine | message: Str {
-  unknown         | "expected report, remove, near, within, nearest, book, release or where"
+  unknown         | "expected report, remove, near, within, nearest, book, assign, release or where"
   report_usage    | "expected report CAR TIME X Y VX VY"
   remove_usage    | "expected remove CAR"
   near_usage      | "expected near TIME X Y RADIUS"
   within_usage    | "expected within TIME X1 Y1 X2 Y2"
   nearest_usage   | "expected nearest TIME X Y RADIUS SINCE COUNT"
   book_usage      | "expected book PICKUP TIME X Y RADIUS SINCE"
+  assign_usage    | "expected assign PICKUP CAR"
   release_usage   | "expected release PICKUP"
   where_usage     | "expected where CAR TIME"
   not_a_number    | "expected whole numbers that fit in 64 bits"
@@ -72,6 +74,7 @@ pub fn parse(line: [u8]) -> Request {
       circle: Circle { x: coordinate(x), y: coordinate(y), radius: radius(distance) },
       since: since(oldest),
     })
+    ["assign", pickup, id] => :assign(pickup_id(pickup), car_id(id))
     ["release", pickup] => :release(pickup_id(pickup))
     ["where", id, time] => :where(car_id(id), moment(time))
     ["report", ..] => fail BadLine.report_usage
@@ -80,6 +83,7 @@ pub fn parse(line: [u8]) -> Request {
     ["within", ..] => fail BadLine.within_usage
     ["nearest", ..] => fail BadLine.nearest_usage
     ["book", ..] => fail BadLine.book_usage
+    ["assign", ..] => fail BadLine.assign_usage
     ["release", ..] => fail BadLine.release_usage
     ["where", ..] => fail BadLine.where_usage
     else => fail BadLine.unknown
@@ -134,10 +138,12 @@ test "a bad line is refused with its reason" {
   expect parse("nearest 0 0 0 0 {each(-1, 4_000_000_000_001)} 1") fails BadLine.bad_since
   expect parse("nearest 0 0 0 0 0 {each(0, 1_000_000_001)}") fails BadLine.bad_count
   expect parse("book 1 2 3 4 5") fails BadLine.book_usage
+  expect parse(each("assign 1", "assign 1 2 3")) fails BadLine.assign_usage
   expect parse("release") fails BadLine.release_usage
   expect parse("where 1") fails BadLine.where_usage
-  expect parse(each("book -1 0 0 0 0 0", "release -1")) fails BadLine.bad_pickup
+  expect parse(each("book -1 0 0 0 0 0", "assign -1 0", "release -1")) fails BadLine.bad_pickup
   expect parse("book 1 0 0 0 0 -1") fails BadLine.bad_since
-  expect parse("where -1 0") fails BadLine.bad_car
+  expect parse(each("where -1 0", "assign 0 -1")) fails BadLine.bad_car
+  expect parse("assign 0 9223372036854775808") fails BadLine.not_a_number
   expect parse("remove 1".pad_end(max_line_bytes + 1)) fails BadLine.too_long
 }

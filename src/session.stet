@@ -95,6 +95,11 @@ fn answer(edit draft: Draft, line: Line, edit out: Text) {
         and out.bytes == old out.bytes + answers.booking_line(booked)
         and draft.index.follows(old draft.index, (old draft.index).booking_effect(pickup, booked))
     }
+    :request(:assign(pickup, id)) => {
+      booked = if (old draft.index).can_assign(pickup, id) { some(id) } else { none }
+      out.bytes == old out.bytes + answers.booking_line(booked)
+        and draft.index.follows(old draft.index, (old draft.index).assignment_effect(pickup, id))
+    }
     :request(:release(pickup)) => {
       was_booked = (old draft.index.bookings.cars).has(pickup)
       out.bytes == old out.bytes + answers.outcome_line(if was_booked { :ok } else { :missing })
@@ -111,6 +116,7 @@ fn answer(edit draft: Draft, line: Line, edit out: Text) {
     :request(:query(query)) => answers.add_cars(edit out, draft.search(query), query.time)
     :request(:nearest(wanted)) => answers.add_nearest(edit out, draft.index.nearest(wanted), wanted)
     :request(:book(pickup, wanted)) => answers.add_booking(edit out, draft.book(pickup, wanted))
+    :request(:assign(pickup, id)) => answers.add_booking(edit out, draft.assign(pickup, id))
     :request(:release(pickup)) => answers.add_outcome(edit out, draft.release(pickup))
     :request(:where(id, time)) => answers.add_status(edit out, draft.index.status(id), time)
     :bad(number, reason) => out.add("error line {number}: {reason.message}\n")

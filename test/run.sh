@@ -30,3 +30,6 @@ expect 0 'booked 900 6200 2400' where fleet 7 1120
 expect 0 'ok' release fleet 900
 expect 1 'missing' release fleet 900
 expect 0 'free 6200 2400' where fleet 7 1120
+expect 0 'booked 7' assign fleet 900 7
+expect 1 'none' assign fleet 901 7
+expect 2 '' assign fleet 900 9223372036854775808

@@ -186,6 +186,24 @@ test "a booking and a release tighten as of their own car's time, whoever report
   expect index.release(7) == 0 and index.root.box.time == 9
 }
 
+test "assigning and releasing long-silent cars doesn't take the boxes back to their time" {
+  var index = Index.new(small_pages)
+  for id in 0..40 {
+    time = if id < 4 { 0 } else { 86_400 }
+    _ = index.apply(:report(Car { id, time, x: id % 4 * 10 + id / 4, y: 0, vx: 0, vy: 0 }))
+  }
+
+  if each(false, true) {
+    _ = index.apply(:report(Car { id: 40, time: each(0, max_time), x: 99, y: 0, vx: 0, vy: 0 }))
+  }
+
+  for id in 0..4 {
+    expect index.assign(7, id) == id and index.root.box.time == 86_400
+  }
+
+  expect index.release(7) == 3 and index.root.box.time == 86_400
+}
+
 test "cars that are parked on one spot keep their own entries" {
   var index = Index.new(small_pages)
   for id in 0..60 {

@@ -360,6 +360,20 @@ fn Entries.tight_box(self, time: Time) -> Bounds {
   box
 }
 
+// About when the leaves were last updated. It's the middle one of three leaves' times, so one car's
+// wrong clock doesn't sway it. This only affects speed.
+pub fn Page.usual_time(self) -> Time {
+  var times = [@leaf_time(0), @leaf_time(1), @leaf_time(2)]
+  times.sort()
+  times[1]
+}
+
+// The time of the first leaf, of one in the middle, or of the last.
+fn Page.leaf_time(self, halves: Size) -> Time {
+  :branch(pages) = @entries else return @box.time
+  pages[(pages.size - 1) * halves / 2].leaf_time(halves)
+}
+
 // The number of levels. Every leaf is equally deep.
 pub fn Page.height(self) -> Size {
   claim result == @entries.levels()

@@ -173,6 +173,50 @@ test "a booking or a release that overlaps another command acts as if they took 
   with_bookings(is_torn: false, () => check_concurrent(first, second, reads: list_bookings))
 }
 
+test "whatever fails, an assign has released one car and booked the other, or done neither"
+    with scenarios {
+  set_time_limit(120s)
+  (arguments, input) = each(("assign db 100 1", ""), ("run db", "assign 101 1\n"))
+  with_bookings(is_torn: each(false, true), () => {
+    check_all_or_nothing(arguments, input: input, reads: list_bookings, ignored_files: ["db/index"])
+    expect run_command("check db").stdout.ends_with("bookings 2\n")
+  })
+}
+
+test "an assign that's sent until it's answered survives a power cut and a checkpoint"
+    with scenarios {
+  set_time_limit(120s)
+  with_bookings(is_torn: each(false, true), () => {
+    assign = "assign db 100 1"
+    booked = simulate(() => run_command(assign).stdout)
+    expect (if booked == "" { run_command(assign).stdout } else { booked }) == "booked 1\n"
+    for _ in 0..2 {
+      power_loss()
+      expect run_command("run db", input: "where 0 0\nwhere 14 0\nwhere 1 0\n").stdout
+        == "free 0 0\nbooked 101 5 5\nbooked 100 10 0\n"
+      expect run_command("checkpoint db") == CommandResult {}
+    }
+  })
+}
+
+test "an assign that overlaps another command acts as if they took turns" with scenarios {
+  set_time_limit(120s)
+  other = each(
+    "assign db 101 1",  // Another pickup wants the same car,
+    "assign db 101 0",  // or the one that's being released.
+    "assign db 100 2",
+    "book db 102 0 0 0 999 0",
+    "release db 100",
+    "remove db 1",
+    "checkpoint db",
+    list_all,
+  )
+
+  with_bookings(is_torn: false, () => {
+    check_concurrent("assign db 100 1", other, reads: list_bookings)
+  })
+}
+
 table Overlapping | arguments: Str {
   move            | "report db 3 5 900 900 0 0"
   move_later      | "report db 3 6 800 800 0 0"

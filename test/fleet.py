@@ -95,6 +95,17 @@ def book_a_third(fleet, points):
         assert cars("run full", [f"nearest {numbers}\n"]) == expected, numbers
     assert cars("check full").endswith(f"bookings {len(lines)}\n")
 
+    # Each pickup takes the car that the one before it has just given up.
+    had = [int(row.removeprefix("booked ")) for row in booked.splitlines()]
+    named = [next(iter(free))] + had[:-1]
+    assigns = [f"assign {n} {car}\n" for n, car in enumerate(named)]
+    start = time.monotonic()
+    assert cars("run full", assigns) == "".join(f"booked {car}\n" for car in named)
+    print(f"{len(assigns)} assignments in {time.monotonic() - start:.1f} s")
+    del free[named[0]]
+    free[had[-1]] = points[had[-1]]
+    assert cars(f"within full 150 {EVERYWHERE}") == answer(free, lambda x, y: True)
+
     assert cars("run full", [f"release {n}\n" for n in range(len(lines))]) == "ok\n" * len(lines)
     assert cars(f"within full 150 {EVERYWHERE}") == answer(points, lambda x, y: True)
 
@@ -179,7 +190,49 @@ def test_dispatchers_at_once():
     assert cars("check dispatch").endswith("bookings 15000\n")
 
 
+def test_assigners_at_once():
+    """Three move their own pickups among the same cars, and are killed as they work."""
+    fleet_size, pickups = 6000, range(3000)
+    cars("init assigned")
+    cars("run assigned", [f"report {car} 0 {car % 200} {car // 200} 0 0\n" for car in range(fleet_size)])
+    cars("run assigned", [f"assign {n} {n}\n" for n in pickups])
+    rng, held = random.Random(5), {n: n for n in pickups}
+    for _ in range(6):
+        assigners = []
+        for number in range(3):
+            asked = [(rng.randrange(number, len(pickups), 3), rng.randrange(fleet_size))
+                     for _ in range(30000)]
+            with open(f"input{number}", "w") as file:
+                file.writelines(f"assign {n} {car}\n" for n, car in asked)
+            with open(f"input{number}") as file, open(f"output{number}", "w") as output:
+                process = subprocess.Popen([PROGRAM, "run", "assigned"], stdin=file, stdout=output)
+            assigners.append((process, asked))
+        while os.path.getsize("output0") == 0 and assigners[0][0].poll() is None:
+            time.sleep(0.001)
+        time.sleep(rng.uniform(0, 0.02))
+        for process, _ in assigners:
+            process.kill()
+
+        unanswered = set()
+        for number, (process, asked) in enumerate(assigners):
+            assert process.wait() in (0, -9)
+            with open(f"output{number}") as output:
+                rows = output.read().split("\n")[:-1]
+            for (n, car), row in zip(asked, rows):
+                assert row in ("none", f"booked {car}"), row
+                if row != "none":
+                    held[n] = car
+            unanswered.update(asked[len(rows):])
+
+        rows = cars("run assigned", [f"where {car} 0\n" for car in range(fleet_size)]).splitlines()
+        stored = [(int(row.split()[1]), car) for car, row in enumerate(rows) if row.startswith("booked")]
+        assert sorted(n for n, _ in stored) == list(pickups), "a pickup has two cars or none"
+        assert all(held[n] == car or (n, car) in unanswered for n, car in stored), "an assign was lost"
+        held = dict(stored)
+
+
 test_full_size()
 test_kills()
 test_writers_at_once()
 test_dispatchers_at_once()
+test_assigners_at_once()

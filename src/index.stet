@@ -2,7 +2,7 @@
 // booked car is kept out of the tree, so that it costs a query nothing.
 import ./areas { Query, Radius, is_expected }
 import ./bookings { Bookings, PickupId }
-import ./cars { Car, CarId, Time }
+import ./cars { Car, CarId }
 import ./layout { Layout }
 import ./nearest { Nearest }
 import ./status { Status, status_after }
@@ -191,13 +191,9 @@ fn Index.keep_for(edit self, pickup: PickupId, car: Car) {
   proved require @is_free(car) and not @bookings.cars.has(pickup)
   claim @follows(old self, [:booked(pickup, car)])
 
-  @root.remove(car, @time_to_tighten(car), @layout)
+  @root.remove(car, @root.time_to_tighten(car), @layout)
   @bookings.add(pickup, car.id)
 }
-
-// A booking or a release has no time of its own, and a box that's tight at a far-off time is loose
-// now. The last report may be from a clock that's far ahead, and this car's may be very old.
-fn Index.time_to_tighten(self, car: Car) -> Time { max(car.time, @root.usual_time()) }
 
 // What a `release` changes.
 pub spec fn Index.release_effect(self, pickup: PickupId) -> [Status] {
@@ -214,7 +210,7 @@ pub fn Index.release(edit self, pickup: PickupId) -> CarId? {
   claim every other, id in old @bookings.cars { other == pickup or @bookings.cars.get(other) == id }
 
   id = try @bookings.remove(pickup)
-  if @latest.get(id) is some(car) { @root.insert(car, @time_to_tighten(car), @layout) }
+  if @latest.get(id) is some(car) { @root.insert(car, @root.time_to_tighten(car), @layout) }
   id
 }
 

@@ -360,12 +360,13 @@ fn Entries.tight_box(self, time: Time) -> Bounds {
   box
 }
 
-// About when the leaves were last updated. It's the middle one of three leaves' times, so one car's
-// wrong clock doesn't sway it. This only affects speed.
-pub fn Page.usual_time(self) -> Time {
+// A booking or a release has no time of its own, and a box that's tight at a far-off time is loose
+// now. This car's report may be very old, and the last one may be from a clock that's far ahead, so
+// this goes by the middle one of three leaves' times too. It only affects speed.
+pub fn Page.time_to_tighten(self, car: Car) -> Time {
   var times = [@leaf_time(0), @leaf_time(1), @leaf_time(2)]
   times.sort()
-  times[1]
+  max(car.time, times[1])
 }
 
 // The time of the first leaf, of one in the middle, or of the last.

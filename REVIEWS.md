@@ -82,3 +82,76 @@ I didn't try real power cuts.
 In a copy, these three slips left the claims of the changed functions proved, so README.md now names
 them as gaps: dropping all but the first of a turn's changes just before its commit, answering only
 the first five lines of each piece of input, and printing an extra `ok` after a bad line's error.
+
+## 2027-01-07, second review, of b333e3e
+The code is as it was for the review above, so its two bugs stand. I looked elsewhere, and found two
+more. Times are from a machine with 4 cores.
+
+### Bugs
+**1. When a million cars report again after a pause, that takes over 2 minutes, and a single `book`
+takes 78 s.** Here the feed stops for 8 hours, as for a night or an outage. Every clock is right.
+
+    ./cars init night
+    ./cars simulate --cars 1000000 --seconds 5 > five
+    ./cars run night < five > /dev/null; ./cars checkpoint night; cp -r night partway
+    awk '{ $3 += 28800; print }' five > morning
+    time ./cars run night < morning > /dev/null
+
+    head -n 300000 morning | ./cars run partway > /dev/null
+    time ./cars book partway 1 28920 25000 13000 500 28800
+
+- Right: seconds. It's one report from each car, which takes 11 to 13 s after a pause of 5 s, and 7 s
+  into an empty index. After a pause of 5 s, the `book` takes 2 s. README.md names only cars that share
+  one place and velocity as slow to update.
+- Seen: the `run` took 133 s, and 142 s with another seed. The round after it took 13 s again. On
+  `partway`, the `book` took 78 s, a `near` that began meanwhile waited 77 s, and a `where` after them
+  took 70 s.
+- It grows faster than the fleet: 2.6 s against 0.7 s with 100,000 cars, and 16 s against 2.4 s with
+  300,000. At those sizes a pause of one hour costs nearly as much as eight.
+
+**2. Bytes that go missing from the middle of the journal silently drop all the changes after them,
+and a booked car is booked again.** A copy that skips an unreadable block does this, as
+`dd conv=noerror` does. So it takes a damaged file, and no kill or power cut causes it.
+
+    ./cars init cut
+    ./cars simulate --cars 1000 --seconds 5 | ./cars run cut > /dev/null
+    ./cars assign cut 900 7; ./cars assign cut 901 8; cp cut/index whole
+    { head -c 12288 whole; tail -c +16385 whole; } > cut/index
+    ./cars check cut; ./cars report cut 7 9 0 0 0 0; ./cars assign cut 902 7
+
+- Right: exit code 4, as when the same block is filled with zeros. Rule 7 in NOTES.md says that a
+  damaged journal entry is refused. Its exception is a journal whose "end is lost or wiped, including
+  its last mark", but here the last 24 KB are all there, with both bookings and the last mark.
+- Seen: `check` exited with 0, and said `cars 0`, `unfinished` and `bookings 0`, where there had been
+  996 cars and 2 bookings. Then `assign` said `booked 7`, though pickup 900 had that car, and `check`
+  said `clean`. Taking out one byte, or putting one in, also lost bookings with no error.
+- If the owner counts this as part of the journal's limit, README.md and NOTES.md should say so.
+
+### For the owner to decide
+- **A few stopped clocks slow the whole feed for as long as they report.** With a million cars on Unix
+  time, of which 1 in 1,000 always reported time 0, each round of reports took about 60 s from the
+  third on, against 11 to 14 s. With 1 in 100 it was about the same. Nothing mentions this cost.
+- **`run DIR < file >> file` never ends.** It answers its own answers with errors, and had written
+  9 MB when I stopped it after 2 s.
+- **A copy made with hard links isn't a backup.** After `cp -al fleet copy`, a `release` in `fleet`
+  ended the booking in `copy` too.
+
+### What I tried
+- 1,917 failures and kills of the built program, injected with `strace` at its file calls during
+  `assign`, `run` and `checkpoint`, on clean, torn and long journals. Each `assign` was whole or not
+  made, each answered one was kept, and a second `run` that stayed open agreed with the file.
+- Restoring a backup under an open `run` with its times and extended attributes (`cp -p`, `cp -a`,
+  `tar --xattrs`), and by `cat` and `truncate`. The `run` noticed each time.
+- Speed with cars in order along a road, in grids, in depots and with patterned ids, at five page
+  sizes, through removals in either order, `assign`s and churn. Nothing took more than about 3 s.
+- Feeds of 200,000 cars with pauses, mixed units of time, cars that fall silent, wild positions and
+  many cars with no fix. The slowest rounds took 8 times as long as usual, which led to bug 1.
+- A `near`, and a second `run` that books, beside an ordinary feed at full speed. Nearly all waited
+  under a second, and the longest 2.6 s, with a million cars.
+- A minute of feed at full speed, with steady memory and open files. `simulate` with no cars, the
+  lowest seed and 200,000 seconds. Folder names with `..` after a link, `/./` and bytes that aren't
+  UTF-8, and a DIR/index that's another program's file or a folder. If it's a named pipe, `near` and
+  `checkpoint` wait for its writer.
+
+I didn't try real power cuts or other users' permissions, and didn't check README.md's proved section
+again.

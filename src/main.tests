@@ -335,6 +335,25 @@ test "a damaged index is refused, and left as it is" with scenarios {
   })
 }
 
+test "a copy that skipped a block, or lost or gained a byte, is refused and left as it is"
+    with scenarios {
+  scenarios.run(main, autostart: false, () => {
+    _ = run_command("init db")
+    _ = run_command("run db", input: run_command("simulate --cars 1000 --seconds 5").stdout)
+    expect_answers(true, [("assign 900 7", "booked 7", 0), ("assign 901 8", "booked 8", 0)])
+
+    whole = read_file_bytes("db/index") else panic("init made it")
+    (lost, gained) = each((4096, ""), (1, ""), (0, "?"))
+    file = concat([whole[..12_288], gained, whole[12_288 + lost..]])
+    write_file("db/index", file)
+    for command in ["check db", "near db 9 0 0 9", "report db 7 9 0 0 0 0", "assign db 902 7"] {
+      expect run_command(command) == refused(4, "the index is damaged near byte 8192")
+    }
+
+    expect read_file_bytes("db/index") == file
+  })
+}
+
 test "simulate prints requests, and the same ones for the same seed" with scenarios {
   with_index(() => {
     lines = run_command("simulate --cars 10 --seconds 5").stdout

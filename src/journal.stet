@@ -95,6 +95,11 @@ pub spec fn has_later_mark(salt: u32, end: Int, rest: [u8]) -> Bool {
 
 // ## Writing and reading
 
+// The furthest that a mark can have been written, in a file that has this size now and may have
+// lost any of its journal. That's folded in at a quarter of the pages' size, or 64 KB, and the
+// batch that takes it there has under 512 KB.
+pub fn furthest_mark(file_size: Int) -> Int { file_size + file_size / 4 + (1 << 20) }
+
 pub fn mark(salt: u32, offset: Size) -> List<u8> {
   claim result == mark_record(salt, offset)
 
@@ -158,6 +163,13 @@ pub fn read(salt: u32, start: Size, bytes: [u8]) -> Contents {
       } else {
         has_later_mark(salt, start + size, bytes[size..])
       }
+    }
+  }
+
+  // Whatever the other bytes are, if the last mark is intact, all that it vouched for is read.
+  claim every offset in 0..=furthest_mark(start + bytes.size) {
+    if succeeds and bytes.ends_with(mark_record(salt, offset)) {
+      offset <= result.end or result.is_clean
     }
   }
 

@@ -486,6 +486,49 @@ test "a file that ends before its pages do is refused" {
   expect_refused()
 }
 
+// Loses, repeats or makes up a run of bytes, or changes it in place, but leaves the last mark.
+fn badly_copied(edit rng: random.Rng, file: [u8]) -> List<u8> {
+  end = file.size - journal.mark_bytes
+  (from, to) = (rng.between(0, end), rng.between(0, end))
+  resumed = if rng.chance(0.5) { to } else { (from + rng.between(-9, 9)).clamp(0, end) }
+  made_up = List.filled_by(rng.below(2) * rng.below(9), _ => u8(rng.below(256)))
+  concat([file[..from], made_up, file[resumed..]])
+}
+
+test "a file whose end is intact is refused or has every change, whatever befell the rest" (
+  seed: u32,
+) {
+  create("db", small_pages)
+  var rng = random.new(seed), store = Store.new("db"), model = Model {}
+  for turn in 0..12 {
+    if turn == 3 { checkpoint("db") }
+    store.take_turn(
+      (edit draft) => for _ in 0..=rng.below(3) {
+        (change, pickup) = (any_change(edit rng, 9, turn), rng.below(4))
+        expect draft.apply(change) == change_list(edit model.cars, change)
+        expect draft.assign(pickup, change.car_id()) == model.assign(pickup, change.car_id())
+      }
+    )
+  }
+
+  whole = io.read("db/index")
+  for _ in 0..20 {
+    io.save("db/index", badly_copied(edit rng, whole))
+    found = search("db", everywhere) catch Damaged(_) {
+      expect_refused()
+      continue
+    }
+
+    expect found == check_every_car(model.free_cars(), everywhere)
+    _ = check("db") catch Damaged(_) {
+      expect_refused()
+      continue
+    }
+
+    for id in 0..9 { expect find_car("db", id) == model.status(id) }
+  }
+}
+
 test "a batch that's left on the disk from before a checkpoint doesn't count" {
   create("db", small_pages)
   var store = Store.new("db")

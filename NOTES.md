@@ -1,9 +1,7 @@
 # Notes
 
 ## Open questions about the spec
-- Should `assign` be able to take a car from another pickup? The ticket doesn't say. It prints `none`
-  for now, since that pickup's answered booking has to last (rules 4 and 6). To move a car, dispatch
-  first releases that pickup or assigns it another car.
+None.
 
 ## Rules that must always hold
 1. A page's box contains all its cars at every time from its last update onward.
@@ -21,6 +19,8 @@
    getting the other.
 7. A damaged page, booking or journal entry is refused, and never turned into a wrong answer. The
    rules about damage, below, give the two exceptions.
+8. An answered change is never silently dropped from a file whose end is intact, even if bytes
+   before that have been lost or added. README.md gives the limit.
 
 ## Other rules
 Cars and queries:
@@ -68,8 +68,11 @@ Damage:
   mark, that can't be told from a write that a crash cut short. The whole batches before it count,
   and the rest is dropped with no error, even if it was answered. If it doesn't stop at a mark,
   `check` says `unfinished` until the next writer has run.
-- A torn batch whose own bytes happen to spell a valid mark is reported as damage. That takes a
-  32-bit checksum to match by chance, or a sender who can read the file and picks an id to match.
+- A torn write whose bytes happen to spell a later mark is reported as damage. In the mark's own
+  place, that takes a 32-bit checksum to match by chance, or a sender who can read the file and picks
+  an id to match. It's likelier if the file's very last bytes, or two marks in a row, are an id that
+  starts with `SYNC` or an older file's marks. Then it's up to 1 in 4,000 for a small index, and 1 in
+  200 with a million cars.
 - A single `near`, `within` or `nearest` only notices damage in the journal and in the pages that it
   reads. If the checksums are good, it doesn't notice a car that's there twice or a change that
   should have been refused, and may answer wrongly. `check` notices all of these.

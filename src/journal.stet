@@ -10,6 +10,9 @@
 // A mark is written only once all that's before it has been synced. So a bad batch with a mark
 // after it is damage, and one with no mark after it is a write that a crash cut short. A crash can
 // spoil a mark too, and since it holds no data, a bad one is passed over.
+//
+// A mark's checksum covers its offset. If bytes before it have been lost or added, it's no longer
+// there, but it still tells how far the journal had been synced.
 part proofs/journal
 
 import ./cars { Car, CarId }
@@ -88,9 +91,11 @@ spec fn is_cut_short(rest: [u8]) -> Bool {
   rest.size < mark_bytes + 8 or rest.size < mark_bytes + 8 + rest.load_le32(mark_bytes + 4)
 }
 
-// True if the bytes after the mark at `end` include another mark that's right for its place.
-pub spec fn has_later_mark(salt: u32, end: Int, rest: [u8]) -> Bool {
-  any at in 1..rest.size { appears_at(rest, mark_record(salt, end + at), at) }
+// True if the bytes include a mark that this file could have had after `end`.
+pub spec fn has_later_mark(salt: u32, start: Int, bytes: [u8], end: Int) -> Bool {
+  any at in 0..bytes.size, offset in end + 1..=furthest_mark(start + bytes.size) {
+    start + at >= end - mark_bytes and appears_at(bytes, mark_record(salt, offset), at)
+  }
 }
 
 // ## Writing and reading
@@ -153,7 +158,7 @@ pub fn read(salt: u32, start: Size, bytes: [u8]) -> Contents {
     }
   }
 
-  // One that was cut short gives just its whole batches. It's only refused if the torn batch
+  // One that was cut short gives just its whole batches. It's only refused if its torn end
   // happens to have a mark's bytes inside it.
   claim every batches: List<List<Status>> {
     if has_batches(salt, start, bytes, batches) {
@@ -161,7 +166,7 @@ pub fn read(salt: u32, start: Size, bytes: [u8]) -> Contents {
       if succeeds {
         result.changes == all_changes(batches) and result.end == start + size
       } else {
-        has_later_mark(salt, start + size, bytes[size..])
+        has_later_mark(salt, start, bytes, start + size)
       }
     }
   }
@@ -216,12 +221,61 @@ pub fn read(salt: u32, start: Size, bytes: [u8]) -> Contents {
     }
   }
 
-  (end, rest) = (start + at, bytes[at..])
-  if rest.find_all_bytes(mark_tag).any(k => k > 0 and rest[k..].starts_with(mark(salt, end + k))) {
-    fail Damaged { offset: end }
+  end = start + at
+  is_clean = bytes[at..] == mark(salt, end)
+  if not is_clean and was_synced_past(salt, start, bytes, end) { fail Damaged { offset: end } }
+  Contents { changes, end, is_clean }
+}
+
+// True if a mark shows that the journal went on after `end`, where its whole batches stop.
+fn was_synced_past(salt: u32, start: Size, bytes: [u8], end: Size) -> Bool {
+  require start <= end <= start + bytes.size
+  claim if result { has_later_mark(salt, start, bytes, end) }
+  claim every offset in end + 1..=furthest_mark(start + bytes.size) {
+    if bytes.ends_with(mark_record(salt, offset)) { result }
   }
 
-  Contents { changes, end, is_clean: rest == mark(salt, end) }
+  if bytes.size < mark_bytes { return false }
+  if later_offset(salt, start, bytes, end, bytes.size - mark_bytes) is not none { return true }
+
+  from = end - start
+  rest = bytes[from..]
+  tags = rest.find_all_bytes(mark_tag).filter(at => at + mark_bytes <= rest.size)
+  for at in tags {
+    if at > 0 and rest[at..].starts_with(mark(salt, end + at)) {
+      prove appears_at(bytes, mark_record(salt, end + at), from + at)
+      return true
+    }
+  }
+
+  // A torn write can show a mark of an older file, and now and then that passes for one that has
+  // moved. So if the file doesn't end with it, the mark before it has to have moved just as far.
+  [.., previous, last] = tags[..] else return false
+  offset = later_offset(salt, start, bytes, end, from + last) else return false
+  previous_offset = Size.of(offset - (last - previous)) else return false
+  rest[previous..].starts_with(mark(salt, previous_offset))
+}
+
+// If the bytes at `at` are a mark that was written after `end`, returns the offset that it had.
+fn later_offset(salt: u32, start: Size, bytes: [u8], end: Size, at: Size) -> Size? {
+  require end - start - mark_bytes <= at <= bytes.size - mark_bytes
+  claim if result is none {
+    every offset in end + 1..=furthest_mark(start + bytes.size) {
+      not appears_at(bytes, mark_record(salt, offset), at)
+    }
+  } else {
+    has_later_mark(salt, start, bytes, end)
+  }
+
+  if not bytes[at..].starts_with(mark_tag) { return none }
+  for offset in end + 1..=furthest_mark(start + bytes.size) {
+    if bytes.load_le32(at + 4) == checksum(salt, offset, mark_tag) {
+      prove appears_at(bytes, mark_record(salt, offset), at)
+      return offset
+    }
+  }
+
+  none
 }
 
 // Reads one batch, which has to fill `bytes`.

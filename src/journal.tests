@@ -59,8 +59,31 @@ test "a changed byte is damage in any batch, even the last, and harmless in a ma
 }
 
 test "batches from another file or another place don't count" {
-  expect read(salt + 1, start, written([first])).changes.is_empty()
+  expect read(~u32(salt), start, written([first])).changes.is_empty()
   expect read(salt, start + 256, written([first])).changes.is_empty()
+}
+
+test "a run of bytes that's lost from any batch is damage, even if it's whole batches" {
+  bytes = written([first, second, second])
+  last_mark = bytes.size - mark_bytes
+  for from in 0..last_mark {
+    for to in from + 1..=last_mark {
+      expect read(salt, start, bytes[..from] + bytes[to..]) fails Damaged { .. }
+    }
+  }
+}
+
+test "it's still damage when the end is torn too, so long as two marks are left after the gap" {
+  whole = written([first, second, second])
+  size = each(written([first, second]).size..whole.size)
+  expect read(salt, start, whole[..20] + whole[21..size]) fails Damaged { offset: start }
+}
+
+test "a torn batch isn't damage just because an id in it spells a mark for another place" {
+  id = List.filled_by(99, k => records.i64_at(mark(salt, 9000 + k), 0)).first_where(id => id >= 0)
+    else panic("half of them are ids")
+  whole = written([first, [:missing(id), :missing(id), :missing(1)]])
+  expect read(salt, start, whole[..whole.size - mark_bytes - 1]).changes == first
 }
 
 test "a batch with a good checksum is refused if it doesn't hold changes" {

@@ -110,6 +110,27 @@ def book_a_third(fleet, points):
     assert cars(f"within full 150 {EVERYWHERE}") == answer(points, lambda x, y: True)
 
 
+def test_longest_gap():
+    """The journal is as long as it gets, and loses everything between its first and last marks."""
+    cars("init gap")
+    lines = cars("simulate --cars 200000 --seconds 5").splitlines(keepends=True)
+    cars("run gap", [f"report {car} 0 0 0 0 0\n" for car in (1, 2)] + lines + ["assign 1 1\n"])
+    cars("checkpoint gap")
+    start = os.path.getsize("gap/index")
+    cars("run gap", lines[-(start // 4 // 33 - 100):])
+    with open("assigns", "w") as file:
+        file.write("assign 1 2\nassign 1 1\n" * (65536 // 22))
+    with open("assigns") as file:
+        subprocess.run([PROGRAM, "run", "gap"], stdin=file, stdout=subprocess.DEVNULL, check=True)
+
+    with open("gap/index", "rb") as file:
+        whole = file.read()
+    with open("gap/index", "wb") as file:
+        file.write(whole[:start] + whole[-8:])
+    print(f"a gap of {len(whole) - start - 8} bytes after {start}")
+    assert subprocess.run([PROGRAM, "check", "gap"], capture_output=True).returncode == 4
+
+
 def test_kills():
     """After a kill, the index is as it was after some line, and not before the last one answered."""
     lines = cars("simulate --cars 5000 --seconds 300").splitlines(keepends=True)
@@ -232,6 +253,7 @@ def test_assigners_at_once():
 
 
 test_full_size()
+test_longest_gap()
 test_kills()
 test_writers_at_once()
 test_dispatchers_at_once()

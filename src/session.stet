@@ -8,6 +8,9 @@ import ./store { Draft, Store }
 // A turn ends once it has this much to print, so that large answers don't pile up in memory.
 const max_pending_output = 1 << 20
 
+// It also ends once it has gone on for this long, since other commands may be waiting for theirs.
+const longest_turn = 50ms
+
 type Line = request(Request) | bad(number: Int, BadLine)
 
 // Returns the number of lines that were refused.
@@ -40,13 +43,16 @@ fn serve(edit opened: Store, lines: [Line]) {
     invariant answer.calls.size == next <= lines.size
 
     var out = ""
-    opened.take_turn((edit draft) => out = answer_some(edit draft, lines, edit next))
+    opened.take_turn((edit draft) => {
+      out = answer_some(edit draft, lines, edit next, Clock.monotonic() + longest_turn)
+    })
+
     io.write_stdout(out)
   }
 }
 
 // Answers the lines from `next` on, until there's enough to print.
-fn answer_some(edit draft: Draft, lines: [Line], edit next: Size) -> Text {
+fn answer_some(edit draft: Draft, lines: [Line], edit next: Size, deadline: MonotonicTime) -> Text {
   claim answer.calls.size == next - old next and next <= max(old next, lines.size)
   claim if old next < lines.size { next > old next }
 
@@ -54,6 +60,11 @@ fn answer_some(edit draft: Draft, lines: [Line], edit next: Size) -> Text {
   claim every answer(_, _, out) returned _ { result.bytes.starts_with(out.bytes) }
   claim before answer(_, _, out) { is_just_the_answers(out) }
   claim is_just_the_answers(result)
+
+  // However slow the requests are, none but the first is begun once the turn's time is up.
+  claim before answer(_, _, _) {
+    answer never called or (last Clock.monotonic() returned now and now < deadline)
+  }
 
   var out = ""
   while next < lines.size and out.size < max_pending_output {

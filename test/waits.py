@@ -1,7 +1,9 @@
 #!/usr/bin/env python3
 """Checks that no use of the built program keeps other commands waiting for long."""
 import os
+import random
 import subprocess
+import tempfile
 import time
 
 PROGRAM = os.environ["PROGRAM"]
@@ -22,9 +24,9 @@ def promptly(arguments, lines=()):
 
 
 def busy_run(folder, lines):
-    with open("backlog", "w") as file:
+    with tempfile.TemporaryFile("w+", dir=".") as file:
         file.writelines(lines)
-    with open("backlog") as file:
+        file.seek(0)
         return subprocess.Popen([PROGRAM, "run", folder], stdin=file, stdout=subprocess.DEVNULL)
 
 
@@ -40,6 +42,27 @@ def test_slow_bookings():
         run.wait()
 
 
+def test_busy_runs():
+    """Whatever two runs are busy with, every kind of command gets a turn, and so does a feed."""
+    slow = ["book 1 150 25000 13000 50000 100\n", "nearest 150 25000 13000 50000 100 1\n",
+            "near 150 25000 13000 9000\n", "report 0 31 0 0 0 0\n", "assign 2 0\n", "release 2\n"]
+    rng = random.Random(1)
+    for number in range(3):
+        runs = [busy_run("fleet", rng.choices(kinds, k=200_000))
+                for kinds in (slow[number:number + 1], slow[number:])]
+        try:
+            time.sleep(0.5)
+            assert promptly("near fleet 150 25000 13000 100").startswith("found ")
+            assert promptly("report fleet 1 31 0 0 0 0") == "ok\n"
+            assert promptly("run fleet", ["report 1 31 0 0 0 0\n"] * 5000) == "ok\n" * 5000
+            assert all(run.poll() is None for run in runs)
+        finally:
+            for run in runs:
+                run.kill()
+                run.wait()
+
+
 cars("init fleet")
 cars("run fleet", [cars("simulate --cars 100000 --seconds 30")])
 test_slow_bookings()
+test_busy_runs()

@@ -16,9 +16,9 @@ def cars(arguments, lines=(), timeout=None):
     return done.stdout
 
 
-def promptly(arguments, lines=()):
+def promptly(arguments, lines=(), longest=LONGEST_WAIT):
     start = time.monotonic()
-    printed = cars(arguments, lines, LONGEST_WAIT)
+    printed = cars(arguments, lines, longest)
     print(f"{time.monotonic() - start:.2f} s for {arguments}")
     return printed
 
@@ -62,7 +62,30 @@ def test_busy_runs():
                 run.wait()
 
 
+def test_overlapping_queries():
+    """The journal is fairly full, so each query takes a while to read it. The loops also take most
+    of the machine, so the report is given longer."""
+    lines = cars("simulate --cars 100000 --seconds 5").splitlines(keepends=True)
+    cars("init busy")
+    cars("run busy", lines)
+    cars("checkpoint busy")
+    cars("run busy", lines[:30_000])
+
+    loop = 'until [ -e stop ]; do "$PROGRAM" near busy 130 25000 13000 500 || exit; done'
+    loops = [subprocess.Popen(["timeout", "60", "sh", "-c", loop], stdout=subprocess.DEVNULL)
+             for _ in range(32)]
+    try:
+        time.sleep(1)
+        for _ in range(2):
+            assert promptly("report busy 1 9 0 0 0 0", longest=3 * LONGEST_WAIT) == "ok\n"
+    finally:
+        open("stop", "w").close()
+        exit_codes = [loop.wait() for loop in loops]
+    assert exit_codes == [0] * 32
+
+
 cars("init fleet")
 cars("run fleet", [cars("simulate --cars 100000 --seconds 30")])
 test_slow_bookings()
 test_busy_runs()
+test_overlapping_queries()

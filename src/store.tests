@@ -1,5 +1,6 @@
 import random
 import system { FakeDisk }
+import tasks
 import ./areas { Area, Circle, Rectangle }
 import ./cars { max_coordinate }
 import ./samples {
@@ -78,6 +79,29 @@ test "a large index isn't rewritten until its journal is a quarter of its pages"
   store.save(List.filled(bytes / (1 + layout.car_bytes), Change.report(parked(0, 0))))
   store.save([])
   expect (check("db").journaled == 0) == is_folded
+}
+
+// Takes the lock again and again for 20 s, with no rest, and returns the longest wait for it.
+fn keep_locking(shared: Bool, holds_for: Duration) -> Duration {
+  var longest = 0s
+  start = Clock.monotonic()
+  while Clock.monotonic() - start < 20s {
+    asked = Clock.monotonic()
+    _lock = lock("db", shared)
+    longest = max(longest, Clock.monotonic() - asked)
+    _ = tasks.sleep(holds_for)
+  }
+
+  longest
+}
+
+test "nobody waits long for the lock, however readers and writers keep coming back" (seed: u32) {
+  create("db", small_pages)
+  var rng = random.new(seed)
+  (writers, readers) = (rng.between(1, 3), rng.between(0, 8))
+  users = List.filled_by(writers + readers, at => (at >= writers, 1ms * rng.between(10, 70)))
+  waits = tasks.map(users, ((shared, holds_for)) => keep_locking(shared, holds_for))
+  expect waits.all(wait => wait < 3s)
 }
 
 // Runs `work` on a copy of the index, and puts the outcome in its place with the same inode and

@@ -63,6 +63,14 @@ Commands that fail:
   if its writer failed or was killed. A power cut can then take it back.
 - Stop all commands before you move or replace the folder itself, since it's what they lock.
 
+Commands that overlap:
+- No command is kept waiting just because others keep coming: not a change by queries, nor a query by
+  a feed. Of several that wait, any may go next.
+- A change waits only for the single queries that have already begun, and new ones wait behind it.
+- A writer makes the empty file DIR/queue if it's missing. It holds no data and needn't be copied.
+  A command that can't open it still works, but may wait longer. If one is suspended while it waits,
+  each turn of the others may start a second late.
+
 Damage:
 - A journal that ends badly doesn't stop the index. If its end is lost or wiped, including its last
   mark, that can't be told from a write that a crash cut short. The whole batches before it count,

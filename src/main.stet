@@ -13,12 +13,12 @@ import ./requests
 import ./session
 import ./store { Store }
 import ./traffic
+import ./turns
 
 // The index's file only changes in the ways that are proved, and `init` makes its folder.
 claim never uses files except [
   files.read,
-  io.Folder.open_to_edit,
-  io.Folder.lock,
+  turns.wait_for,
   io.make_folders,
   io.sync_parent,
   io.open_appender,

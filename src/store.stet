@@ -12,6 +12,7 @@ import ./page_file { Header }
 import ./records { Damaged }
 import ./status { Status, status_after }
 import ./stored { Stored, has_journal, is_whole_file_of }
+import ./turns
 
 // A journal is folded into the pages once it's a quarter of their size, or this if that's more.
 const min_journal_limit = 64 * 1024
@@ -398,8 +399,7 @@ fn lock(folder: Path, shared: Bool) -> io.Lock {
 }
 
 fn lock_folder(folder: Path, shared: Bool) -> io.Lock {
-  opened = if shared { io.Folder.open_to_read(folder) } else { io.Folder.open_to_edit(folder) }
-  opened.lock(shared: shared)
+  turns.wait_for(folder, shared, has_index: io.exists(index_path(folder)))
 }
 
 // Replaces the file by one with this index and an empty journal.

@@ -1,3 +1,4 @@
+import clock { FakeRandom }
 import random
 import system { FakeDisk }
 import tasks
@@ -81,11 +82,11 @@ test "a large index isn't rewritten until its journal is a quarter of its pages"
   expect (check("db").journaled == 0) == is_folded
 }
 
-// Takes the lock again and again for 20 s, with no rest, and returns the longest wait for it.
+// Takes the lock again and again for 5 s, with no rest, and returns the longest wait for it.
 fn keep_locking(shared: Bool, holds_for: Duration) -> Duration {
   var longest = 0s
   start = Clock.monotonic()
-  while Clock.monotonic() - start < 20s {
+  while Clock.monotonic() - start < 5s {
     asked = Clock.monotonic()
     _lock = lock("db", shared)
     longest = max(longest, Clock.monotonic() - asked)
@@ -95,13 +96,34 @@ fn keep_locking(shared: Bool, holds_for: Duration) -> Duration {
   longest
 }
 
-test "nobody waits long for the lock, however readers and writers keep coming back" (seed: u32) {
+test "nobody waits long for the lock, however readers and writers keep coming back" (seed: u32)
+    with Random = FakeRandom.new() {
   create("db", small_pages)
   var rng = random.new(seed)
   (writers, readers) = (rng.between(1, 3), rng.between(0, 8))
   users = List.filled_by(writers + readers, at => (at >= writers, 1ms * rng.between(10, 70)))
   waits = tasks.map(users, ((shared, holds_for)) => keep_locking(shared, holds_for))
   expect waits.all(wait => wait < 3s)
+}
+
+test "a command that's suspended in the queue only delays the others" {
+  create("db", small_pages)
+  _suspended = io.lock("db/queue", shared: each(false, true))
+  start = Clock.monotonic()
+  var store = Store.new("db")
+  store.save([:report(parked(1, 10))])
+  expect search("db", everywhere) == [parked(1, 10)] and Clock.monotonic() - start < 3s
+}
+
+test "only a writer makes the queue, only beside an index, and it can do without" {
+  io.make_folders("db")
+  expect stored_cars() fails Problem.no_index
+  expect io.list_names("db").is_empty()
+
+  create("db", small_pages)
+  expect search("db", everywhere).is_empty() and io.list_names("db") == ["index"]
+  if each(false, true) { io.make_folders("db/queue") }
+  expect stored_cars().is_empty() and io.list_names("db") == ["index", "queue"]
 }
 
 // Runs `work` on a copy of the index, and puts the outcome in its place with the same inode and

@@ -67,6 +67,8 @@ Commands that overlap:
 - No command is kept waiting just because others keep coming: not a change by queries, nor a query by
   a feed. Of several that wait, any may go next.
 - A change waits only for the single queries that have already begun, and new ones wait behind it.
+- `run` gives up its turn every 50 ms, or after one request if that takes longer. So other commands
+  may act between any two of its lines.
 - A writer makes the empty file DIR/queue if it's missing. It holds no data and needn't be copied.
   A command that can't open it still works, but may wait longer. If one is suspended while it waits,
   each turn of the others may start a second late.

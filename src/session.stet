@@ -24,7 +24,7 @@ pub fn run(folder: Path) -> Int {
   splitter.refused
 }
 
-// The lines that arrived together share a turn, and so its syncs.
+// The lines that arrived together share a turn, and so its syncs, unless they're slow.
 fn serve(edit opened: Store, lines: [Line]) {
   // Nothing is printed unless the turn before it was saved.
   claim before io.write_stdout(_) { last Store.take_turn returned _ }
@@ -51,7 +51,7 @@ fn serve(edit opened: Store, lines: [Line]) {
   }
 }
 
-// Answers the lines from `next` on, until there's enough to print.
+// Answers the lines from `next` on, until there's enough to print or the time is up.
 fn answer_some(edit draft: Draft, lines: [Line], edit next: Size, deadline: MonotonicTime) -> Text {
   claim answer.calls.size == next - old next and next <= max(old next, lines.size)
   claim if old next < lines.size { next > old next }
@@ -70,6 +70,7 @@ fn answer_some(edit draft: Draft, lines: [Line], edit next: Size, deadline: Mono
   while next < lines.size and out.size < max_pending_output {
     answer(edit draft, lines[next], edit out)
     next += 1
+    if Clock.monotonic() >= deadline { break }
   }
 
   out

@@ -1,13 +1,20 @@
 #!/usr/bin/env python3
-"""Checks that no use of the built program keeps other commands waiting for long."""
+"""Checks that the built program keeps no command waiting for long, whatever else is going on.
+
+An argument gives the size of the fleet that pauses and has wrong clocks.
+"""
 import os
 import random
+import resource
+import shutil
 import subprocess
+import sys
 import tempfile
 import time
 
 PROGRAM = os.environ["PROGRAM"]
 LONGEST_WAIT = 5  # seconds, which allows for a slow machine that's running other tests
+FLEET_SIZE = int(sys.argv[1]) if len(sys.argv) > 1 else 300_000
 
 
 def cars(arguments, lines=(), timeout=None):
@@ -84,8 +91,53 @@ def test_overlapping_queries():
     assert exit_codes == [0] * 32
 
 
+def cost(folder, command, lines=()):
+    """The processor time that a command takes on a copy of the index, which is left in `copy`."""
+    shutil.rmtree("copy", ignore_errors=True)
+    shutil.copytree(folder, "copy")
+    before = resource.getrusage(resource.RUSAGE_CHILDREN).ru_utime
+    cars(command, lines)
+    return resource.getrusage(resource.RUSAGE_CHILDREN).ru_utime - before
+
+
+def expect_about_usual(name, usual, unusual):
+    """Other tests can make one timing slow, but the bugs that this is for slowed every one."""
+    for _ in range(3):
+        ratio = unusual() / usual()
+        print(f"{ratio:.2f} times as long {name}")
+        if ratio <= 2.2:
+            return
+    raise AssertionError(f"too slow {name}")
+
+
+def redated(reports, date):
+    rows = (line.split(" ", 3) for line in reports)
+    return [f"report {car} {date(int(car), int(at))} {rest}" for _, car, at, rest in rows]
+
+
+def test_pause():
+    reports = cars(f"simulate --cars {FLEET_SIZE} --seconds 5").splitlines(keepends=True)
+    cars("init night")
+    cars("run night", reports)
+    cars("checkpoint night")
+    mornings = {pause: redated(reports, lambda _, at: at + pause) for pause in (5, 3600, 28_800)}
+    for pause, morning in mornings.items():
+        cost("night", "run copy", morning[:FLEET_SIZE * 3 // 10])
+        os.rename("copy", f"partway{pause}")
+
+    def feed(pause):
+        return lambda: cost("night", "run copy", mornings[pause])
+
+    def book(pause):
+        return lambda: cost(f"partway{pause}", f"book copy 1 {pause + 120} 25000 13000 500 {pause}")
+
+    expect_about_usual("for the feed after an hour", feed(5), feed(3600))
+    expect_about_usual("for a booking after a night", book(5), book(28_800))
+
+
 cars("init fleet")
 cars("run fleet", [cars("simulate --cars 100000 --seconds 30")])
 test_slow_bookings()
 test_busy_runs()
 test_overlapping_queries()
+test_pause()

@@ -135,9 +135,39 @@ def test_pause():
     expect_about_usual("for a booking after a night", book(5), book(28_800))
 
 
+def test_one_clock_ahead():
+    rng = random.Random(2)
+    queries = [f"near 150 {rng.randrange(50000)} {rng.randrange(27000)} 500\n" for _ in range(20_000)]
+    removals = [f"remove {car}\n" for car in range(1, 3001)]
+    for folder, first in [("right", []), ("ahead", ["report 999999 30000 100 100 3 3\n"])]:
+        cost("fleet", "run copy", first + removals)
+        os.rename("copy", folder)
+    expect_about_usual("for queries after one clock that's ahead",
+                       lambda: cost("right", "run copy", queries),
+                       lambda: cost("ahead", "run copy", queries))
+
+
+def test_stopped_clocks():
+    lines = cars(f"simulate --cars {FLEET_SIZE} --seconds 15").splitlines(keepends=True)
+    reports = [line for line in lines if line.startswith("report")]
+    third = len(reports) * 2 // 3
+
+    def third_round(folder, is_stopped):
+        dated = redated(reports, lambda car, at: 0 if is_stopped(car) else 1_800_000_000 + at)
+        cars(f"init {folder}")
+        cars(f"run {folder}", dated[:third])
+        cars(f"checkpoint {folder}")
+        return lambda: cost(folder, "run copy", dated[third:])
+
+    expect_about_usual("for the feed with stopped clocks", third_round("going", lambda _: False),
+                       third_round("stopped", lambda car: car % 1000 == 0))
+
+
 cars("init fleet")
 cars("run fleet", [cars("simulate --cars 100000 --seconds 30")])
+test_one_clock_ahead()
 test_slow_bookings()
 test_busy_runs()
 test_overlapping_queries()
 test_pause()
+test_stopped_clocks()

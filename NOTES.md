@@ -31,6 +31,8 @@ Cars and queries:
   removal leaves no trace, so a report that arrives after it adds the car again, however old it is.
 - Each car's times are its own. A report dated far ahead makes that car's next ones stale until it's
   removed, and doesn't affect any other car's.
+- The fleet's time is what most cars are reporting. It only affects speed, and no report is refused
+  or changed for being far from it.
 - Reports don't expire, so a silent car drives on along its line. `nearest` and `book` pass over a
   car whose latest report is dated before SINCE.
 - `nearest` orders cars by exact distance, and then by id. DISTANCE is rounded up to a whole unit.

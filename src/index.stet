@@ -5,6 +5,7 @@ import ./bookings { Bookings, PickupId }
 import ./cars { Car, CarId }
 import ./layout { Layout }
 import ./nearest { Nearest }
+import ./present { FleetClock, Present }
 import ./status { Status, status_after }
 import ./tree { Page }
 
@@ -33,6 +34,7 @@ pub type Index {
   pub readonly root: Page,
   pub readonly latest: Map<CarId, Car>,
   pub readonly bookings: Bookings,
+  clock: FleetClock,
 }
   claim every id, car in @latest { car.id == id }
   // The tree has each free car's latest report exactly once, and nothing else.
@@ -54,7 +56,13 @@ pub spec fn Index.follows(self, earlier: Index, changes: [Status]) -> Bool {
 pub fn Index.new(layout: Layout) -> Index {
   claim result.latest.is_empty() and result.bookings.cars.is_empty()
 
-  Index { layout, root: Page.of(:leaf([]), 0), latest: Map(), bookings: Bookings.new() }
+  Index {
+    layout,
+    root: Page.of(:leaf([]), 0),
+    latest: Map(),
+    bookings: Bookings.new(),
+    clock: FleetClock(0),
+  }
 }
 
 // The index of a tree and the booked cars that were read from a file. Returns none if a car or a
@@ -87,7 +95,8 @@ pub fn Index.of(take root: Page, layout: Layout, booked: [Status] = []) -> Index
     if status.entry() is some(car) { latest[id] = car }
   }
 
-  Index { layout, root, latest, bookings }
+  clock = FleetClock(root.box.time)
+  Index { layout, root, latest, bookings, clock }
 }
 
 // True if these are the statuses of all the booked cars, and of no others.
@@ -113,6 +122,10 @@ pub fn Index.status(self, id: CarId) -> Status {
   Status.of(id, @latest.get(id), @bookings.pickups.get(id))
 }
 
+fn Index.present(self) -> Present {
+  Present { now: @clock.now(), leeway: @root.leeway(@layout), horizon: @layout.horizon }
+}
+
 pub fn Index.apply(edit self, change: Change) -> Outcome {
   claim if result is not :ok { identical(self, old self) }
   claim match change {
@@ -125,8 +138,10 @@ pub fn Index.apply(edit self, change: Change) -> Outcome {
       and result == if (old @latest).has(id) { :ok } else { :missing }
   }
 
-  // A free car's report tightens the tree as of its own time.
-  claim if result is :ok and change is :report(car) and @is_free(car) { @root.box.time == car.time }
+  // A free car's report tightens the tree, as of the fleet's time and not its own.
+  claim if result is :ok and change is :report(car) and @is_free(car) {
+    @root.is_tightened((old self).present())
+  }
 
   // No report or removal ends a booking.
   claim identical(@bookings, old @bookings)
@@ -136,22 +151,21 @@ pub fn Index.apply(edit self, change: Change) -> Outcome {
     id == change.car_id() or @latest.get(id) == (old @latest).get(id)
   }
 
-  is_booked = @bookings.pickups.has(change.car_id())
+  (is_booked, present) = (@bookings.pickups.has(change.car_id()), @present())
   match change {
     :report(car) => {
       if @latest.get(car.id) is some(known) {
         if known.time > car.time { return :stale }
-        if not is_booked { @root.remove(known, car.time, @layout) }
+        if not is_booked { @root.remove(known, present, @layout) }
       }
 
-      if not is_booked { @root.insert(car, car.time, @layout) }
+      if not is_booked { @root.insert(car, present, @layout) }
       @latest[car.id] = car
+      @clock.hear(car.time, @latest.size)
     }
     :remove(id) => {
       known = @latest.swap_remove(id) else return :missing
-
-      // A removal has no time of its own, so it tightens boxes as of the last report.
-      if not is_booked { @root.remove(known, @root.box.time, @layout) }
+      if not is_booked { @root.remove(known, present, @layout) }
     }
   }
 
@@ -191,7 +205,7 @@ fn Index.keep_for(edit self, pickup: PickupId, car: Car) {
   proved require @is_free(car) and not @bookings.cars.has(pickup)
   claim @follows(old self, [:booked(pickup, car)])
 
-  @root.remove(car, @root.time_to_tighten(car), @layout)
+  @root.remove(car, @present(), @layout)
   @bookings.add(pickup, car.id)
 }
 
@@ -209,8 +223,9 @@ pub fn Index.release(edit self, pickup: PickupId) -> CarId? {
   // No other pickup loses its car.
   claim every other, id in old @bookings.cars { other == pickup or @bookings.cars.get(other) == id }
 
+  present = @present()
   id = try @bookings.remove(pickup)
-  if @latest.get(id) is some(car) { @root.insert(car, @root.time_to_tighten(car), @layout) }
+  if @latest.get(id) is some(car) { @root.insert(car, present, @layout) }
   id
 }
 

@@ -161,17 +161,17 @@ fn box_times(page: Page, car: Car) -> List<Int>? {
   }
 }
 
-test "a report tightens every box above its car, as of its own time" (seed: u32) {
-  var rng = random.new(seed), index = Index.new(small_pages)
+test "a report tightens every box above its car, as of the fleet's time" (seed: u32) {
+  var rng = random.new(seed), index = Index.new(Layout { ..small_pages, horizon: 300 })
   for now in 0..200 {
-    change = any_change(edit rng, 80, now)
+    (change, fleet_time) = (any_change(edit rng, 80, now), index.clock.now())
     if index.apply(change) is :ok and change is :report(car) {
-      expect box_times(index.root, car) == List.filled(index.root.height(), car.time)
+      expect box_times(index.root, car) == List.filled(index.root.height(), fleet_time)
     }
   }
 }
 
-test "a booking and a release tighten as of their own car's time, whoever reported last" {
+test "a booking and a release tighten as of the fleet's time, whoever reported last" {
   var index = Index.new(small_pages)
   for id in 0..40 {
     _ = index.apply(:report(Car { id, time: 9, x: id, y: 0, vx: 0, vy: 1 }))

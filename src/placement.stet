@@ -1,7 +1,8 @@
 // Decides which page a car joins, and how a full page is split, by how the boxes will grow. These
 // choices only affect speed, so they can use floats: any of them gives the same answers.
 import ./bounds { Bounds, Span }
-import ./cars { Time }
+import ./cars { Car, Time, max_time }
+import ./present { Present }
 
 // The box's average area from its own time until `horizon` later. A query in that period has to
 // read a page about in proportion to this.
@@ -11,17 +12,42 @@ fn predicted_area(box: Bounds, horizon: Time) -> F64 {
   width * height + (width * higher + height * wider) / 2.0 + wider * higher / 3.0
 }
 
+pub fn is_smaller(box: Bounds, other: Bounds, horizon: Time) -> Bool {
+  predicted_area(box, horizon) < predicted_area(other, horizon)
+}
+
 // This counts both ends, so that cars along one street still have an area to compare.
 fn length(span: Span) -> F64 { F64(span.high - span.low + 1) }
 
 fn growth(span: Span, horizon: Time) -> F64 { F64(span.max_speed - span.min_speed) * F64(horizon) }
 
-// The cost of adding a car to a page: how much its predicted area grows, and to break a tie, how
-// large that was.
-pub fn cost_to_join(page: Bounds, car: Bounds, horizon: Time) -> (F64, F64) {
-  now = page.at(car.time)
-  before = predicted_area(now, horizon)
-  (predicted_area(now.union(car), horizon) - before, before)
+// The cost of adding a car to a page. Any page whose time suits it beats any other. Among those,
+// the cost is how much the predicted area grows, and to break a tie, how large that was.
+//
+// Among the others, it's how many times over the box would grow by the car's time. That's least for
+// one that has such cars already, so they gather there and leave the other boxes small.
+pub fn cost_to_join(page: Bounds, car: Car, present: Present) -> (Bool, F64, F64) {
+  joined = page.union(Bounds.of_car(car, page.time))
+  if present.suits(page.time, car.time) {
+    horizon = present.horizon_from(page.time)
+    before = predicted_area(page, horizon)
+    return (false, predicted_area(joined, horizon) - before, before)
+  }
+
+  gap = F64((car.time - page.time).abs())
+  (true, gap * spread(joined) / (extent(page) + spread(joined) * F64(present.horizon)), 0.0)
+}
+
+// A box's width plus its height, and how fast that grows.
+fn extent(box: Bounds) -> F64 { length(box.x) + length(box.y) }
+fn spread(box: Bounds) -> F64 { growth(box.x, 1) + growth(box.y, 1) }
+
+// How far apart in time cars can be and still share a page. Pages are made to stay small until the
+// horizon. If that's short, they last until the fleet's cars could have crossed half of a leaf.
+pub fn leeway(root: Bounds, leaves: [Bounds], horizon: Time) -> Time {
+  if spread(root) <= 0.0 { return max_time }
+  smallest = leaves.map(extent).min() else return max_time
+  max(horizon, (smallest / spread(root) / 2.0).to_int_clamped(0, max_time))
 }
 
 pub type Order = x | y | x_speed | y_speed

@@ -1,4 +1,5 @@
 import ./cars { Car, Coordinate, Speed }
+import ./samples { as_of }
 
 fn driving(x: Coordinate, vx: Speed) -> Bounds {
   Bounds.of_car(Car { id: 0, time: 0, x, y: 0, vx, vy: 0 }, 0)
@@ -7,9 +8,9 @@ fn driving(x: Coordinate, vx: Speed) -> Bounds {
 test "a car joins a further page that goes its way, unless only the present matters" {
   oncoming = driving(0, -10).union(driving(100, -10))
   alongside = driving(300, 10).union(driving(400, 10))
-  car = driving(50, 10)
-  expect cost_to_join(alongside, car, 120) < cost_to_join(oncoming, car, 120)
-  expect cost_to_join(oncoming, car, 0) < cost_to_join(alongside, car, 0)
+  car = Car { id: 0, time: 0, x: 50, y: 0, vx: 10, vy: 0 }
+  expect cost_to_join(alongside, car, as_of(0)) < cost_to_join(oncoming, car, as_of(0))
+  expect cost_to_join(oncoming, car, as_of(0, 0)) < cost_to_join(alongside, car, as_of(0, 0))
 }
 
 test "two-way traffic is split by direction, and parked cars by place" {

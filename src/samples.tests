@@ -6,10 +6,13 @@ import ./cars { Car, CarId, Time, max_coordinate }
 import ./index { Change, Outcome }
 import ./layout { Layout }
 import ./nearest { Nearest }
+import ./present { Present }
 import ./status { Status }
 
 // A leaf has room for 7 cars and a branch for 4 pages, so a few dozen cars make a deep tree.
 pub const small_pages = Layout { page_size: 256, horizon: 120 }
+
+pub fn as_of(now: Time, horizon: Time = 120) -> Present { Present { now, leeway: 120, horizon } }
 
 // The town is small, so that cars often share a place or lie on the edge of an area.
 pub fn any_car(edit rng: random.Rng, id: CarId, time: Time) -> Car {

@@ -5,6 +5,7 @@ import ./cars { Car, Time }
 import ./layout { Layout }
 import ./nearest { Nearest }
 import ./placement
+import ./present { Present, middle }
 import ./reach { Reach }
 
 pub type Entries = leaf(List<Car>) | branch(List<Page>)
@@ -79,6 +80,17 @@ pub fn Page.of(take entries: Entries, time: Time) -> Page {
   Page { box: entries.tight_box(time), entries }
 }
 
+fn Page.tightened(take entries: Entries, present: Present) -> Page {
+  claim result.entries == old entries and result.is_tightened(present)
+
+  Page { box: entries.tightened_box(present), entries }
+}
+
+// True if the box is tight now, unless its entries are out of step with that.
+pub spec fn Page.is_tightened(self, present: Present) -> Bool {
+  @box.time == present.now or not present.is_in_step(@entries.own_time(present), present.now)
+}
+
 // Adds the cars that the query expects to `found`.
 pub fn Page.search(self, query: Query, edit found: List<Car>) {
   claim every car: Car {
@@ -121,28 +133,28 @@ pub fn Page.reach(self, wanted: Nearest) -> Radius {
   reach.radius
 }
 
-// Adds a car to the tree that has this root, and tightens the boxes above it as of `now`.
-pub fn Page.insert(edit self, car: Car, now: Time, layout: Layout) {
+// Adds a car to the tree that has this root, and tightens the boxes above it.
+pub fn Page.insert(edit self, car: Car, present: Present, layout: Layout) {
   claim every other: Car {
     @copies(other) == (old self).copies(other) + Int(other == car)
   }
 
-  claim @box.time == now
+  claim @is_tightened(present)
   claim if (old self).is_balanced(layout) { @is_balanced(layout) }
 
-  sibling = @insert_below(car, now, layout) else return
-  first = replace(edit self, Page.of(:leaf([]), now))
-  self = Page.of(:branch([first, sibling]), now)
+  sibling = @insert_below(car, present, layout) else return
+  first = replace(edit self, Page.of(:leaf([]), 0))
+  self = Page.tightened(:branch([first, sibling]), present)
 }
 
 // If this page overflows, it keeps some of its entries, and returns a new page with the rest.
-fn Page.insert_below(edit self, car: Car, now: Time, layout: Layout) -> Page? {
+fn Page.insert_below(edit self, car: Car, present: Present, layout: Layout) -> Page? {
   claim every other: Car {
     @copies(other) + (if result is some(sibling) { sibling.copies(other) } else { 0 })
       == (old self).copies(other) + Int(other == car)
   }
 
-  claim @box.time == now
+  claim @is_tightened(present)
   spec height = (old @entries).levels()
   claim if (old self).is_balanced(layout) {
     @entries.is_balanced(layout, height)
@@ -152,21 +164,45 @@ fn Page.insert_below(edit self, car: Car, now: Time, layout: Layout) -> Page? {
   match edit @entries {
     :leaf(cars) => cars.push(car)
     :branch(pages) => {
-      at = cheapest_page(pages, Bounds.of_car(car, now), layout.horizon)
-      if pages[at].insert_below(car, now, layout) is some(sibling) { pages.push(sibling) }
+      var at = cheapest_page(pages, car, present)
+
+      // Cars that are out of step can make a box huge, so it goes where a removal looks last.
+      if not present.suits(present.now, car.time) {
+        move_to_end(edit pages, at)
+        at = pages.size - 1
+      }
+
+      if pages[at].insert_below(car, present, layout) is some(sibling) { pages.push(sibling) }
     }
   }
 
   prove if (old self).is_balanced(layout) { @entries.has_balanced_pages(layout, height) }
+  prove every other: Car {
+    @entries.copies(other) == (old self).copies(other) + Int(other == car)
+  }
 
-  is_overfull = @entries.size() > @entries.capacity(layout)
-  sibling = if is_overfull { some(Page.of(@entries.split(now, layout.horizon), now)) } else { none }
-  @box = @entries.tight_box(now)
+  var sibling: Page? = none
+  if @entries.size() > @entries.capacity(layout) {
+    time = @entries.tightened_box(present).time
+    sibling = Page.tightened(@entries.split(time, present.horizon_from(time)), present)
+  }
+
+  @box = @entries.tightened_box(present)
   sibling
 }
 
-fn cheapest_page(pages: [Page], car: Bounds, horizon: Time) -> Size {
-  pages.find_min_by(page => placement.cost_to_join(page.box, car, horizon))
+fn move_to_end(edit pages: List<Page>, at: Size) {
+  require at < pages.size
+  claim pages == (old pages).without(at) + [(old pages)[at]]
+  claim every car: Car {
+    pages.sum(page => page.entries.copies(car)) == (old pages).sum(page => page.entries.copies(car))
+  }
+
+  pages.push(pages.remove(at))
+}
+
+fn cheapest_page(pages: [Page], car: Car, present: Present) -> Size {
+  pages.find_min_by(page => placement.cost_to_join(page.box, car, present))
     else panic("a branch has at least one page")
 }
 
@@ -197,7 +233,7 @@ fn Entries.split(edit self, now: Time, horizon: Time) -> Entries {
 }
 
 // Takes a car out of the tree that has this root, and tightens the boxes that were above it.
-pub fn Page.remove(edit self, car: Car, now: Time, layout: Layout) {
+pub fn Page.remove(edit self, car: Car, present: Present, layout: Layout) {
   proved require @copies(car) > 0
   claim every other: Car {
     @copies(other) == (old self).copies(other) - Int(other == car)
@@ -206,7 +242,7 @@ pub fn Page.remove(edit self, car: Car, now: Time, layout: Layout) {
   claim if (old self).is_balanced(layout) { @is_balanced(layout) }
 
   var orphans = List<Car>()
-  _ = @remove_below(car, now, layout, edit orphans)
+  _ = @remove_below(car, present, layout, edit orphans)
   if @entries is :branch([only]) { self = copy only }  // The tree gets one level lower.
 
   spec pruned = self
@@ -217,7 +253,7 @@ pub fn Page.remove(edit self, car: Car, now: Time, layout: Layout) {
 
     invariant if (old self).is_balanced(layout) { @is_balanced(layout) }
 
-    @insert(orphan, now, layout)
+    @insert(orphan, present, layout)
   }
 }
 
@@ -226,12 +262,12 @@ pub fn Page.remove(edit self, car: Car, now: Time, layout: Layout) {
 fn Page.remove_below(
   edit self,
   car: Car,
-  now: Time,
+  present: Present,
   layout: Layout,
   edit orphans: List<Car>,
 ) -> Bool {
   claim result == ((old self).copies(car) > 0)
-  claim if result { @box.time == now } else { self == old self and orphans == old orphans }
+  claim if result { @is_tightened(present) } else { self == old self and orphans == old orphans }
   claim every other: Car {
     @copies(other) + orphans.count_of(other) + Int(result and other == car)
       == (old self).copies(other) + (old orphans).count_of(other)
@@ -250,7 +286,7 @@ fn Page.remove_below(
       _ = cars.swap_remove(at)
     }
     :branch(pages) => {
-      at = remove_from_one(edit pages, car, now, layout, edit orphans) else return false
+      at = remove_from_one(edit pages, car, present, layout, edit orphans) else return false
 
       // Dissolving a page only moves its cars. Saying so makes the proof much quicker.
       spec (kept, earlier) = (pages, orphans)
@@ -262,7 +298,7 @@ fn Page.remove_below(
     }
   }
 
-  @box = @entries.tight_box(now)
+  @box = @entries.tightened_box(present)
   true
 }
 
@@ -270,7 +306,7 @@ fn Page.remove_below(
 fn remove_from_one(
   edit pages: List<Page>,
   car: Car,
-  now: Time,
+  present: Present,
   layout: Layout,
   edit orphans: List<Car>,
 ) -> Size? {
@@ -295,7 +331,7 @@ fn remove_from_one(
   for at in 0..pages.size {
     invariant pages == old pages and orphans == old orphans
 
-    if pages[at].remove_below(car, now, layout, edit orphans) { return at }
+    if pages[at].remove_below(car, present, layout, edit orphans) { return at }
   }
 
   none
@@ -360,19 +396,47 @@ fn Entries.tight_box(self, time: Time) -> Bounds {
   box
 }
 
-// A booking or a release has no time of its own, and a box that's tight at a far-off time is loose
-// now. This car's report may be very old, and the last one may be from a clock that's far ahead, so
-// this goes by the middle one of three leaves' times too. It only affects speed.
-pub fn Page.time_to_tighten(self, car: Car) -> Time {
-  var times = [@leaf_time(0), @leaf_time(1), @leaf_time(2)]
-  times.sort()
-  max(car.time, times[1])
+// The smallest box around the entries now, or at their own time if that's out of step.
+fn Entries.tightened_box(self, present: Present) -> Bounds {
+  claim every car: Car {
+    if @copies(car) > 0 { result.holds(car) }
+  }
+
+  claim result == union_at(@boxes(result.time), result.time)
+  claim result.time == present.now or not present.is_in_step(@own_time(present), present.now)
+
+  time = @own_time(present)
+  if present.is_in_step(time, present.now) { return @tight_box(present.now) }
+  own = @tight_box(time)
+  if time > present.now or self is :branch(_) { return own }
+
+  // Silent cars may have been put together for where they are now, and not for where they were.
+  current = @tight_box(present.now)
+  if placement.is_smaller(own, current, present.horizon) { own } else { current }
 }
 
-// The time of the first leaf, of one in the middle, or of the last.
-fn Page.leaf_time(self, halves: Size) -> Time {
-  :branch(pages) = @entries else return @box.time
-  pages[(pages.size - 1) * halves / 2].leaf_time(halves)
+// This goes by three of the entries, so that one with a wrong or an old time doesn't decide.
+fn Entries.own_time(self, present: Present) -> Time {
+  if @size() == 0 { return present.now }
+  middle([@time_at(0), @time_at(@size() / 2), @time_at(@size() - 1)])
+}
+
+fn Entries.time_at(self, at: Size) -> Time {
+  match self {
+    :leaf(cars) => cars[at].time
+    :branch(pages) => pages[at].box.time
+  }
+}
+
+// How far apart in time cars can be and still share a page of the tree that has this root.
+pub fn Page.leeway(self, layout: Layout) -> Time {
+  placement.leeway(@box, [@leaf_box(0), @leaf_box(1), @leaf_box(2)], layout.horizon)
+}
+
+// The box of the first leaf, of one in the middle, or of the last.
+fn Page.leaf_box(self, halves: Size) -> Bounds {
+  :branch(pages) = @entries else return @box
+  pages[(pages.size - 1) * halves / 2].leaf_box(halves)
 }
 
 // The number of levels. Every leaf is equally deep.

@@ -1,7 +1,9 @@
 import random
 import ./bounds { Span }
 import ./cars { CarId, Coordinate, Speed }
-import ./samples { any_car, any_nearest, any_query, check_every_car, rank_every_car, small_pages }
+import ./samples {
+  any_car, any_nearest, any_query, as_of, check_every_car, rank_every_car, small_pages,
+}
 
 fn Page.found(self, query: Query) -> List<Car> {
   var found = List<Car>()
@@ -23,7 +25,7 @@ test "a tree that grows stays balanced, and finds what a check of every car does
   var rng = random.new(seed), root = Page.of(:leaf([]), 0), all = List<Car>()
   for id in 0..150 {
     car = any_car(edit rng, id, id / 5)
-    root.insert(car, car.time, small_pages)
+    root.insert(car, as_of(car.time), small_pages)
     all.push(car)
     query = any_query(edit rng, rng.below(60))
     expect root.found(query) == check_every_car(all, query)
@@ -36,7 +38,7 @@ test "a search for the nearest cars reaches just as far as the last of them" (se
   var rng = random.new(seed), root = Page.of(:leaf([]), 0), all = List<Car>()
   for id in 0..150 {
     car = any_car(edit rng, id, id / 5)
-    root.insert(car, car.time, small_pages)
+    root.insert(car, as_of(car.time), small_pages)
     all.push(car)
     wanted = any_nearest(edit rng, rng.below(60))
     last = rank_every_car(all, wanted).get(wanted.count - 1)
@@ -46,22 +48,22 @@ test "a search for the nearest cars reaches just as far as the last of them" (se
 
 test "an insert tightens a box that has grown" {
   var root = Page.of(:leaf([]), 0)
-  root.insert(Car { id: 1, time: 0, x: 0, y: 0, vx: 5, vy: 0 }, 0, small_pages)
-  root.insert(Car { id: 2, time: 0, x: 100, y: 0, vx: -5, vy: 0 }, 0, small_pages)
+  root.insert(Car { id: 1, time: 0, x: 0, y: 0, vx: 5, vy: 0 }, as_of(0), small_pages)
+  root.insert(Car { id: 2, time: 0, x: 100, y: 0, vx: -5, vy: 0 }, as_of(0), small_pages)
   expect root.box.at(10).x == Span { low: -50, high: 150, min_speed: -5, max_speed: 5 }
 
-  root.insert(Car { id: 3, time: 10, x: 51, y: 0, vx: 0, vy: 0 }, 10, small_pages)
+  root.insert(Car { id: 3, time: 10, x: 51, y: 0, vx: 0, vy: 0 }, as_of(10), small_pages)
   expect root.box.at(10).x == Span { low: 50, high: 51, min_speed: -5, max_speed: 5 }
 }
 
 test "a tree that shrinks stays balanced, and keeps its other cars" (seed: u32) {
   var rng = random.new(seed), root = Page.of(:leaf([]), 0)
   var all = List.filled_by(120, id => any_car(edit rng, id, 0))
-  for car in all { root.insert(car, 0, small_pages) }
+  for car in all { root.insert(car, as_of(0), small_pages) }
 
   rng.shuffle(edit all)
   while all.pop() is some(car) {
-    root.remove(car, rng.below(30), small_pages)
+    root.remove(car, as_of(rng.below(30)), small_pages)
     _ = root.checked_height()
     query = any_query(edit rng, rng.below(60))
     expect root.found(query) == check_every_car(all, query)
@@ -73,13 +75,32 @@ test "a tree that shrinks stays balanced, and keeps its other cars" (seed: u32) 
 test "a removal tightens the box" {
   var root = Page.of(:leaf([]), 0)
   speeding = Car { id: 1, time: 0, x: 0, y: 0, vx: 30, vy: 0 }
-  root.insert(speeding, 0, small_pages)
-  root.insert(Car { id: 2, time: 0, x: 100, y: 0, vx: 1, vy: 0 }, 0, small_pages)
-  root.remove(speeding, 10, small_pages)
+  root.insert(speeding, as_of(0), small_pages)
+  root.insert(Car { id: 2, time: 0, x: 100, y: 0, vx: 1, vy: 0 }, as_of(0), small_pages)
+  root.remove(speeding, as_of(10), small_pages)
   expect root.box.x == Span { low: 110, high: 110, min_speed: 1, max_speed: 1 }
 }
 
 fn driving(id: CarId, x: Coordinate, vx: Speed) -> Car { Car { id, time: 0, x, y: 0, vx, vy: 0 } }
+
+test "a leaf of silent cars keeps their time, unless they're closer together now" {
+  (x, time) = each((0, 0), (-28_800, 28_800))
+  cars = [driving(1, 0, 0), driving(2, x, 1), driving(3, 2 * x, 2)]
+  var root = Page.of(:leaf(cars + [driving(4, 0, 0)]), 0)
+  root.remove(driving(4, 0, 0), as_of(28_800), small_pages)
+  expect root.box.time == time
+}
+
+test "cars whose clocks are wrong gather in one page, which goes last" {
+  leaves = [0, 100, 200].map(x => Page.of(:leaf([driving(x, x, 1), driving(x + 1, x + 9, 2)]), 0))
+  var root = Page.of(:branch(leaves), 0)
+  for id, x in [0, 100, 200] {
+    root.insert(Car { ..driving(id + 7, x, 1), time: 9000 * (id + 1) }, as_of(0), small_pages)
+  }
+
+  expect root.ids_with(7) == [0, 1, 7, 8, 9]
+  expect root.entries is :branch([_, _, last]) and last.entries.size() == 5
+}
 
 // The ids of the cars that are below the same child of this page as that car is.
 fn Page.ids_with(self, id: CarId) -> List<CarId> {
@@ -99,7 +120,7 @@ test "a car joins the page whose box will have grown least by the horizon" {
   var root = Page.of(:branch(each([oncoming, alongside], [alongside, oncoming])), 0)
 
   (horizon, ids) = each((120, [3, 4, 5]), (0, [1, 2, 5]))
-  root.insert(driving(5, 50, 10), 0, Layout { ..small_pages, horizon })
+  root.insert(driving(5, 50, 10), as_of(0, horizon), small_pages)
   expect root.ids_with(5) == ids
 }
 
@@ -108,7 +129,7 @@ test "a full leaf is split by direction, unless only the present matters" {
   var root = Page.of(:leaf([]), 0)
   for id, x in [0, 10, 20, 30, 100, 110, 120, 130] {
     car = driving(id, x, if id % 2 == 0 { 9 } else { -9 })
-    root.insert(car, 0, Layout { ..small_pages, horizon })
+    root.insert(car, as_of(0, horizon), small_pages)
   }
 
   expect root.ids_with(0) == ids

@@ -257,6 +257,56 @@ test "one car's clock being far ahead doesn't hold up the others" with scenarios
   })
 }
 
+test "reports after a night, and from wrong clocks, are kept and answered like any others"
+    with scenarios {
+  with_index(() => {
+    evening = List.filled_by(24, i => "report {i + 1} 0 {100 * (i + 1)} 0 1 0\n").join("")
+    morning = List.filled_by(8, i => "report {i + 1} 28800 {100 * (i + 1)} 50 0 1\n").join("")
+    expect run_command("run db", input: "{evening}assign 900 7\n{morning}")
+      == printed("{"ok\n".repeat(24)}booked 7\n{"ok\n".repeat(8)}")
+
+    singly = each(false, true)
+    expect_answers(singly, [
+      ("near 28920 700 170 100", "found 2\n6 600 170\n8 800 170", 0),
+      ("within 28920 29820 0 30020 0", "found 3\n9 29820 0\n10 29920 0\n11 30020 0", 0),
+      ("where 7 28920", "booked 900 700 170", 0),
+      ("book 901 28920 29820 170 50000 28800", "booked 8", 0),
+      ("report 999999 4000000000 100 100 0 0", "ok", 0),
+      ("report 500 0 -28620 170 1 0", "ok", 0),
+      ("remove 1", "ok", 0),
+      ("remove 2", "ok", 0),
+      ("remove 9", "ok", 0),
+      ("remove 9", "missing", 1),
+      ("report 999999 28900 0 0 0 0", "stale", 1),
+      ("report 500 0 -28610 170 1 0", "ok", 0),
+      ("near 28920 200 170 130", "found 3\n3 300 170\n500 310 170\n999999 100 100", 0),
+      ("nearest 28920 310 170 100 0 3", "found 3\n500 310 170 0\n3 300 170 10\n4 400 170 90", 0),
+      ("nearest 28920 310 170 100 28800 3", "found 2\n3 300 170 10\n4 400 170 90", 0),
+      ("near 0 1000 0 100", "found 2\n10 1000 0\n11 1100 0", 0),
+    ])
+
+    expect run_command("checkpoint db") == CommandResult {}
+    expect_answers(singly, [("remove 999999", "ok", 0)])
+    for pickup in 1..=5 {
+      expect_answers(singly, [("book {pickup} 29120 0 0 50000 29000", "none", 1)])
+    }
+
+    expect_answers(singly, [
+      ("report 24 29000 0 0 3 4", "ok", 0),
+      ("book 1 29120 0 0 50000 29000", "booked 24", 0),
+      ("book 2 29120 0 0 50000 29000", "none", 1),
+      ("where 24 29120", "booked 1 360 480", 0),
+      ("where 8 29120", "booked 901 800 370", 0),
+      ("assign 901 7", "none", 1),
+      (
+        "within 28920 0 0 900 200",
+        "found 5\n3 300 170\n4 400 170\n5 500 170\n6 600 170\n500 310 170",
+        0,
+      ),
+    ])
+  })
+}
+
 test "numbers out of range and wrong folders are refused" with scenarios {
   with_index(() => {
     for command in [

@@ -14,6 +14,14 @@ const tries_before_warning = 10
 
 // A writer makes the queue if it's missing, but not in a folder that it was given by mistake.
 pub fn wait_for(folder: Path, shared: Bool, has_index: Bool) -> io.Lock {
+  claim never uses files except [
+    files.read,
+    io.Folder.open_to_edit,
+    io.Folder.lock,
+    io.File.lock,
+    io.open_to_write,
+  ]
+
   claim if shared { io.open_to_write never called }
   claim if succeeds {
     any io.Folder.lock(_, _, kind) returned _ { kind == shared }

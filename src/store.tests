@@ -575,6 +575,16 @@ test "a file whose end is intact is refused or has every change, whatever befell
   }
 }
 
+test "a search refuses a file that lost its whole journal but the last mark, and some bookings" {
+  header = save_with_bookings(booked_pair)
+  forge_batch([:missing(1)])
+  file = io.read("db/index")
+  last_mark = file.last_items(journal.mark_bytes)
+  io.save("db/index", concat([file[..header.end() - each(0..=9)], last_mark]))
+  expect search("db", everywhere) fails Damaged { .. }
+  expect_refused()
+}
+
 test "a batch that's left on the disk from before a checkpoint doesn't count" {
   create("db", small_pages)
   var store = Store.new("db")

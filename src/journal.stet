@@ -235,8 +235,7 @@ fn was_synced_past(salt: u32, start: Size, bytes: [u8], end: Size) -> Bool {
     if bytes.ends_with(mark_record(salt, offset)) { result }
   }
 
-  if bytes.size < mark_bytes { return false }
-  if later_offset(salt, start, bytes, end, bytes.size - mark_bytes) is not none { return true }
+  if ends_with_later_mark(salt, start, bytes, end) { return true }
 
   from = end - start
   rest = bytes[from..]
@@ -254,6 +253,14 @@ fn was_synced_past(salt: u32, start: Size, bytes: [u8], end: Size) -> Bool {
   offset = later_offset(salt, start, bytes, end, from + last) else return false
   previous_offset = Size.of(offset - (last - previous)) else return false
   rest[previous..].starts_with(mark(salt, previous_offset))
+}
+
+// `bytes` are the file's, from `start` to its end.
+pub fn ends_with_later_mark(salt: u32, start: Size, bytes: [u8], end: Size) -> Bool {
+  require end <= start + bytes.size
+
+  bytes.size >= mark_bytes
+    and later_offset(salt, start, bytes, end, bytes.size - mark_bytes) is not none
 }
 
 // If the bytes at `at` are a mark that was written after `end`, returns the offset that it had.

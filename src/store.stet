@@ -438,6 +438,16 @@ fn read_journal(file: io.File, header: Header, from: Size) -> journal.Contents {
 
   size = Size.of(file.size() - from) else fail Damaged { offset: file.size() }
   bytes = file.read_exact(from, size) else fail Damaged { offset: from }
+
+  // If bytes were lost from before the journal too, its last mark may begin before it does.
+  if size < journal.mark_bytes {
+    last_at = from + size - journal.mark_bytes
+    last = file.read_exact(last_at, journal.mark_bytes) else fail Damaged { offset: from }
+    if journal.ends_with_later_mark(header.salt, last_at, last, from) {
+      fail Damaged { offset: from }
+    }
+  }
+
   journal.read(header.salt, from, bytes)
 }
 

@@ -385,6 +385,15 @@ test "a damaged index is refused, and left as it is" with scenarios {
   })
 }
 
+test "someone else's file named index is refused, and left as it is" with scenarios {
+  scenarios.run(main, autostart: false, () => {
+    notes = "These are someone's notes, and no index.\n"
+    write_file("fleet/index", notes)
+    expect run_command("report fleet 1 0 0 0 0 0") == refused(4, "the index is damaged near byte 0")
+    expect read_file_bytes("fleet/index") == notes.bytes
+  })
+}
+
 test "a copy that skipped a block, or lost or gained a byte, is refused and left as it is"
     with scenarios {
   scenarios.run(main, autostart: false, () => {
@@ -431,6 +440,55 @@ test "run answers each line in order, and goes on after a bad one" with scenario
       exit_code: 1,
     )
     expect run_command("near db 0 0 0 0") == printed("found 1\n7 0 0\n")
+  })
+}
+
+test "run takes the largest numbers and any spacing, and numbers bad lines as they stand"
+    with scenarios {
+  scenarios.run(main, autostart: false, () => {
+    expect run_command("near fleet 0 0 0 1")
+      == refused(2, "there's no index here (`init` makes one)")
+    expect run_command("init fleet --horizon 0") == CommandResult {}
+
+    lines = [
+      "report 1 4000000000000 1000000000 -1000000000 -1000000 1000000",
+      "report 2 100 10 20 3 -2\r",
+      "",
+      " report  2\t100 40 20 3 -2",
+      "report 3 100 0 0 1000001 0",
+      "assign 5",
+      "fly 1",
+      "report 4 90 0 0 0 0",
+      "assign 5 4",
+      "remove 4",
+      "where 2 90",
+      "remove 2",
+    ]
+
+    expect run_command("run fleet", input: lines.join("\n")) == printed(
+      """
+        ok
+        ok
+        ok
+        error line 5: VX and VY must be -1000000 to 1000000
+        error line 6: expected assign PICKUP CAR
+        error line 7: expected report, remove, near, within, nearest, book, assign, release or where
+        ok
+        booked 4
+        ok
+        free 10 40
+        error line 12: the line has no newline, so it may have been cut short
+
+        """,
+      exit_code: 1,
+    )
+
+    expect run_command("init fleet") == refused(2, "there's already an index here")
+    expect run_command("check fleet")
+      == printed("cars 2\npages 1\nheight 1\njournal 6 clean\nbookings 1\n")
+    expect run_command("where fleet 1 0")
+      == printed("free 4000000001000000000 -4000000001000000000\n")
+    expect run_command("within fleet 90 10 50 -5 40") == printed("found 1\n2 10 40\n")
   })
 }
 

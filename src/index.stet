@@ -284,6 +284,17 @@ pub fn Index.replay(edit self, change: Status) -> Bool {
   true
 }
 
+// Makes a journal's changes in order. Returns false at the first that no request could have made.
+pub fn Index.replay_all(edit self, changes: [Status]) -> Bool {
+  claim if result { @follows(old self, changes) }
+
+  for change in changes {
+    if not @replay(change) { return false }
+  }
+
+  true
+}
+
 // True if `found` has each of the index's free cars that the query expects, once, and no other.
 pub spec fn Index.finds(self, query: Query, found: [Car]) -> Bool {
   every car: Car {

@@ -5,6 +5,7 @@ import ./answers
 import ./areas { Area, Circle, Query, Radius }
 import ./bookings { PickupId }
 import ./cars { Car, CarId, Coordinate, Speed, Time }
+import ./draft { Draft }
 import ./index { Change }
 import ./layout { Layout, PageSize }
 import ./nearest { Count, Nearest }
@@ -205,9 +206,10 @@ fn perform(command: Command) -> u8 {
 fn change_one(folder: Path, change: Change) -> u8 {
   // The change's outcome is printed, and only once its turn has been saved.
   claim before io.write_stdout(bytes) {
-    Store.take_turn returned _ and any store.Draft.apply(_, made) returned outcome {
-      made == change and bytes == answers.outcome_line(outcome)
-    }
+    Store.take_turn returned _
+      and any Draft.apply(_, made) returned outcome {
+        made == change and bytes == answers.outcome_line(outcome)
+      }
   }
 
   // The exit code is 0 just when `ok` was printed.
@@ -223,9 +225,10 @@ fn change_one(folder: Path, change: Change) -> u8 {
 fn book_one(folder: Path, pickup: PickupId, wanted: Nearest) -> u8 {
   // The booking is printed, and only once its turn has been saved.
   claim before io.write_stdout(bytes) {
-    Store.take_turn returned _ and any store.Draft.book(_, made, asked) returned booked {
-      made == pickup and asked == wanted and bytes == answers.booking_line(booked)
-    }
+    Store.take_turn returned _
+      and any Draft.book(_, made, asked) returned booked {
+        made == pickup and asked == wanted and bytes == answers.booking_line(booked)
+      }
   }
 
   // The exit code is 1 if `none` was printed, and otherwise 0.
@@ -241,9 +244,10 @@ fn book_one(folder: Path, pickup: PickupId, wanted: Nearest) -> u8 {
 fn assign_one(folder: Path, pickup: PickupId, id: CarId) -> u8 {
   // The booking is printed, and only once its turn has been saved.
   claim before io.write_stdout(bytes) {
-    Store.take_turn returned _ and any store.Draft.assign(_, made, asked) returned booked {
-      made == pickup and asked == id and bytes == answers.booking_line(booked)
-    }
+    Store.take_turn returned _
+      and any Draft.assign(_, made, asked) returned booked {
+        made == pickup and asked == id and bytes == answers.booking_line(booked)
+      }
   }
 
   // The exit code is 1 if `none` was printed, and otherwise 0.
@@ -259,9 +263,10 @@ fn assign_one(folder: Path, pickup: PickupId, id: CarId) -> u8 {
 fn release_one(folder: Path, pickup: PickupId) -> u8 {
   // The outcome is printed, and only once its turn has been saved.
   claim before io.write_stdout(bytes) {
-    Store.take_turn returned _ and any store.Draft.release(_, made) returned outcome {
-      made == pickup and bytes == answers.outcome_line(outcome)
-    }
+    Store.take_turn returned _
+      and any Draft.release(_, made) returned outcome {
+        made == pickup and bytes == answers.outcome_line(outcome)
+      }
   }
 
   // The exit code is 0 if `ok` was printed, and otherwise 1.

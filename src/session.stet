@@ -2,8 +2,9 @@
 import io
 import ./answers
 import ./cars { Car }
+import ./draft { Draft }
 import ./requests { BadLine, Request }
-import ./store { Draft, Store }
+import ./store { Store }
 
 // A turn ends once it has this much to print, so that large answers don't pile up in memory.
 const max_pending_output = 1 << 20
@@ -125,7 +126,7 @@ fn answer(edit draft: Draft, line: Line, edit out: Text) {
 
   match line {
     :request(:change(change)) => answers.add_outcome(edit out, draft.apply(change))
-    :request(:query(query)) => answers.add_cars(edit out, draft.search(query), query.time)
+    :request(:query(query)) => answers.add_cars(edit out, draft.index.search(query), query.time)
     :request(:nearest(wanted)) => answers.add_nearest(edit out, draft.index.nearest(wanted), wanted)
     :request(:book(pickup, wanted)) => answers.add_booking(edit out, draft.book(pickup, wanted))
     :request(:assign(pickup, id)) => answers.add_booking(edit out, draft.assign(pickup, id))

@@ -2,9 +2,9 @@
 // checkpoint replaces them all at once. The pages and the batches in a file never change.
 import io
 import ./areas { Query, Radius, is_expected }
-import ./bookings { PickupId }
 import ./cars { Car, CarId }
-import ./index { Change, Index, Outcome, is_by_id, same_cars }
+import ./draft { Draft }
+import ./index { Index, is_by_id, same_cars }
 import ./journal
 import ./layout { Layout }
 import ./nearest { Nearest }
@@ -37,66 +37,6 @@ pub fn create(folder: Path, layout: Layout) {
   }
 
   _ = write_pages(folder, Index.new(layout))
-}
-
-// The index during one turn, with the changes that have yet to be journaled.
-pub type Draft { pub readonly index: Index, unsaved: List<Status> = [] }
-
-pub fn Draft.apply(edit self, change: Change) -> Outcome {
-  claim result == change.outcome((old @index.latest).get(change.car_id()))
-  spec effect = change.effect((old @index).status(change.car_id()))
-  claim @index.follows(old @index, effect)
-
-  // Every change that's accepted goes to the journal, and no other does.
-  claim @unsaved == old @unsaved + effect
-
-  outcome = @index.apply(change)
-  if outcome is :ok { @unsaved.push(@index.status(change.car_id())) }
-  outcome
-}
-
-pub fn Draft.book(edit self, pickup: PickupId, wanted: Nearest) -> CarId? {
-  claim (old @index).is_car_for(pickup, wanted, result)
-  claim @index.bookings.cars.get(pickup) == result
-  spec effect = (old @index).booking_effect(pickup, result)
-  claim @index.follows(old @index, effect) and @unsaved == old @unsaved + effect
-
-  had_a_car = @index.bookings.cars.has(pickup)
-  id = try @index.book(pickup, wanted)
-  if not had_a_car { @unsaved.push(@index.status(id)) }
-  id
-}
-
-// The release and the booking are in one turn's batch, so a crash keeps both or neither.
-pub fn Draft.assign(edit self, pickup: PickupId, id: CarId) -> CarId? {
-  claim if (old @index).can_assign(pickup, id) { result == id } else { result is none }
-  spec effect = (old @index).assignment_effect(pickup, id)
-  claim @index.follows(old @index, effect) and @unsaved == old @unsaved + effect
-
-  earlier = @index.bookings.cars.get(pickup)
-  booked = try @index.assign(pickup, id)
-  if earlier != booked {
-    if earlier is some(released) { @unsaved.push(@index.status(released)) }
-    @unsaved.push(@index.status(booked))
-  }
-
-  booked
-}
-
-pub fn Draft.release(edit self, pickup: PickupId) -> Outcome {
-  claim result == if (old @index.bookings.cars).has(pickup) { :ok } else { :missing }
-  spec effect = (old @index).release_effect(pickup)
-  claim @index.follows(old @index, effect) and @unsaved == old @unsaved + effect
-
-  id = @index.release(pickup) else return :missing
-  @unsaved.push(@index.status(id))
-  :ok
-}
-
-pub fn Draft.search(self, query: Query) -> List<Car> {
-  claim @index.is_answer(query, result)
-
-  @index.search(query)
 }
 
 // The index in memory, which matches the file as far as the mark at `end`.
@@ -472,7 +412,7 @@ fn load_pages(file: io.File) -> Loaded {
     if is_in(file.name, stored) { same_cars(index, stored.checkpoint, booked) }
   }
 
-  Loaded { draft: Draft { index }, header, end: header.end() }
+  Loaded { draft: Draft.new(index), header, end: header.end() }
 }
 
 // Applies the batches that follow `end`, and returns whether the journal ends cleanly.
@@ -497,10 +437,7 @@ fn Loaded.replay(edit self, contents: journal.Contents) {
     @draft.index.follows(old @draft.index, contents.changes) and @end == contents.end
   }
 
-  for change in contents.changes {
-    if not @draft.index.replay(change) { fail Damaged { offset: @end } }
-  }
-
+  if not @draft.replay_all(contents.changes) { fail Damaged { offset: @end } }
   @end = contents.end
 }
 
@@ -549,5 +486,5 @@ fn Loaded.commit(edit self, edit log: io.Appender) {
   log.add(journal.mark(@header.salt, @end))
   log.sync()
   @is_mark_synced = true
-  @draft.unsaved.clear()
+  @draft.mark_saved()
 }

@@ -4,6 +4,7 @@ import system { FakeDisk }
 import tasks
 import ./areas { Area, Circle, Rectangle }
 import ./cars { max_coordinate }
+import ./index { Change }
 import ./samples {
   Model, any_change, any_nearest, any_query, change_list, check_every_car, rank_every_car,
   small_pages,
@@ -23,7 +24,7 @@ fn Store.save(edit self, changes: [Change]) {
 
 fn stored_cars() -> List<Car> {
   var store = Store.new("db"), found = List<Car>()
-  store.take_turn((edit draft) => found = draft.search(everywhere))
+  store.take_turn((edit draft) => found = draft.index.search(everywhere))
   found
 }
 
@@ -44,7 +45,7 @@ test "processes that take turns, and restart, all agree with a plain list" (seed
     if rng.chance(0.1) { store = Store.new("db") }
     store.take_turn((edit draft) => {
       query = any_query(edit rng, now)
-      expect draft.search(query) == check_every_car(model, query)
+      expect draft.index.search(query) == check_every_car(model, query)
       for _ in 0..rng.below(8) {
         change = any_change(edit rng, 50, now)
         expect draft.apply(change) == change_list(edit model, change)
@@ -160,7 +161,7 @@ test "a turn that can't be saved leaves no trace, even in its own process" {
   }
 
   Fs.free_bytes = 1 << 30
-  store.take_turn((edit draft) => expect draft.search(everywhere) == [parked(1, 10)])
+  store.take_turn((edit draft) => expect draft.index.search(everywhere) == [parked(1, 10)])
 }
 
 test "an ok survives a power cut, though another process had failed and couldn't tidy up" {
@@ -262,7 +263,7 @@ test "what a turn that succeeds has seen survives a power cut, whatever failed b
     Fs.failing_changes = []
     store.take_turn((edit draft) => {
       if rng.chance(0.3) { _ = draft.apply(any_change(edit rng, 5, now)) }
-      seen = draft.search(everywhere)
+      seen = draft.index.search(everywhere)
     })
 
     Disk.restart(rng.below(100))

@@ -7,6 +7,7 @@ import ./bookings { PickupId }
 import ./cars { Car, CarId, Coordinate, Speed, Time }
 import ./draft { Draft }
 import ./index { Change }
+import ./index_file
 import ./layout { Layout, PageSize }
 import ./nearest { Count, Nearest }
 import ./records { Damaged }
@@ -24,7 +25,7 @@ claim never uses files except [
   io.sync_parent,
   io.open_appender,
   io.write_stdout,
-  store.write_pages,
+  index_file.write_checkpoint,
   store.Loaded.rewrite_mark,
   store.Loaded.commit,
   io.Appender.into_bookmark,

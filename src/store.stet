@@ -1,17 +1,19 @@
-// An index in a folder. Its one file has the tree's pages, the bookings and then the journal, so a
-// checkpoint replaces them all at once. The pages and the batches in a file never change.
+// An index in a folder.
 import io
 import ./areas { Query, Radius, is_expected }
 import ./cars { Car, CarId }
 import ./draft { Draft }
-import ./index { Index, is_by_id, same_cars }
+import ./index { Index, is_by_id }
+import ./index_file {
+  index_path, is_in, read_checkpoint, read_header, read_journal, write_checkpoint,
+}
 import ./journal
 import ./layout { Layout }
 import ./nearest { Nearest }
 import ./page_file { Header }
 import ./records { Damaged }
 import ./status { Status, status_after }
-import ./stored { Stored, has_journal, is_whole_file_of }
+import ./stored { Stored, has_journal }
 import ./turns
 
 // A journal is folded into the pages once it's a quarter of their size, or this if that's more.
@@ -36,7 +38,7 @@ pub fn create(folder: Path, layout: Layout) {
     fail Problem.already_an_index
   }
 
-  _ = write_pages(folder, Index.new(layout))
+  _ = write_checkpoint(folder, Index.new(layout))
 }
 
 // The index in memory, which matches the file as far as the mark at `end`.
@@ -60,7 +62,7 @@ pub fn Store.take_turn(edit self, work: fn(edit Draft)) {
     Loaded.commit returned _ and @loaded is some(kept) and kept.draft.unsaved.is_empty()
   }
 
-  claim before Loaded.commit(_, _) { Loaded.catch_up returned true or write_pages returned _ }
+  claim before Loaded.commit(_, _) { Loaded.catch_up returned true or write_checkpoint returned _ }
   claim if fails { @loaded is none }
 
   // The index in memory is only built on if it came from the pages that the file has now.
@@ -71,7 +73,7 @@ pub fn Store.take_turn(edit self, work: fn(edit Draft)) {
   }
 
   // A turn's checkpoint saves the index that has just caught up with the journal.
-  claim before write_pages(_, index) {
+  claim before write_checkpoint(_, index) {
     last Loaded.catch_up(loaded, _) returned _ and identical(index, loaded.draft.index)
   }
 
@@ -86,7 +88,7 @@ pub fn Store.take_turn(edit self, work: fn(edit Draft)) {
     some(kept) if log.change is not :other and kept.header == read_header(log.file) => kept
     else => {
       io.sync_parent(index_path(@folder))  // The file's checkpoint may have stopped short of this.
-      load_pages(log.file)
+      Loaded.from_checkpoint(log.file)
     }
   }
 
@@ -95,7 +97,7 @@ pub fn Store.take_turn(edit self, work: fn(edit Draft)) {
 
   // What a crash left at the end may read well and yet not be on the disk, so don't build on it.
   if not is_clean or loaded.is_journal_long() {
-    loaded.header = write_pages(@folder, loaded.draft.index)
+    loaded.header = write_checkpoint(@folder, loaded.draft.index)
     loaded.end = loaded.header.end()
     log = io.open_appender(index_path(@folder))
   }
@@ -261,7 +263,7 @@ pub fn check(folder: Path) -> Summary {
   claim never uses files except [files.read, lock]
 
   (file, header, contents) = snapshot(folder)
-  var loaded = load_pages(file)
+  var loaded = Loaded.from_checkpoint(file)
   loaded.replay(contents)
   Summary {
     cars: loaded.draft.index.latest.size,
@@ -281,7 +283,7 @@ pub fn find_car(folder: Path, id: CarId) -> Status {
   }
 
   (file, _, contents) = snapshot(folder)
-  var loaded = load_pages(file)
+  var loaded = Loaded.from_checkpoint(file)
   loaded.replay(contents)
   loaded.draft.index.status(id)
 }
@@ -306,9 +308,9 @@ fn snapshot(folder: Path) -> (io.File, Header, journal.Contents) {
 // Folds the journal into the pages now.
 pub fn checkpoint(folder: Path) {
   // The new file has the status that the old one had, for every car.
-  claim write_pages.calls.size <= 1
-  claim if succeeds { write_pages returned _ }
-  claim before write_pages(_, index) {
+  claim write_checkpoint.calls.size <= 1
+  claim if succeeds { write_checkpoint returned _ }
+  claim before write_checkpoint(_, index) {
     every stored: Stored, id: CarId {
       if is_in(index_path(folder).display(), stored) { index.status(id) == stored.status(id) }
     }
@@ -316,17 +318,10 @@ pub fn checkpoint(folder: Path) {
 
   _lock = lock(folder, shared: false)
   file = io.open(index_path(folder))
-  var loaded = load_pages(file)
+  var loaded = Loaded.from_checkpoint(file)
   _ = loaded.catch_up(file)
-  _ = write_pages(folder, loaded.draft.index)
+  _ = write_checkpoint(folder, loaded.draft.index)
 }
-
-// True if the file is sound, and every read of it so far has found it as `stored` says.
-spec fn is_in(name: Str, stored: Stored) -> Bool {
-  io.holds(name, stored.bytes) and stored.is_sound()
-}
-
-fn index_path(folder: Path) -> Path { "{folder}/index" }
 
 // Waits for the folder's lock, and then makes sure that it has an index.
 fn lock(folder: Path, shared: Bool) -> io.Lock {
@@ -342,56 +337,7 @@ fn lock_folder(folder: Path, shared: Bool) -> io.Lock {
   turns.wait_for(folder, shared, has_index: io.exists(index_path(folder)))
 }
 
-// Replaces the file by one with this index and an empty journal.
-fn write_pages(folder: Path, index: Index) -> Header {
-  claim if succeeds {
-    any io.save(path, file, durable) returned _ {
-      path == index_path(folder) and durable and is_whole_file_of(file, result, index, [])
-    }
-  }
-
-  salt = u32(Random.below(1 << 32))
-  var (header, bytes) = page_file.encode(index.root, index.layout, salt, index.booked_cars())
-  proof page_file.tree_stays(header, bytes, journal.mark_record(salt, header.end()), index.root)
-  bytes.extend(journal.mark(salt, header.end()))
-  io.save(index_path(folder), bytes)
-  header
-}
-
-fn read_header(file: io.File) -> Header {
-  claim every stored: Stored {
-    if succeeds and is_in(file.name, stored) { result == stored.header }
-  }
-
-  bytes = file.read_exact(0, page_file.max_header_bytes) else fail Damaged { offset: 0 }
-  page_file.read_header(bytes) else fail Damaged { offset: 0 }
-}
-
-fn read_journal(file: io.File, header: Header, from: Size) -> journal.Contents {
-  claim never uses files except [files.read]
-  claim every bytes: List<u8>, batches: List<List<Status>> {
-    if succeeds and io.holds(file.name, bytes) and has_journal(bytes, header, from, batches) {
-      result.changes == journal.all_changes(batches)
-        and result.end == from + journal.batch_records(header.salt, from, batches).size
-    }
-  }
-
-  size = Size.of(file.size() - from) else fail Damaged { offset: file.size() }
-  bytes = file.read_exact(from, size) else fail Damaged { offset: from }
-
-  // If bytes were lost from before the journal too, its last mark may begin before it does.
-  if size < journal.mark_bytes {
-    last_at = from + size - journal.mark_bytes
-    last = file.read_exact(last_at, journal.mark_bytes) else fail Damaged { offset: from }
-    if journal.ends_with_later_mark(header.salt, last_at, last, from) {
-      fail Damaged { offset: from }
-    }
-  }
-
-  journal.read(header.salt, from, bytes)
-}
-
-fn load_pages(file: io.File) -> Loaded {
+fn Loaded.from_checkpoint(file: io.File) -> Loaded {
   claim never uses files except [files.read]
   claim every stored: Stored {
     if succeeds and is_in(file.name, stored) {
@@ -402,17 +348,7 @@ fn load_pages(file: io.File) -> Loaded {
   }
 
   header = read_header(file)
-  root = header.read_tree(file)
-  booked = header.read_bookings(file)
-  index = Index.of(root, header.layout, booked)
-    else fail Damaged { offset: header.layout.page_size }
-  prove every stored: Stored {
-    if is_in(file.name, stored) { index.follows(stored.checkpoint, []) }
-  } by {
-    if is_in(file.name, stored) { same_cars(index, stored.checkpoint, booked) }
-  }
-
-  Loaded { draft: Draft.new(index), header, end: header.end() }
+  Loaded { draft: Draft.new(read_checkpoint(file, header)), header, end: header.end() }
 }
 
 // Applies the batches that follow `end`, and returns whether the journal ends cleanly.

@@ -15,12 +15,12 @@ import ./requests
 import ./session
 import ./store { Store }
 import ./traffic
-import ./turns
+import ./locking
 
 // The index's file only changes in the ways that are proved, and `init` makes its folder.
 claim never uses files except [
   files.read,
-  turns.wait_for,
+  locking.wait_for,
   io.make_folders,
   io.sync_parent,
   io.open_appender,
@@ -114,7 +114,7 @@ fn main() -> u8 {
   command = cli.read<Command>("cars") catch e { return cli.report(e) }
   perform(command) catch e {
     return match e {
-      store.Problem(problem) => io.report(2, "cars: {problem}")
+      locking.Problem(problem) => io.report(2, "cars: {problem}")
       io.Error(error) => io.report(3, "cars: {error}")
       Damaged(damage) => io.report(4, "cars: {damage}")
     }

@@ -9,35 +9,19 @@ import ./index_file {
 }
 import ./journal
 import ./layout { Layout }
+import ./locking { lock_index, lock_to_create }
 import ./nearest { Nearest }
 import ./page_file { Header }
 import ./records { Damaged }
 import ./status { Status, status_after }
 import ./stored { Stored, has_journal }
-import ./turns
 
 // A journal is folded into the pages once it's a quarter of their size, or this if that's more.
 const min_journal_limit = 64 * 1024
 
-pub type Problem = no_index | already_an_index
-
-Problem is Shown {
-  fn text(self) -> LogLine {
-    match self {
-      :no_index => "there's no index here (`init` makes one)"
-      :already_an_index => "there's already an index here"
-    }
-  }
-}
-
 pub fn create(folder: Path, layout: Layout) {
   io.make_folders(folder)
-  _lock = lock_folder(folder, shared: false)
-  if io.exists(index_path(folder)) {
-    io.sync_parent(index_path(folder))  // The run that made it may have stopped just short of this.
-    fail Problem.already_an_index
-  }
-
+  _lock = lock_to_create(folder)
   _ = write_checkpoint(folder, Index.new(layout))
 }
 
@@ -80,7 +64,7 @@ pub fn Store.take_turn(edit self, work: fn(edit Draft)) {
   // These are only put back on success, so the turn after a failure reads the file afresh.
   (known, bookmark) = (@loaded.take(), @bookmark.take())
 
-  _lock = lock(@folder, shared: false)
+  _lock = lock_index(@folder, shared: false)
   var log = io.open_appender(index_path(@folder), bookmark)
 
   // A new file can have an old one's inode, size and times, so its header's salt is compared too.
@@ -115,7 +99,7 @@ pub fn Store.take_turn(edit self, work: fn(edit Draft)) {
 // Answers one query without loading the index. It reads the journal, and just those pages whose
 // boxes may reach the area.
 pub fn search(folder: Path, query: Query) -> List<Car> {
-  claim never uses files except [files.read, lock]
+  claim never uses files except [files.read, lock_index]
 
   // It finds what a check of every car in the file would, each once and by id.
   claim every stored: Stored {
@@ -132,7 +116,7 @@ pub fn search(folder: Path, query: Query) -> List<Car> {
 
 // Finds the nearest cars without loading the index.
 pub fn find_nearest(folder: Path, wanted: Nearest) -> List<Car> {
-  claim never uses files except [files.read, lock]
+  claim never uses files except [files.read, lock_index]
 
   // It lists what a check of every car in the file would.
   claim every stored: Stored {
@@ -260,7 +244,7 @@ pub data Summary {
 
 // Reads the whole index, and fails if any of it is damaged.
 pub fn check(folder: Path) -> Summary {
-  claim never uses files except [files.read, lock]
+  claim never uses files except [files.read, lock_index]
 
   (file, header, contents) = snapshot(folder)
   var loaded = Loaded.from_checkpoint(file)
@@ -277,7 +261,7 @@ pub fn check(folder: Path) -> Summary {
 
 // The pages aren't arranged by id, so this has to load the whole index.
 pub fn find_car(folder: Path, id: CarId) -> Status {
-  claim never uses files except [files.read, lock]
+  claim never uses files except [files.read, lock_index]
   claim every stored: Stored {
     if succeeds and is_in(index_path(folder).display(), stored) { result == stored.status(id) }
   }
@@ -298,7 +282,7 @@ fn snapshot(folder: Path) -> (io.File, Header, journal.Contents) {
     }
   }
 
-  _lock = lock(folder, shared: true)
+  _lock = lock_index(folder, shared: true)
   file = io.open(index_path(folder))
   header = read_header(file)
   contents = read_journal(file, header, header.end())
@@ -316,25 +300,11 @@ pub fn checkpoint(folder: Path) {
     }
   }
 
-  _lock = lock(folder, shared: false)
+  _lock = lock_index(folder, shared: false)
   file = io.open(index_path(folder))
   var loaded = Loaded.from_checkpoint(file)
   _ = loaded.catch_up(file)
   _ = write_checkpoint(folder, loaded.draft.index)
-}
-
-// Waits for the folder's lock, and then makes sure that it has an index.
-fn lock(folder: Path, shared: Bool) -> io.Lock {
-  held = lock_folder(folder, shared) catch io.Error { reason: :missing | :not_folder, .. } {
-    fail Problem.no_index
-  }
-
-  if not io.exists(index_path(folder)) { fail Problem.no_index }
-  held
-}
-
-fn lock_folder(folder: Path, shared: Bool) -> io.Lock {
-  turns.wait_for(folder, shared, has_index: io.exists(index_path(folder)))
 }
 
 fn Loaded.from_checkpoint(file: io.File) -> Loaded {

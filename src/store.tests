@@ -5,6 +5,7 @@ import tasks
 import ./areas { Area, Circle, Rectangle }
 import ./cars { max_coordinate }
 import ./index { Change }
+import ./locking { Problem }
 import ./samples {
   Model, any_change, any_nearest, any_query, change_list, check_every_car, rank_every_car,
   small_pages,
@@ -89,7 +90,7 @@ fn keep_locking(shared: Bool, holds_for: Duration) -> Duration {
   start = Clock.monotonic()
   while Clock.monotonic() - start < 5s {
     asked = Clock.monotonic()
-    _lock = lock("db", shared)
+    _lock = lock_index("db", shared)
     longest = max(longest, Clock.monotonic() - asked)
     _ = tasks.sleep(holds_for)
   }

@@ -1,4 +1,4 @@
-// Waiting for a turn at a folder's lock.
+// The lock on an index's folder, which writers hold one at a time and readers share.
 //
 // The system's locks aren't served in order. Readers that overlap keep a writer out for good, and a
 // writer that comes straight back keeps everyone out. So whoever is next holds a second lock, on
@@ -7,13 +7,45 @@
 //
 // The queue only decides who goes next. It's the folder's lock alone that keeps commands apart.
 import io
+import ./index_file { index_path }
 
 // After this long, a waiter tries its locks less often, and would lose out to newcomers.
 const patience = 1s
 const tries_before_warning = 10
 
-// A writer makes the queue if it's missing, but not in a folder that it was given by mistake.
-pub fn wait_for(folder: Path, shared: Bool, has_index: Bool) -> io.Lock {
+pub type Problem = no_index | already_an_index
+
+Problem is Shown {
+  fn text(self) -> LogLine {
+    match self {
+      :no_index => "there's no index here (`init` makes one)"
+      :already_an_index => "there's already an index here"
+    }
+  }
+}
+
+// Waits for the folder's lock, and then makes sure that it has an index.
+pub fn lock_index(folder: Path, shared: Bool) -> io.Lock {
+  held = wait_for(folder, shared) catch io.Error { reason: :missing | :not_folder, .. } {
+    fail Problem.no_index
+  }
+
+  if not io.exists(index_path(folder)) { fail Problem.no_index }
+  held
+}
+
+// Waits for the folder's lock, and then makes sure that it has no index yet.
+pub fn lock_to_create(folder: Path) -> io.Lock {
+  held = wait_for(folder, shared: false)
+  if io.exists(index_path(folder)) {
+    io.sync_parent(index_path(folder))  // The run that made it may have stopped just short of this.
+    fail Problem.already_an_index
+  }
+
+  held
+}
+
+fn wait_for(folder: Path, shared: Bool) -> io.Lock {
   claim never uses files except [
     files.read,
     io.Folder.open_to_edit,
@@ -27,6 +59,8 @@ pub fn wait_for(folder: Path, shared: Bool, has_index: Bool) -> io.Lock {
     any io.Folder.lock(_, _, kind) returned _ { kind == shared }
   }
 
+  // A writer makes the queue if it's missing, but not in a folder that it was given by mistake.
+  has_index = io.exists(index_path(folder))
   opened = if shared { io.Folder.open_to_read(folder) } else { io.Folder.open_to_edit(folder) }
   queue = open_queue(folder, shared, has_index) else return opened.lock(shared: shared)
   var tries = 0

@@ -3,7 +3,7 @@ import ./cars { Car, CarId, Point, Time }
 import ./index { Outcome }
 import ./nearest { Nearest }
 import ./status { Status }
-import ./store { Summary }
+import ./summary { Summary }
 
 pub spec fn outcome_line(outcome: Outcome) -> [u8] {
   match outcome {

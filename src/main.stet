@@ -13,7 +13,9 @@ import ./nearest { Count, Nearest }
 import ./records { Damaged }
 import ./requests
 import ./session
+import ./snapshot
 import ./store { Store }
+import ./summary
 import ./traffic
 import ./locking
 
@@ -189,7 +191,7 @@ fn perform(command: Command) -> u8 {
     :release(dir, pickup) => return release_one(dir.path(), pickup)
     :where(dir, id, time) => return ask_where(dir.path(), id, time)
     :run(dir) => if session.run(dir.path()) > 0 { return 1 }
-    :check(dir) => io.write_stdout(answers.summary_text(store.check(dir.path())))
+    :check(dir) => io.write_stdout(answers.summary_text(summary.check(dir.path())))
     :checkpoint(dir) => store.checkpoint(dir.path())
     :simulate(options) => io.with_stdout(add => {
       traffic.drive(
@@ -282,38 +284,38 @@ fn release_one(folder: Path, pickup: PickupId) -> u8 {
 
 fn ask(folder: Path, query: Query) {
   claim if succeeds {
-    any store.search(_, asked) returned found {
+    any snapshot.search(_, asked) returned found {
       asked == query and io.printed() == answers.listing(found, query.time)
     }
   }
 
   var out = ""
-  answers.add_cars(edit out, store.search(folder, query), query.time)
+  answers.add_cars(edit out, snapshot.search(folder, query), query.time)
   io.write_stdout(out)
 }
 
 fn ask_nearest(folder: Path, wanted: Nearest) {
   claim if succeeds {
-    any store.find_nearest(_, asked) returned found {
+    any snapshot.find_nearest(_, asked) returned found {
       asked == wanted and io.printed() == answers.ranking(found, wanted)
     }
   }
 
   var out = ""
-  answers.add_nearest(edit out, store.find_nearest(folder, wanted), wanted)
+  answers.add_nearest(edit out, snapshot.find_nearest(folder, wanted), wanted)
   io.write_stdout(out)
 }
 
 fn ask_where(folder: Path, id: CarId, time: Time) -> u8 {
   claim if succeeds {
-    any store.find_car(_, asked) returned status {
+    any snapshot.find_car(_, asked) returned status {
       asked == id
         and io.printed() == answers.status_line(status, time)
         and result == Int(status.entry() is none)
     }
   }
 
-  status = store.find_car(folder, id)
+  status = snapshot.find_car(folder, id)
   var out = ""
   answers.add_status(edit out, status, time)
   io.write_stdout(out)

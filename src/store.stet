@@ -1,29 +1,22 @@
-// An index in a folder.
+// How commands change the index. A writer works in turns: it locks the folder, catches up with the
+// file, makes its changes in a draft, and commits them to the journal.
 import io
-import ./areas { Query, Radius, is_expected }
-import ./cars { Car, CarId }
+import ./cars { CarId }
 import ./draft { Draft }
-import ./index { Index, is_by_id }
+import ./index { Index }
 import ./index_file {
   index_path, is_in, read_checkpoint, read_header, read_journal, write_checkpoint,
 }
 import ./journal
 import ./layout { Layout }
 import ./locking { lock_index, lock_to_create }
-import ./nearest { Nearest }
 import ./page_file { Header }
 import ./records { Damaged }
-import ./status { Status, status_after }
+import ./status { Status }
 import ./stored { Stored, has_journal }
 
 // A journal is folded into the pages once it's a quarter of their size, or this if that's more.
 const min_journal_limit = 64 * 1024
-
-pub fn create(folder: Path, layout: Layout) {
-  io.make_folders(folder)
-  _lock = lock_to_create(folder)
-  _ = write_checkpoint(folder, Index.new(layout))
-}
 
 // The index in memory, which matches the file as far as the mark at `end`.
 type Loaded {
@@ -96,274 +89,6 @@ pub fn Store.take_turn(edit self, work: fn(edit Draft)) {
   @loaded = loaded
 }
 
-// Answers one query without loading the index. It reads the journal, and just those pages whose
-// boxes may reach the area.
-pub fn search(folder: Path, query: Query) -> List<Car> {
-  claim never uses files except [files.read, lock_index]
-
-  // It finds what a check of every car in the file would, each once and by id.
-  claim every stored: Stored {
-    if succeeds and is_in(index_path(folder).display(), stored) {
-      is_by_id(result) and every car: Car {
-        result.count_of(car) == Int(stored.status(car.id) == :free(car) and is_expected(query, car))
-      }
-    }
-  }
-
-  (file, header, contents) = snapshot(folder)
-  search_file(file, header, contents.changes, query)
-}
-
-// Finds the nearest cars without loading the index.
-pub fn find_nearest(folder: Path, wanted: Nearest) -> List<Car> {
-  claim never uses files except [files.read, lock_index]
-
-  // It lists what a check of every car in the file would.
-  claim every stored: Stored {
-    if succeeds and is_in(index_path(folder).display(), stored) {
-      stored.is_nearest(wanted, result)
-    }
-  }
-
-  (file, header, contents) = snapshot(folder)
-  newer = Map.of(contents.changes, change => {
-    (change.car_id(), if change is :free(car) { some(car) } else { none })
-  })
-
-  radius = header.reach(file, wanted, newer)
-  found = choose_within(file, header, contents.changes, wanted, radius)
-  if wanted.is_settled(found, radius) { return found }
-  choose_within(file, header, contents.changes, wanted, wanted.circle.radius)
-}
-
-fn choose_within(
-  file: io.File,
-  header: Header,
-  changes: [Status],
-  wanted: Nearest,
-  radius: Radius,
-) -> List<Car> {
-  proved require radius <= wanted.circle.radius
-  claim never uses files except [files.read]
-  claim every stored: Stored {
-    if succeeds
-        and is_snapshot(file, header, changes, stored)
-        and wanted.is_settled(result, radius) {
-      stored.is_nearest(wanted, result)
-    }
-  }
-
-  near = search_file(file, header, changes, wanted.near(radius))
-  found = wanted.choose(near)
-  prove every stored: Stored {
-    if is_snapshot(file, header, changes, stored) {
-      stored.is_nearest(wanted, found) or not wanted.is_settled(found, radius)
-    }
-  } by {
-    if is_snapshot(file, header, changes, stored) { wanted.settles(radius, near, found) }
-  }
-
-  found
-}
-
-// True if this header and this journal are those of the file.
-spec fn is_snapshot(file: io.File, header: Header, changes: [Status], stored: Stored) -> Bool {
-  is_in(file.name, stored)
-    and header == stored.header
-    and changes == journal.all_changes(stored.batches)
-}
-
-// Searches a snapshot, whose journal has these changes.
-fn search_file(file: io.File, header: Header, changes: [Status], query: Query) -> List<Car> {
-  claim never uses files except [files.read]
-  claim every stored: Stored {
-    if succeeds and is_snapshot(file, header, changes, stored) {
-      is_by_id(result) and every car: Car {
-        result.count_of(car) == Int(stored.status(car.id) == :free(car) and is_expected(query, car))
-      }
-    }
-  }
-
-  var in_pages = List<Car>()
-  header.read_tree(file, query).search(query, edit in_pages)
-  prove every stored: Stored {
-    if is_in(file.name, stored) and header == stored.header {
-      stored.checkpoint.finds(query, in_pages)
-    }
-  }
-
-  merge(in_pages, changes, query)
-}
-
-// Brings the cars that a query found in the pages up to date. The journal is newer than the pages,
-// and has only changes that were accepted.
-fn merge(in_pages: [Car], changes: [Status], query: Query) -> List<Car> {
-  claim is_by_id(result)
-  claim every pages: Index, car: Car {
-    if pages.finds(query, in_pages) {
-      result.count_of(car) == Int(
-        status_after(changes, car.id, pages.status(car.id)) == :free(car)
-          and is_expected(query, car)
-      )
-    }
-  }
-
-  var found = Map.of(in_pages, car => (car.id, car))
-  for at, change in changes {
-    invariant every id, car in found { car.id == id }
-    invariant every pages: Index, car: Car {
-      if pages.finds(query, in_pages) {
-        (found.get(car.id) == car)
-          == (status_after(changes[..at], car.id, pages.status(car.id)) == :free(car)
-            and is_expected(query, car))
-      }
-    }
-
-    match change {
-      :free(car) if query.matches(car) => found[car.id] = car
-      else => _ = found.swap_remove(change.car_id())
-    }
-  }
-
-  prove every car: Car {
-    found.values().count_of(car) == Int(found.get(car.id) == car)
-  }
-
-  found.values().sorted_by(car => car.id)
-}
-
-// `pages` and `height` are those of the last checkpoint, and `journaled` counts the changes since.
-pub data Summary {
-  cars: Size,
-  pages: Size,
-  height: Size,
-  journaled: Size,
-  is_clean: Bool,
-  bookings: Size,
-}
-
-// Reads the whole index, and fails if any of it is damaged.
-pub fn check(folder: Path) -> Summary {
-  claim never uses files except [files.read, lock_index]
-
-  (file, header, contents) = snapshot(folder)
-  var loaded = Loaded.from_checkpoint(file)
-  loaded.replay(contents)
-  Summary {
-    cars: loaded.draft.index.latest.size,
-    pages: header.root.page_number,
-    height: header.height,
-    journaled: contents.changes.size,
-    is_clean: contents.is_clean,
-    bookings: loaded.draft.index.bookings.cars.size,
-  }
-}
-
-// The pages aren't arranged by id, so this has to load the whole index.
-pub fn find_car(folder: Path, id: CarId) -> Status {
-  claim never uses files except [files.read, lock_index]
-  claim every stored: Stored {
-    if succeeds and is_in(index_path(folder).display(), stored) { result == stored.status(id) }
-  }
-
-  (file, _, contents) = snapshot(folder)
-  var loaded = Loaded.from_checkpoint(file)
-  loaded.replay(contents)
-  loaded.draft.index.status(id)
-}
-
-// The index as it is between two turns. The open file's pages never change, so they can be read
-// later, without holding anyone up.
-fn snapshot(folder: Path) -> (io.File, Header, journal.Contents) {
-  claim if succeeds { result.0.name == index_path(folder).display() }
-  claim every stored: Stored {
-    if succeeds and is_in(result.0.name, stored) {
-      result.1 == stored.header and result.2.changes == journal.all_changes(stored.batches)
-    }
-  }
-
-  _lock = lock_index(folder, shared: true)
-  file = io.open(index_path(folder))
-  header = read_header(file)
-  contents = read_journal(file, header, header.end())
-  (file, header, contents)
-}
-
-// Folds the journal into the pages now.
-pub fn checkpoint(folder: Path) {
-  // The new file has the status that the old one had, for every car.
-  claim write_checkpoint.calls.size <= 1
-  claim if succeeds { write_checkpoint returned _ }
-  claim before write_checkpoint(_, index) {
-    every stored: Stored, id: CarId {
-      if is_in(index_path(folder).display(), stored) { index.status(id) == stored.status(id) }
-    }
-  }
-
-  _lock = lock_index(folder, shared: false)
-  file = io.open(index_path(folder))
-  var loaded = Loaded.from_checkpoint(file)
-  _ = loaded.catch_up(file)
-  _ = write_checkpoint(folder, loaded.draft.index)
-}
-
-fn Loaded.from_checkpoint(file: io.File) -> Loaded {
-  claim never uses files except [files.read]
-  claim every stored: Stored {
-    if succeeds and is_in(file.name, stored) {
-      result.header == stored.header
-        and result.end == stored.header.end()
-        and result.draft.index.follows(stored.checkpoint, [])
-    }
-  }
-
-  header = read_header(file)
-  Loaded { draft: Draft.new(read_checkpoint(file, header)), header, end: header.end() }
-}
-
-// Applies the batches that follow `end`, and returns whether the journal ends cleanly.
-fn Loaded.catch_up(edit self, file: io.File) -> Bool {
-  claim never uses files except [files.read]
-  claim every bytes: List<u8>, batches: List<List<Status>> {
-    if succeeds
-        and io.holds(file.name, bytes)
-        and has_journal(bytes, old @header, old @end, batches) {
-      @draft.index.follows(old @draft.index, journal.all_changes(batches))
-        and @end == old @end + journal.batch_records(@header.salt, old @end, batches).size
-    }
-  }
-
-  contents = read_journal(file, @header, @end)
-  @replay(contents)
-  contents.is_clean
-}
-
-fn Loaded.replay(edit self, contents: journal.Contents) {
-  claim if succeeds {
-    @draft.index.follows(old @draft.index, contents.changes) and @end == contents.end
-  }
-
-  if not @draft.replay_all(contents.changes) { fail Damaged { offset: @end } }
-  @end = contents.end
-}
-
-fn Loaded.is_journal_long(self) -> Bool {
-  @end - @header.end() > max(@header.end() / 4, min_journal_limit)
-}
-
-// If a mark's sync failed and its writer couldn't cut it off, it still reads well. But a power cut
-// would lose its block, with whatever is added there later, unless the file is first cut back.
-fn Loaded.rewrite_mark(self, edit log: io.Appender) {
-  claim every found: List<u8> {
-    if succeeds and (old log.added).is_empty() and @end <= found.size == old log.size {
-      log.contents(found) == found[..@end] + journal.mark_record(@header.salt, @end)
-    }
-  }
-
-  log.cut_to(@end)
-  log.add(journal.mark(@header.salt, @end))
-}
-
 fn Loaded.commit(edit self, edit log: io.Appender) {
   // The file gains the turn's changes as one batch, and then its mark, and nothing is left
   // unsynced.
@@ -393,4 +118,79 @@ fn Loaded.commit(edit self, edit log: io.Appender) {
   log.sync()
   @is_mark_synced = true
   @draft.mark_saved()
+}
+
+// If a mark's sync failed and its writer couldn't cut it off, it still reads well. But a power cut
+// would lose its block, with whatever is added there later, unless the file is first cut back.
+fn Loaded.rewrite_mark(self, edit log: io.Appender) {
+  claim every found: List<u8> {
+    if succeeds and (old log.added).is_empty() and @end <= found.size == old log.size {
+      log.contents(found) == found[..@end] + journal.mark_record(@header.salt, @end)
+    }
+  }
+
+  log.cut_to(@end)
+  log.add(journal.mark(@header.salt, @end))
+}
+
+fn Loaded.from_checkpoint(file: io.File) -> Loaded {
+  claim never uses files except [files.read]
+  claim every stored: Stored {
+    if succeeds and is_in(file.name, stored) {
+      result.header == stored.header
+        and result.end == stored.header.end()
+        and result.draft.index.follows(stored.checkpoint, [])
+    }
+  }
+
+  header = read_header(file)
+  Loaded { draft: Draft.new(read_checkpoint(file, header)), header, end: header.end() }
+}
+
+// Applies the batches that follow `end`, and returns whether the journal ends cleanly.
+fn Loaded.catch_up(edit self, file: io.File) -> Bool {
+  claim never uses files except [files.read]
+  claim every bytes: List<u8>, batches: List<List<Status>> {
+    if succeeds
+        and io.holds(file.name, bytes)
+        and has_journal(bytes, old @header, old @end, batches) {
+      @draft.index.follows(old @draft.index, journal.all_changes(batches))
+        and @end == old @end + journal.batch_records(@header.salt, old @end, batches).size
+    }
+  }
+
+  contents = read_journal(file, @header, @end)
+  if not @draft.replay_all(contents.changes) { fail Damaged { offset: @end } }
+  @end = contents.end
+  contents.is_clean
+}
+
+fn Loaded.is_journal_long(self) -> Bool {
+  @end - @header.end() > max(@header.end() / 4, min_journal_limit)
+}
+
+// ## The commands that write a whole file
+
+pub fn create(folder: Path, layout: Layout) {
+  io.make_folders(folder)
+  _lock = lock_to_create(folder)
+  _ = write_checkpoint(folder, Index.new(layout))
+}
+
+// Folds the journal into the pages now.
+pub fn checkpoint(folder: Path) {
+  // The new file has the status that the old one had, for every car.
+  claim write_checkpoint.calls.size <= 1
+  claim if succeeds { write_checkpoint returned _ }
+  claim before write_checkpoint(_, index) {
+    every stored: Stored, id: CarId {
+      if is_in(index_path(folder).display(), stored) { index.status(id) == stored.status(id) }
+    }
+  }
+
+  _lock = lock_index(folder, shared: false)
+  file = io.open(index_path(folder))
+  var loaded = Loaded.from_checkpoint(file)
+  _ = loaded.catch_up(file)
+  _ = write_checkpoint(folder, loaded.draft.index)
 }

@@ -2,14 +2,17 @@ import clock { FakeRandom }
 import random
 import system { FakeDisk }
 import tasks
-import ./areas { Area, Circle, Rectangle }
-import ./cars { max_coordinate }
+import ./areas { Area, Circle, Query, Rectangle }
+import ./cars { Car, max_coordinate }
 import ./index { Change }
 import ./locking { Problem }
+import ./nearest { Nearest }
 import ./samples {
   Model, any_change, any_nearest, any_query, change_list, check_every_car, rank_every_car,
   small_pages,
 }
+import ./snapshot { find_car, find_nearest, search }
+import ./summary { check }
 import ./tree { Page }
 
 with Fs, Disk, FileInfo, FileControl = FakeDisk.new()

@@ -1,6 +1,6 @@
 // The index in memory: each car's latest report, the bookings, and the tree of the free cars. A
 // booked car is kept out of the tree, so that it costs a query nothing.
-import ./areas { Query, Radius, is_expected }
+import ./areas { Query, is_expected }
 import ./bookings { Bookings, PickupId }
 import ./cars { Car, CarId }
 import ./layout { Layout }
@@ -328,23 +328,7 @@ pub spec fn Index.is_nearest(self, wanted: Nearest, found: [Car]) -> Bool {
 pub fn Index.nearest(self, wanted: Nearest) -> List<Car> {
   claim @is_nearest(wanted, result)
 
-  radius = @root.reach(wanted)
-  found = @choose_within(wanted, radius)
-  if wanted.is_settled(found, radius) {
-    found
-  } else {
-    @choose_within(wanted, wanted.circle.radius)
-  }
-}
-
-fn Index.choose_within(self, wanted: Nearest, radius: Radius) -> List<Car> {
-  proved require radius <= wanted.circle.radius
-  claim if wanted.is_settled(result, radius) { @is_nearest(wanted, result) }
-
-  near = @search(wanted.near(radius))
-  found = wanted.choose(near)
-  proof wanted.settles(radius, near, found)
-  found
+  wanted.find(@root.reach(wanted), query => @search(query))
 }
 
 pub fn Change.car_id(self) -> CarId {

@@ -48,7 +48,7 @@ pub spec fn Nearest.is_right_about(self, car: Car, is_free: Bool, found: [Car]) 
 }
 
 // True if `found` has the first of these cars that have reported lately.
-pub spec fn Nearest.is_choice(self, near: [Car], found: [Car]) -> Bool {
+spec fn Nearest.is_choice(self, near: [Car], found: [Car]) -> Bool {
   @is_ranking(found)
     and every car: Car {
       found.count_of(car) <= if car.time >= @since { near.count_of(car) } else { 0 }
@@ -60,24 +60,6 @@ pub spec fn Nearest.is_choice(self, near: [Car], found: [Car]) -> Bool {
     }
 }
 
-// A choice that's settled within a smaller radius is right about the cars outside it too.
-pub proof fn Nearest.settles(self, radius: Radius, near: [Car], found: [Car]) {
-  require radius <= @circle.radius, @is_choice(near, found)
-  require every car in near { is_expected(@near(radius), car) }
-  claim every car: Car, is_free: Bool {
-    if (found.size == @count or radius == @circle.radius)
-        and near.count_of(car) == Int(is_free and is_expected(@near(radius), car)) {
-      @is_right_about(car, is_free, found)
-    }
-  }
-
-  prove every car: Car {
-    is_expected(@near(radius), car) == (@square_of(car) <= radius * radius)
-  }
-
-  prove every chosen in found { near.count_of(chosen) > 0 }
-}
-
 // ## Choosing
 
 // The `near` query with the same center and time, and this radius.
@@ -85,8 +67,48 @@ pub fn Nearest.near(self, radius: Radius) -> Query {
   Query { area: :circle(Circle { ..@circle, radius }), time: @time }
 }
 
+// Finds the cars that are wanted, given a `search` that lists the free cars in an area. It looks
+// within `reach` first, and only searches the whole circle if that leaves a place to fill.
+pub fn Nearest.find<E>(self, reach: Radius, search: fn(Query) -> List<Car> fails E) -> List<Car> {
+  proved require reach <= @circle.radius
+
+  found = @choose_within(reach, search(@near(reach)))
+  if @is_settled(found, reach) { return found }
+  @choose_within(@circle.radius, search(@near(@circle.radius)))
+}
+
+// True if the cars that were chosen within this radius leave no place for one that's further out.
+fn Nearest.is_settled(self, found: [Car], radius: Radius) -> Bool {
+  found.size == @count or radius == @circle.radius
+}
+
+// `near` has the free cars that are within this radius.
+fn Nearest.choose_within(self, radius: Radius, near: [Car]) -> List<Car> {
+  claim @is_ranking(result)
+
+  // A choice that's settled within a smaller radius is right about the cars outside it too.
+  spec are_inside = radius <= @circle.radius
+    and every car: Car { near.count_of(car) == 0 or is_expected(@near(radius), car) }
+
+  claim every car: Car, is_free: Bool {
+    if are_inside
+        and @is_settled(result, radius)
+        and near.count_of(car) == Int(is_free and is_expected(@near(radius), car)) {
+      @is_right_about(car, is_free, result)
+    }
+  }
+
+  found = @choose(near)
+  prove every car: Car {
+    is_expected(@near(radius), car) == (@square_of(car) <= radius * radius)
+  }
+
+  prove every chosen in found { near.count_of(chosen) > 0 }
+  found
+}
+
 // Chooses among the cars that `near` finds.
-pub fn Nearest.choose(self, near: [Car]) -> List<Car> {
+fn Nearest.choose(self, near: [Car]) -> List<Car> {
   claim @is_choice(near, result)
 
   var found = near.filter(car => car.time >= @since)
@@ -97,11 +119,6 @@ pub fn Nearest.choose(self, near: [Car]) -> List<Car> {
 
   found.truncate(@count)
   found
-}
-
-// True if the cars that were chosen within this radius leave no place for one that's further out.
-pub fn Nearest.is_settled(self, found: [Car], radius: Radius) -> Bool {
-  found.size == @count or radius == @circle.radius
 }
 
 // Rounded up to a whole unit. The car has to be inside the circle.

@@ -1,6 +1,6 @@
 // The single commands that only read. Each takes a snapshot of the file, and answers from that.
 import io
-import ./areas { Query, Radius, is_expected }
+import ./areas { Query, is_expected }
 import ./cars { Car, CarId }
 import ./index { Index, is_by_id }
 import ./index_file { index_path, is_in, read_checkpoint, read_header, read_journal }
@@ -45,10 +45,8 @@ pub fn find_nearest(folder: Path, wanted: Nearest) -> List<Car> {
     (change.car_id(), if change is :free(car) { some(car) } else { none })
   })
 
-  radius = snapshot.header.reach(snapshot.file, wanted, newer)
-  found = snapshot.choose_within(wanted, radius)
-  if wanted.is_settled(found, radius) { return found }
-  snapshot.choose_within(wanted, wanted.circle.radius)
+  reach = snapshot.header.reach(snapshot.file, wanted, newer)
+  wanted.find(reach, query => snapshot.search(query))
 }
 
 // The pages aren't arranged by id, so this has to load the whole index.
@@ -94,28 +92,6 @@ pub fn Snapshot.load(self) -> Index {
   var index = read_checkpoint(@file, @header)
   if not index.replay_all(@journal.changes) { fail Damaged { offset: @header.end() } }
   index
-}
-
-fn Snapshot.choose_within(self, wanted: Nearest, radius: Radius) -> List<Car> {
-  proved require radius <= wanted.circle.radius
-  claim never uses files except [files.read]
-  claim every stored: Stored {
-    if succeeds and @is_of(stored) and wanted.is_settled(result, radius) {
-      stored.is_nearest(wanted, result)
-    }
-  }
-
-  near = @search(wanted.near(radius))
-  found = wanted.choose(near)
-  prove every stored: Stored {
-    if @is_of(stored) {
-      stored.is_nearest(wanted, found) or not wanted.is_settled(found, radius)
-    }
-  } by {
-    if @is_of(stored) { wanted.settles(radius, near, found) }
-  }
-
-  found
 }
 
 fn Snapshot.search(self, query: Query) -> List<Car> {

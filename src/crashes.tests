@@ -255,7 +255,7 @@ fn remove_and_take_back() {
   _lock = io.lock("db/", 0s) catch io.Error { reason: :busy, .. } { return }
   var log = io.open_appender("db/index")
   file = log.file.read_all()
-  header = page_file.read_header(file[..page_file.header_bytes]) else panic("init made it")
+  header = page_file.read_header(file[..page_file.min_header_bytes]) else panic("init made it")
   log.add(journal.batch(header.salt, file.size, [:missing(3)]))
   _ = tasks.sleep(2s)
   log.cut_to(file.size)

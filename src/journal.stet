@@ -17,11 +17,17 @@ part proofs/journal
 
 import ./cars { Car, CarId }
 import ./layout { car_bytes }
-import ./records { Damaged, car_record, checksum, checksum_of, eight_bytes, four_bytes }
+import ./records {
+  Damaged, car_record, checksum, checksum_bytes, checksum_of, eight_bytes, four_bytes,
+}
 import ./status { Status }
 
 const mark_tag = "SYNC"
 pub const mark_bytes = 8
+
+// A batch's head is its checksum and then the size of its changes.
+const batch_size_at = checksum_bytes
+const batch_head_bytes = batch_size_at + 4
 
 // ## The format, for proofs
 
@@ -51,7 +57,7 @@ pub spec fn are_batches(batches: [List<Status>]) -> Bool {
 }
 
 pub spec fn batch_record(salt: u32, offset: Int, changes: [Status]) -> [u8] {
-  claim result.size == 8 + body_of(changes).size
+  claim result.size == batch_head_bytes + body_of(changes).size
 
   checked = four_bytes(body_of(changes).size) + body_of(changes)
   four_bytes(checksum_of(salt, offset, checked)) + checked
@@ -88,7 +94,8 @@ pub spec fn has_batches(salt: u32, start: Int, bytes: [u8], batches: [List<Statu
 
 // True if what follows a mark is too short for the batch that it begins, if it begins one.
 spec fn is_cut_short(rest: [u8]) -> Bool {
-  rest.size < mark_bytes + 8 or rest.size < mark_bytes + 8 + rest.load_le32(mark_bytes + 4)
+  body_at = mark_bytes + batch_head_bytes
+  rest.size < body_at or rest.size < body_at + rest.load_le32(mark_bytes + batch_size_at)
 }
 
 // True if the bytes include a mark that this file could have had after `end`.
@@ -116,15 +123,15 @@ pub fn batch(salt: u32, offset: Size, changes: [Status]) -> List<u8> {
   claim result == batch_record(salt, offset, changes)
   claim changes.is_empty() or is_batch(changes)
 
-  var out = List.filled(8, u8(0))
+  var out = List.filled(batch_head_bytes, u8(0))
   for at, change in changes {
-    invariant out.size >= 8 and out[8..] == body_of(changes[..at])
+    invariant out.size >= batch_head_bytes and out[batch_head_bytes..] == body_of(changes[..at])
 
     put_change(edit out, change)
   }
 
-  out.store_le32(4, u32(out.size - 8))
-  out.store_le32(0, checksum(salt, offset, out[4..]))
+  out.store_le32(batch_size_at, u32(out.size - batch_head_bytes))
+  out.store_le32(0, checksum(salt, offset, out[checksum_bytes..]))
   out
 }
 
@@ -199,7 +206,7 @@ pub fn read(salt: u32, start: Size, bytes: [u8]) -> Contents {
         count < batches.size
           and body == body_of(batches[count])
           and batch_records(salt, start, batches[..count + 1]).size
-            == at + mark_bytes + 8 + body.size
+            == at + mark_bytes + batch_head_bytes + body.size
           and all_changes(batches[..count + 1]) == changes + batches[count]
       }
     } by {
@@ -209,7 +216,7 @@ pub fn read(salt: u32, start: Size, bytes: [u8]) -> Contents {
     }
 
     changes.append(read_changes(body) else fail Damaged { offset: start + at })
-    at += mark_bytes + 8 + body.size
+    at += mark_bytes + batch_head_bytes + body.size
     spec count += 1
   }
 
@@ -276,7 +283,7 @@ fn later_offset(salt: u32, start: Size, bytes: [u8], end: Size, at: Size) -> Siz
 
   if not bytes[at..].starts_with(mark_tag) { return none }
   for offset in end + 1..=furthest_mark(start + bytes.size) {
-    if bytes.load_le32(at + 4) == checksum(salt, offset, mark_tag) {
+    if bytes.load_le32(at + mark_tag.size) == checksum(salt, offset, mark_tag) {
       prove appears_at(bytes, mark_record(salt, offset), at)
       return offset
     }
@@ -292,13 +299,14 @@ pub fn read_batch(salt: u32, offset: Size, bytes: [u8]) -> List<Status>? {
   }
 
   body = try batch_at(salt, offset, bytes, 0)
-  if 8 + body.size == bytes.size { read_changes(body) } else { none }
+  if batch_head_bytes + body.size == bytes.size { read_changes(body) } else { none }
 }
 
 // Returns the bytes of the batch's changes, if all of it is there and intact.
 fn batch_at(salt: u32, start: Size, bytes: [u8], at: Size) -> [u8]? {
   claim if result is some(body) {
-    at + 8 + body.size <= bytes.size and body.size == bytes.load_le32(at + 4)
+    at + batch_head_bytes + body.size <= bytes.size
+      and body.size == bytes.load_le32(at + batch_size_at)
   }
 
   claim every changes: List<Status> {
@@ -307,10 +315,10 @@ fn batch_at(salt: u32, start: Size, bytes: [u8], at: Size) -> [u8]? {
     }
   }
 
-  size = Int(try bytes.le32(at + 4))
-  checked = try bytes.slice(at + 4, at + 8 + size)
+  size = Int(try bytes.le32(at + batch_size_at))
+  checked = try bytes.slice(at + checksum_bytes, at + batch_head_bytes + size)
   if size == 0 or bytes.load_le32(at) != checksum(salt, start + at, checked) { return none }
-  checked[4..]
+  checked[batch_head_bytes - checksum_bytes..]
 }
 
 fn read_changes(bytes: [u8]) -> List<Status>? {

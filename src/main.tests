@@ -354,7 +354,7 @@ test "an index keeps the options that it was made with" with scenarios {
     for command in ["init db{options}", "checkpoint db"] {
       expect run_command(command) == CommandResult {}
       file = read_file_bytes("db/index") else panic("init made it")
-      expect page_file.read_header(file[..page_file.header_bytes])?.layout == layout
+      expect page_file.read_header(file[..page_file.min_header_bytes])?.layout == layout
     }
   })
 }

@@ -19,15 +19,25 @@ import ./layout { Layout, PageSize, car_bytes, link_bytes, page_header_bytes }
 import ./nearest { Nearest }
 import ./reach { Reach }
 import ./records {
-  Damaged, Link, car_record, checksum, checksum_of, eight_bytes, four_bytes, link_record,
+  Damaged, Link, car_record, checksum, checksum_bytes, checksum_of, eight_bytes, four_bytes,
+  link_record,
 }
 import ./status { Status }
 import ./tree { Page }
 
 const magic = "MOVCARS1"
 const magic_with_bookings = "MOVCARS2"
-pub const header_bytes = 89  // with no bookings
-pub const max_header_bytes = 93
+
+// Where each of the header's fields begins.
+const salt_at = magic.size
+const page_size_at = salt_at + 4
+const horizon_at = page_size_at + 4
+const height_at = horizon_at + 8
+const root_at = height_at + 1
+const booking_bytes_at = root_at + link_bytes
+
+pub const min_header_bytes = booking_bytes_at + checksum_bytes  // with no bookings
+pub const max_header_bytes = min_header_bytes + 4               // with bookings
 
 // `height` counts the levels of pages, and is 1 if the root is a leaf.
 pub data Header { salt: u32, layout: Layout, height: u8, root: Link, booking_bytes: u32 = 0 }
@@ -57,7 +67,7 @@ pub spec fn Header.has_bookings(self, file: [u8], booked: [Status]) -> Bool {
 }
 
 pub spec fn Header.record(self) -> [u8] {
-  claim result.size == if @booking_bytes == 0 { header_bytes } else { max_header_bytes }
+  claim result.size == if @booking_bytes == 0 { min_header_bytes } else { max_header_bytes }
 
   fields = (if @booking_bytes == 0 { magic.bytes } else { magic_with_bookings.bytes })
     + four_bytes(@salt)
@@ -183,27 +193,30 @@ pub fn read_header(bytes: [u8]) -> Header? {
 
   has_bookings = bytes.starts_with(magic_with_bookings)
   if not has_bookings and not bytes.starts_with(magic) { return none }
-  checksum_at = if has_bookings { 89 } else { 85 }
+  size = if has_bookings { max_header_bytes } else { min_header_bytes }
+  checksum_at = size - checksum_bytes
   prove every header: Header {
     if header.record().is_prefix_of(bytes) {
       has_bookings == (header.booking_bytes > 0)
-        and bytes[8..12] == four_bytes(header.salt)
-        and bytes[12..16] == four_bytes(header.layout.page_size)
-        and bytes[16..24] == eight_bytes(header.layout.horizon)
-        and if has_bookings { bytes[85..89] == four_bytes(header.booking_bytes) }
+        and bytes[salt_at..page_size_at] == four_bytes(header.salt)
+        and bytes[page_size_at..horizon_at] == four_bytes(header.layout.page_size)
+        and bytes[horizon_at..height_at] == eight_bytes(header.layout.horizon)
+        and if has_bookings {
+          bytes[booking_bytes_at..checksum_at] == four_bytes(header.booking_bytes)
+        }
     }
   }
 
   if try bytes.le32(checksum_at) != checksum(0, 0, bytes[..checksum_at]) { return none }
   Header {
-    salt: bytes.load_le32(8),
+    salt: bytes.load_le32(salt_at),
     layout: Layout {
-      page_size: try PageSize.of(bytes.load_le32(12)),
-      horizon: try Time.of(records.i64_at(bytes, 16)),
+      page_size: try PageSize.of(bytes.load_le32(page_size_at)),
+      horizon: try Time.of(records.i64_at(bytes, horizon_at)),
     },
-    height: bytes[24],
-    root: try records.read_link(bytes[25..85]),
-    booking_bytes: if has_bookings { bytes.load_le32(85) } else { 0 },
+    height: bytes[height_at],
+    root: try records.read_link(bytes[root_at..root_at + link_bytes]),
+    booking_bytes: if has_bookings { bytes.load_le32(booking_bytes_at) } else { 0 },
   }
 }
 

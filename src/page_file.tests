@@ -20,14 +20,14 @@ fn opened(file: [u8]) -> io.File {
 }
 
 fn decode(file: [u8]) -> Page {
-  header = read_header(file.first_items(header_bytes)) else fail Damaged { offset: 0 }
+  header = read_header(file.first_items(min_header_bytes)) else fail Damaged { offset: 0 }
   header.read_tree(opened(file))
 }
 
 test "a tree reads back page for page" (seed: u32, steps: u8, salt: u32) {
   index = busy_index(seed, steps)
   (header, file) = encode(index.root, small_pages, salt)
-  expect read_header(file[..header_bytes]) == header and header.end() == file.size
+  expect read_header(file[..min_header_bytes]) == header and header.end() == file.size
   expect decode(file) == index.root
 }
 
@@ -43,7 +43,7 @@ test "any changed byte is noticed, unless it's the header's padding" {
   var file = encode(index.root, small_pages, 7).1
   for at in 0..file.size {
     file[at] ^= 0x10
-    if header_bytes <= at < small_pages.page_size {
+    if min_header_bytes <= at < small_pages.page_size {
       expect decode(file) == index.root
     } else {
       expect decode(file) fails Damaged { offset: at - at % small_pages.page_size }
@@ -58,7 +58,7 @@ test "any changed byte is noticed, unless it's the header's padding" {
 test "a box that doesn't fit its page is refused, even with a good checksum" {
   var (header, file) = encode(busy_index(1, each(4, 60)).root, small_pages, 7)
   header.root.box.x.high -= 1
-  file[..header_bytes].copy_from(header.encode())
+  file[..min_header_bytes].copy_from(header.encode())
   expect decode(file) fails Damaged { offset: header.end() - small_pages.page_size }
 }
 
@@ -94,7 +94,7 @@ fn linked_file(pages: [List<u32>], height: u8) -> List<u8> {
   }
 
   root = Link { page_number: u32(pages.size), box: Bounds.empty(0) }
-  file[..header_bytes].copy_from(Header { salt: 7, layout: small_pages, height, root }.encode())
+  file[..min_header_bytes].copy_from(Header { salt: 7, layout: small_pages, height, root }.encode())
   file
 }
 

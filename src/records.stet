@@ -11,6 +11,8 @@ Damaged is Shown {
   fn text(self) -> LogLine { "the index is damaged near byte {@offset}" }
 }
 
+pub const checksum_bytes = 4
+
 // Each file has a random salt, and the checksum covers the offset too. So bytes that are left from
 // another file, or that were written in the wrong place, don't pass.
 pub fn checksum(salt: u32, offset: Size, bytes: [u8]) -> u32 {

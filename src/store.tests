@@ -531,7 +531,12 @@ test "so is a changed byte in the header of a file with bookings, or one that en
 
 test "a file that ends before its pages do is refused" {
   create("db", small_pages)
-  size = each(0, page_file.header_bytes - 1, page_file.header_bytes, 2 * small_pages.page_size - 1)
+  size = each(
+    0,
+    page_file.min_header_bytes - 1,
+    page_file.min_header_bytes,
+    2 * small_pages.page_size - 1,
+  )
   io.save("db/index", io.read("db/index")[..size])
   expect search("db", everywhere) fails Damaged { .. }
   expect_refused()

@@ -16,6 +16,7 @@
 part proofs/journal
 
 import ./cars { Car, CarId }
+import ./journal_limit { furthest_mark, size_before_loss }
 import ./layout { car_bytes }
 import ./records {
   Damaged, car_record, checksum, checksum_bytes, checksum_of, eight_bytes, four_bytes,
@@ -100,17 +101,12 @@ spec fn is_cut_short(rest: [u8]) -> Bool {
 
 // True if the bytes include a mark that this file could have had after `end`.
 pub spec fn has_later_mark(salt: u32, start: Int, bytes: [u8], end: Int) -> Bool {
-  any at in 0..bytes.size, offset in end + 1..=furthest_mark(start + bytes.size) {
+  any at in 0..bytes.size, offset in end + 1..=size_before_loss(start + bytes.size) {
     start + at >= end - mark_bytes and appears_at(bytes, mark_record(salt, offset), at)
   }
 }
 
 // ## Writing and reading
-
-// The furthest that a mark can have been written, in a file that has this size now and may have
-// lost any of its journal. That's folded in at a quarter of the pages' size, or 64 KB, and the
-// batch that takes it there has under 512 KB.
-pub fn furthest_mark(file_size: Int) -> Int { file_size + file_size / 4 + (1 << 20) }
 
 pub fn mark(salt: u32, offset: Size) -> List<u8> {
   claim result == mark_record(salt, offset)
@@ -179,7 +175,7 @@ pub fn read(salt: u32, start: Size, bytes: [u8]) -> Contents {
   }
 
   // Whatever the other bytes are, if the last mark is intact, all that it vouched for is read.
-  claim every offset in 0..=furthest_mark(start + bytes.size) {
+  claim every offset in 0..=size_before_loss(start + bytes.size) {
     if succeeds and bytes.ends_with(mark_record(salt, offset)) {
       offset <= result.end or result.is_clean
     }
@@ -238,7 +234,7 @@ pub fn read(salt: u32, start: Size, bytes: [u8]) -> Contents {
 fn was_synced_past(salt: u32, start: Size, bytes: [u8], end: Size) -> Bool {
   require start <= end <= start + bytes.size
   claim if result { has_later_mark(salt, start, bytes, end) }
-  claim every offset in end + 1..=furthest_mark(start + bytes.size) {
+  claim every offset in end + 1..=size_before_loss(start + bytes.size) {
     if bytes.ends_with(mark_record(salt, offset)) { result }
   }
 
@@ -274,7 +270,7 @@ pub fn ends_with_later_mark(salt: u32, start: Size, bytes: [u8], end: Size) -> B
 fn later_offset(salt: u32, start: Size, bytes: [u8], end: Size, at: Size) -> Size? {
   require end - start - mark_bytes <= at <= bytes.size - mark_bytes
   claim if result is none {
-    every offset in end + 1..=furthest_mark(start + bytes.size) {
+    every offset in end + 1..=size_before_loss(start + bytes.size) {
       not appears_at(bytes, mark_record(salt, offset), at)
     }
   } else {

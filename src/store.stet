@@ -8,15 +8,13 @@ import ./index_file {
   index_path, is_in, read_checkpoint, read_header, read_journal, write_checkpoint,
 }
 import ./journal
+import ./journal_limit
 import ./layout { Layout }
 import ./locking { lock_index, lock_to_create }
 import ./page_file { Header }
 import ./records { Damaged }
 import ./status { Status }
 import ./stored { Stored, has_journal }
-
-// A journal is folded into the pages once it's a quarter of their size, or this if that's more.
-const min_journal_limit = 64 * 1024
 
 // The index in memory, which matches the file as far as the mark at `end`.
 type Loaded {
@@ -166,7 +164,7 @@ fn Loaded.catch_up(edit self, file: io.File) -> Bool {
 }
 
 fn Loaded.is_journal_long(self) -> Bool {
-  @end - @header.end() > max(@header.end() / 4, min_journal_limit)
+  journal_limit.is_exceeded(@end - @header.end(), checkpoint_bytes: @header.end())
 }
 
 // ## The commands that write a whole file

@@ -65,7 +65,7 @@ test "a long journal is folded into the pages, and another process follows" {
   var first = Store.new("db"), second = Store.new("db")
   second.save([:report(parked(50, 0))])
   first.save(List.filled_by(2100, x => Change.report(parked(x % 20, x))))
-  expect io.read("db/index").size > min_journal_limit
+  expect io.read("db/index").size > journal_limit.min_limit
 
   first.save([:remove(0)])
   expect io.read("db/index").size < 4096
@@ -79,7 +79,7 @@ test "a large index isn't rewritten until its journal is a quarter of its pages"
   store.save(List.filled_by(10_000, id => Change.report(parked(id, id))))
   checkpoint("db")
   quarter = io.read("db/index").size / 4
-  expect quarter > min_journal_limit + 1000
+  expect quarter > journal_limit.min_limit + 1000
 
   (bytes, is_folded) = each((quarter - 100, false), (quarter + 100, true))
   store.save(List.filled(bytes / (1 + layout.car_bytes), Change.report(parked(0, 0))))

@@ -4,6 +4,7 @@
 import io
 import ./index { Index, same_cars }
 import ./journal
+import ./marks { Tail }
 import ./page_file { Header }
 import ./records { Damaged }
 import ./status { Status }
@@ -26,8 +27,8 @@ pub fn write_checkpoint(folder: Path, index: Index) -> Header {
 
   salt = u32(Random.below(1 << 32))
   var (header, bytes) = page_file.encode(index.root, index.layout, salt, index.booked_cars())
-  proof page_file.tree_stays(header, bytes, journal.mark_record(salt, header.end()), index.root)
-  bytes.extend(journal.mark(salt, header.end()))
+  proof page_file.tree_stays(header, bytes, marks.mark_record(salt, header.end()), index.root)
+  bytes.extend(marks.mark(salt, header.end()))
   io.save(index_path(folder), bytes)
   header
 }
@@ -75,17 +76,11 @@ pub fn read_journal(file: io.File, header: Header, from: Size) -> journal.Conten
     }
   }
 
-  size = Size.of(file.size() - from) else fail Damaged { offset: file.size() }
-  bytes = file.read_exact(from, size) else fail Damaged { offset: from }
+  file_size = file.size()
+  if file_size < from { fail Damaged { offset: file_size } }
 
-  // If bytes were lost from before the journal too, its last mark may begin before it does.
-  if size < journal.mark_bytes {
-    last_at = from + size - journal.mark_bytes
-    last = file.read_exact(last_at, journal.mark_bytes) else fail Damaged { offset: from }
-    if journal.ends_with_later_mark(header.salt, last_at, last, from) {
-      fail Damaged { offset: from }
-    }
-  }
-
-  journal.read(header.salt, from, bytes)
+  // The tail has to take in the file's last mark, even if lost bytes have moved that before `from`.
+  start = min(from, file_size - marks.mark_bytes)
+  bytes = file.read_exact(start, file_size - start) else fail Damaged { offset: from }
+  journal.read(Tail { salt: header.salt, start, bytes }, from)
 }

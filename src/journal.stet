@@ -5,38 +5,25 @@
 //     batch:   checksum (4)  size (4)  changes
 //     change:  "R" and a car, or "X" and a car's id (8)
 //              for a booked car, "B" or "H" and its pickup (8), and then the same car or id
-//     mark:    "SYNC"  checksum (4)
 //
-// A mark is written only once all that's before it has been synced. So a bad batch with a mark
-// after it is damage, and one with no mark after it is a write that a crash cut short. A crash can
-// spoil a mark too, and since it holds no data, a bad one is passed over.
-//
-// A mark's checksum covers its offset. If bytes before it have been lost or added, it's no longer
-// there, but it still tells how far the journal had been synced.
+// A mark says that all before it has been synced (marks.stet). A crash can spoil a mark too, and
+// since it holds no data, a bad one between two batches is passed over.
 part proofs/journal
 
 import ./cars { Car, CarId }
-import ./journal_limit { furthest_mark, size_before_loss }
+import ./journal_limit { size_before_loss }
 import ./layout { car_bytes }
+import ./marks { Tail, mark, mark_bytes, mark_record }
 import ./records {
   Damaged, car_record, checksum, checksum_bytes, checksum_of, eight_bytes, four_bytes,
 }
 import ./status { Status }
-
-const mark_tag = "SYNC"
-pub const mark_bytes = 8
 
 // A batch's head is its checksum and then the size of its changes.
 const batch_size_at = checksum_bytes
 const batch_head_bytes = batch_size_at + 4
 
 // ## The format, for proofs
-
-pub spec fn mark_record(salt: u32, offset: Int) -> [u8] {
-  claim result.size == mark_bytes
-
-  mark_tag.bytes + four_bytes(checksum_of(salt, offset, mark_tag))
-}
 
 spec fn change_record(change: Status) -> [u8] {
   claim result.size > 0
@@ -99,20 +86,7 @@ spec fn is_cut_short(rest: [u8]) -> Bool {
   rest.size < body_at or rest.size < body_at + rest.load_le32(mark_bytes + batch_size_at)
 }
 
-// True if the bytes include a mark that this file could have had after `end`.
-pub spec fn has_later_mark(salt: u32, start: Int, bytes: [u8], end: Int) -> Bool {
-  any at in 0..bytes.size, offset in end + 1..=size_before_loss(start + bytes.size) {
-    start + at >= end - mark_bytes and appears_at(bytes, mark_record(salt, offset), at)
-  }
-}
-
 // ## Writing and reading
-
-pub fn mark(salt: u32, offset: Size) -> List<u8> {
-  claim result == mark_record(salt, offset)
-
-  concat([mark_tag, checksum(salt, offset, mark_tag).le_bytes()])
-}
 
 // The changes count all together or not at all.
 pub fn batch(salt: u32, offset: Size, changes: [Status]) -> List<u8> {
@@ -152,8 +126,12 @@ fn put_change(edit out: List<u8>, change: Status) {
 // that mark is there and nothing follows it.
 pub data Contents { changes: List<Status>, end: Size, is_clean: Bool }
 
-// `bytes` are the file's, from the place of a mark at `start` to its end.
-pub fn read(salt: u32, start: Size, bytes: [u8]) -> Contents {
+// Reads from the place of a mark at `start` to the file's end, and fails if the journal is damaged.
+pub fn read(tail: Tail, start: Size) -> Contents {
+  require tail.start <= start <= tail.start + tail.bytes.size
+  spec salt = tail.salt
+  spec bytes = tail.bytes[start - tail.start..]
+
   // A journal that was written to its end reads back as all its changes, in order.
   claim every batches: List<List<Status>> {
     if are_batches(batches) and bytes == whole_journal(salt, start, batches) {
@@ -169,15 +147,38 @@ pub fn read(salt: u32, start: Size, bytes: [u8]) -> Contents {
       if succeeds {
         result.changes == all_changes(batches) and result.end == start + size
       } else {
-        has_later_mark(salt, start, bytes, start + size)
+        tail.has_later_mark(start + size)
       }
     }
   }
 
   // Whatever the other bytes are, if the last mark is intact, all that it vouched for is read.
   claim every offset in 0..=size_before_loss(start + bytes.size) {
-    if succeeds and bytes.ends_with(mark_record(salt, offset)) {
+    if succeeds and tail.bytes.ends_with(mark_record(salt, offset)) {
       offset <= result.end or result.is_clean
+    }
+  }
+
+  claim if succeeds {
+    start <= result.end <= start + bytes.size
+      and result.is_clean == (bytes[result.end - start..] == mark_record(salt, result.end))
+  }
+
+  contents = read_whole_batches(tail.salt, start, tail.bytes[start - tail.start..])
+  if not contents.is_clean and tail.was_synced_past(contents.end) {
+    fail Damaged { offset: contents.end }
+  }
+
+  contents
+}
+
+// Stops at the first batch that's cut short or has a bad checksum, whatever the cause.
+fn read_whole_batches(salt: u32, start: Size, bytes: [u8]) -> Contents {
+  claim every batches: List<List<Status>> {
+    if has_batches(salt, start, bytes, batches) {
+      succeeds
+        and result.changes == all_changes(batches)
+        and result.end == start + batch_records(salt, start, batches).size
     }
   }
 
@@ -225,67 +226,7 @@ pub fn read(salt: u32, start: Size, bytes: [u8]) -> Contents {
   }
 
   end = start + at
-  is_clean = bytes[at..] == mark(salt, end)
-  if not is_clean and was_synced_past(salt, start, bytes, end) { fail Damaged { offset: end } }
-  Contents { changes, end, is_clean }
-}
-
-// True if a mark shows that the journal went on after `end`, where its whole batches stop.
-fn was_synced_past(salt: u32, start: Size, bytes: [u8], end: Size) -> Bool {
-  require start <= end <= start + bytes.size
-  claim if result { has_later_mark(salt, start, bytes, end) }
-  claim every offset in end + 1..=size_before_loss(start + bytes.size) {
-    if bytes.ends_with(mark_record(salt, offset)) { result }
-  }
-
-  if ends_with_later_mark(salt, start, bytes, end) { return true }
-
-  from = end - start
-  rest = bytes[from..]
-  tags = rest.find_all_bytes(mark_tag).filter(at => at + mark_bytes <= rest.size)
-  for at in tags {
-    if at > 0 and rest[at..].starts_with(mark(salt, end + at)) {
-      prove appears_at(bytes, mark_record(salt, end + at), from + at)
-      return true
-    }
-  }
-
-  // A torn write can show a mark of an older file, and now and then that passes for one that has
-  // moved. So if the file doesn't end with it, the mark before it has to have moved just as far.
-  [.., previous, last] = tags[..] else return false
-  offset = later_offset(salt, start, bytes, end, from + last) else return false
-  previous_offset = Size.of(offset - (last - previous)) else return false
-  rest[previous..].starts_with(mark(salt, previous_offset))
-}
-
-// `bytes` are the file's, from `start` to its end.
-pub fn ends_with_later_mark(salt: u32, start: Size, bytes: [u8], end: Size) -> Bool {
-  require end <= start + bytes.size
-
-  bytes.size >= mark_bytes
-    and later_offset(salt, start, bytes, end, bytes.size - mark_bytes) is not none
-}
-
-// If the bytes at `at` are a mark that was written after `end`, returns the offset that it had.
-fn later_offset(salt: u32, start: Size, bytes: [u8], end: Size, at: Size) -> Size? {
-  require end - start - mark_bytes <= at <= bytes.size - mark_bytes
-  claim if result is none {
-    every offset in end + 1..=size_before_loss(start + bytes.size) {
-      not appears_at(bytes, mark_record(salt, offset), at)
-    }
-  } else {
-    has_later_mark(salt, start, bytes, end)
-  }
-
-  if not bytes[at..].starts_with(mark_tag) { return none }
-  for offset in end + 1..=furthest_mark(start + bytes.size) {
-    if bytes.load_le32(at + mark_tag.size) == checksum(salt, offset, mark_tag) {
-      prove appears_at(bytes, mark_record(salt, offset), at)
-      return offset
-    }
-  }
-
-  none
+  Contents { changes, end, is_clean: bytes[at..] == mark(salt, end) }
 }
 
 // Reads one batch, which has to fill `bytes`.

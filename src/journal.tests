@@ -17,12 +17,14 @@ fn written(batches: [List<Status>]) -> List<u8> {
   out
 }
 
+fn read_back(bytes: [u8]) -> Contents { read(Tail { salt, start, bytes }, start) }
+
 type Batch = List<Status> where it.size > 0
 
 test "batches read back in order" (batches: List<Batch>) {
   bytes = written(batches.map(changes => changes + []))
   end = start + bytes.size - mark_bytes
-  expect read(salt, start, bytes)
+  expect read_back(bytes)
     == Contents { changes: batches.flat_map(changes => changes + []), end, is_clean: true }
 }
 
@@ -32,26 +34,25 @@ test "a batch that was cut short counts as not written, whatever fills the rest"
   for size in before.size..whole.size - mark_bytes {
     var torn = copy whole[..size]
     torn.grow_by(filler, 0xaa)
-    expect read(salt, start, torn)
-      == Contents { ..read(salt, start, before), is_clean: torn == before }
+    expect read_back(torn) == Contents { ..read_back(before), is_clean: torn == before }
   }
 }
 
 test "a whole batch counts even if its mark is missing" {
   whole = written([first, second])
-  contents = read(salt, start, whole[..whole.size - each(1..=mark_bytes)])
+  contents = read_back(whole[..whole.size - each(1..=mark_bytes)])
   expect contents.changes == first + second and not contents.is_clean
 }
 
 test "a changed byte is damage in any batch, even the last, and harmless in a mark" {
   var bytes = written([first, second])
-  marks = bytes.find_all_bytes("SYNC")
+  tags = bytes.find_all_bytes("SYNC")
   for at in 0..bytes.size {
     bytes[at] ^= 0x10
-    if marks.any(mark_at => mark_at <= at < mark_at + mark_bytes) {
-      expect read(salt, start, bytes).changes == first + second
+    if tags.any(mark_at => mark_at <= at < mark_at + mark_bytes) {
+      expect read_back(bytes).changes == first + second
     } else {
-      expect read(salt, start, bytes) fails Damaged { .. }
+      expect read_back(bytes) fails Damaged { .. }
     }
 
     bytes[at] ^= 0x10
@@ -59,8 +60,9 @@ test "a changed byte is damage in any batch, even the last, and harmless in a ma
 }
 
 test "batches from another file or another place don't count" {
-  expect read(~u32(salt), start, written([first])).changes.is_empty()
-  expect read(salt, start + 256, written([first])).changes.is_empty()
+  (bytes, moved) = (written([first]), start + 256)
+  expect read(Tail { salt: ~u32(salt), start, bytes }, start).changes.is_empty()
+  expect read(Tail { salt, start: moved, bytes }, moved).changes.is_empty()
 }
 
 test "a run of bytes that's lost from any batch is damage, even if it's whole batches" {
@@ -68,7 +70,7 @@ test "a run of bytes that's lost from any batch is damage, even if it's whole ba
   last_mark = bytes.size - mark_bytes
   for from in 0..last_mark {
     for to in from + 1..=last_mark {
-      expect read(salt, start, bytes[..from] + bytes[to..]) fails Damaged { .. }
+      expect read_back(bytes[..from] + bytes[to..]) fails Damaged { .. }
     }
   }
 }
@@ -76,14 +78,14 @@ test "a run of bytes that's lost from any batch is damage, even if it's whole ba
 test "it's still damage when the end is torn too, so long as two marks are left after the gap" {
   whole = written([first, second, second])
   size = each(written([first, second]).size..whole.size)
-  expect read(salt, start, whole[..20] + whole[21..size]) fails Damaged { offset: start }
+  expect read_back(whole[..20] + whole[21..size]) fails Damaged { offset: start }
 }
 
 test "a torn batch isn't damage just because an id in it spells a mark for another place" {
   id = List.filled_by(99, k => records.i64_at(mark(salt, 9000 + k), 0)).first_where(id => id >= 0)
     else panic("half of them are ids")
   whole = written([first, [:missing(id), :missing(id), :missing(1)]])
-  expect read(salt, start, whole[..whole.size - mark_bytes - 1]).changes == first
+  expect read_back(whole[..whole.size - mark_bytes - 1]).changes == first
 }
 
 test "a batch with a good checksum is refused if it doesn't hold changes" {
@@ -94,5 +96,5 @@ test "a batch with a good checksum is refused if it doesn't hold changes" {
   (spoiled, byte) = each((8, u8('Q')), (24, 0x80), (49, 0x80), (41, 'R'))
   bytes[at + spoiled] = byte
   bytes.store_le32(at, checksum(salt, start + at, bytes[at + 4..end]))
-  expect read(salt, start, bytes) fails Damaged { offset: start }
+  expect read_back(bytes) fails Damaged { offset: start }
 }

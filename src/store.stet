@@ -11,6 +11,7 @@ import ./journal
 import ./journal_limit
 import ./layout { Layout }
 import ./locking { lock_index, lock_to_create }
+import ./marks
 import ./page_file { Header }
 import ./records { Damaged }
 import ./status { Status }
@@ -95,7 +96,7 @@ fn Loaded.commit(edit self, edit log: io.Appender) {
     journal.is_batch(changes)
       and log.added == old log.added + journal.commit_records(@header.salt, old log.size, changes)
       and log.synced_size == log.size
-      and @end == log.size - journal.mark_bytes
+      and @end == log.size - marks.mark_bytes
   }
 
   claim if changes.is_empty() { io.Appender.add never called and @end == old @end }
@@ -112,7 +113,7 @@ fn Loaded.commit(edit self, edit log: io.Appender) {
   log.sync()
 
   @end = log.size
-  log.add(journal.mark(@header.salt, @end))
+  log.add(marks.mark(@header.salt, @end))
   log.sync()
   @is_mark_synced = true
   @draft.mark_saved()
@@ -123,12 +124,12 @@ fn Loaded.commit(edit self, edit log: io.Appender) {
 fn Loaded.rewrite_mark(self, edit log: io.Appender) {
   claim every found: List<u8> {
     if succeeds and (old log.added).is_empty() and @end <= found.size == old log.size {
-      log.contents(found) == found[..@end] + journal.mark_record(@header.salt, @end)
+      log.contents(found) == found[..@end] + marks.mark_record(@header.salt, @end)
     }
   }
 
   log.cut_to(@end)
-  log.add(journal.mark(@header.salt, @end))
+  log.add(marks.mark(@header.salt, @end))
 }
 
 fn Loaded.from_checkpoint(file: io.File) -> Loaded {

@@ -178,7 +178,7 @@ test "an ok survives a power cut, though another process had failed and couldn't
   // The failing turn's mark runs into a new block, which is lost if that mark's sync fails.
   changes = [Change.report(parked(1, 20))]
   mark_at = io.read("db/index").size + journal.batch(0, 0, [:free(parked(1, 20))]).size
-  expect mark_at < 4096 < mark_at + journal.mark_bytes
+  expect mark_at < 4096 < mark_at + marks.mark_bytes
 
   // The disk fails twice in a row, as when a sync fails and its bytes can't be cut off.
   Fs.failing_changes = [each(0..10), 0]
@@ -314,7 +314,7 @@ test "work goes on after a write that was cut short at any byte" {
     io.save("db/index", whole[..size])
     store = Store.new("db")
     store.save([:report(parked(2, 0))])
-    x = if size >= whole.size - journal.mark_bytes { 20 } else { 10 }
+    x = if size >= whole.size - marks.mark_bytes { 20 } else { 10 }
     expect stored_cars() == [parked(1, x), parked(2, 0)]
   }
 }
@@ -339,7 +339,7 @@ test "an assignment that was cut short at any byte leaves its pickup one car, th
   for size in before..=whole.size {
     io.save("db/index", whole[..size])
     statuses = (find_car("db", 1), find_car("db", 2))
-    if size >= whole.size - journal.mark_bytes {
+    if size >= whole.size - marks.mark_bytes {
       expect statuses == (released, :booked(7, second))
     } else {
       expect statuses == (kept, :free(second))
@@ -446,7 +446,7 @@ fn forge_batch(changes: [Status]) {
   var file = io.read("db/index")
   salt = read_header(io.open("db/index")).salt
   file.extend(journal.batch(salt, file.size, changes))
-  file.extend(journal.mark(salt, file.size))
+  file.extend(marks.mark(salt, file.size))
   io.save("db/index", file)
 }
 
@@ -467,7 +467,7 @@ test "pages that have a car twice are refused" {
   io.make_folders("db")
   root = Page.of(:leaf([parked(1, 10), parked(1, each(10, 20))]), 0)
   (header, pages) = page_file.encode(root, small_pages, 7)
-  io.save("db/index", pages + journal.mark(7, header.end()))
+  io.save("db/index", pages + marks.mark(7, header.end()))
   expect_refused()
 }
 
@@ -477,7 +477,7 @@ const booked_pair: List<Status> = [:booked(7, parked(2, 20)), :booked_but_missin
 fn save_with_bookings(booked: [Status]) -> Header {
   io.make_folders("db")
   (header, bytes) = page_file.encode(Page.of(:leaf([parked(1, 10)]), 0), small_pages, 7, booked)
-  io.save("db/index", bytes + journal.mark(7, header.end()))
+  io.save("db/index", bytes + marks.mark(7, header.end()))
   header
 }
 
@@ -544,7 +544,7 @@ test "a file that ends before its pages do is refused" {
 
 // Loses, repeats or makes up a run of bytes, or changes it in place, but leaves the last mark.
 fn badly_copied(edit rng: random.Rng, file: [u8]) -> List<u8> {
-  end = file.size - journal.mark_bytes
+  end = file.size - marks.mark_bytes
   (from, to) = (rng.between(0, end), rng.between(0, end))
   resumed = if rng.chance(0.5) { to } else { (from + rng.between(-9, 9)).clamp(0, end) }
   made_up = List.filled_by(rng.below(2) * rng.below(9), _ => u8(rng.below(256)))
@@ -589,7 +589,7 @@ test "a search refuses a file that lost its whole journal but the last mark, and
   header = save_with_bookings(booked_pair)
   forge_batch([:missing(1)])
   file = io.read("db/index")
-  last_mark = file.last_items(journal.mark_bytes)
+  last_mark = file.last_items(marks.mark_bytes)
   io.save("db/index", concat([file[..header.end() - each(0..=9)], last_mark]))
   expect search("db", everywhere) fails Damaged { .. }
   expect_refused()

@@ -2,6 +2,7 @@
 import ./cars { Car, CarId }
 import ./index { Index }
 import ./journal
+import ./marks
 import ./nearest { Nearest }
 import ./page_file { Header }
 import ./status { Status, status_after }
@@ -73,7 +74,7 @@ pub proof fn survives_a_kill(
   spec added = journal.commit_records(header.salt, file.size, changes)
   claim is_whole_file_of(file + added, header, checkpoint, batches + [changes])
   claim if 0 <= size <= added.size {
-    kept = if size < added.size - journal.mark_bytes { batches } else { batches + [changes] }
+    kept = if size < added.size - marks.mark_bytes { batches } else { batches + [changes] }
     is_file_of(file + added[..size], header, checkpoint, kept)
   }
 

@@ -58,7 +58,7 @@ pub fn Index.new(layout: Layout) -> Index {
 
   Index {
     layout,
-    root: Page.of(:leaf([]), 0),
+    root: Page.at_time(:leaf([]), 0),
     latest: Map(),
     bookings: Bookings.new(),
     clock: FleetClock(0),

@@ -218,6 +218,6 @@ test "cars that are parked on one spot keep their own entries" {
 
 test "a tree with two entries for a car isn't an index" {
   car = Car { id: 1, time: 0, x: 5, y: 5, vx: 0, vy: 0 }
-  expect Index.of(Page.of(:leaf([car, Car { ..car, x: each(5, 6) }]), 0), small_pages) is none
-  expect Index.of(Page.of(:leaf([car, Car { ..car, id: 2 }]), 0), small_pages) is not none
+  expect Index.of(Page.at_time(:leaf([car, Car { ..car, x: each(5, 6) }]), 0), small_pages) is none
+  expect Index.of(Page.at_time(:leaf([car, Car { ..car, id: 2 }]), 0), small_pages) is not none
 }

@@ -353,7 +353,7 @@ fn Header.read_page(
       if @finds(file, contents, after, link, height, page) { page.entries == :leaf(cars) }
     }
 
-    leaf = Page.of(:leaf(cars), time)
+    leaf = Page.at_time(:leaf(cars), time)
     if leaf.box != link.box { fail Damaged { offset } }
     return leaf
   }
@@ -403,7 +403,7 @@ fn Header.read_page(
   }
 
   if links.size < 2 or box != link.box { fail Damaged { offset } }
-  Page.of(:branch(pages), time)
+  Page.at_time(:branch(pages), time)
 }
 
 // Like `Page.reach`, but it reads just the pages that it visits. `newer` has the cars that have

@@ -75,7 +75,7 @@ test "a page with an impossible count or number is refused, even with a good che
 
 test "a branch with just one page is refused" {
   leaf = busy_index(1, 4).root
-  expect decode(encode(Page.of(:branch([leaf]), 0), small_pages, 7).1) fails Damaged { .. }
+  expect decode(encode(Page.at_time(:branch([leaf]), 0), small_pages, 7).1) fails Damaged { .. }
 }
 
 // A file with good checksums whose pages are empty leaves, or branches that list these pages.

@@ -21,21 +21,33 @@ fn length(span: Span) -> F64 { F64(span.high - span.low + 1) }
 
 fn growth(span: Span, horizon: Time) -> F64 { F64(span.max_speed - span.min_speed) * F64(horizon) }
 
-// The cost of adding a car to a page. Any page whose time suits it beats any other. Among those,
-// the cost is how much the predicted area grows, and to break a tie, how large that was.
-//
-// Among the others, it's how many times over the box would grow by the car's time. That's least for
-// one that has such cars already, so they gather there and leave the other boxes small.
-pub fn cost_to_join(page: Bounds, car: Car, present: Present) -> (Bool, F64, F64) {
+// The cost of adding a car to a page, whose time may or may not suit the car's.
+pub type Cost =
+  // How much the predicted area grows, and to break a tie, how large that was.
+  | suited(added_area: F64, area: F64)
+  // How many times over the box would grow by the car's time. That's least for a page that has such
+  // cars already, so they gather there and leave the other boxes small.
+  | unsuited(growth_factor: F64)
+
+// Any page whose time suits the car beats any other.
+pub fn Cost.sort_key(self) -> (Int, F64, F64) {
+  match self {
+    :suited(added_area, area) => (0, added_area, area)
+    :unsuited(growth_factor) => (1, growth_factor, 0.0)
+  }
+}
+
+pub fn cost_to_join(page: Bounds, car: Car, present: Present) -> Cost {
   joined = page.union(Bounds.of_car(car, page.time))
   if present.suits(page.time, car.time) {
     horizon = present.horizon_from(page.time)
-    before = predicted_area(page, horizon)
-    return (false, predicted_area(joined, horizon) - before, before)
+    area = predicted_area(page, horizon)
+    return :suited(predicted_area(joined, horizon) - area, area)
   }
 
   gap = F64((car.time - page.time).abs())
-  (true, gap * spread(joined) / (extent(page) + spread(joined) * F64(present.horizon)), 0.0)
+  usual_extent = extent(page) + spread(joined) * F64(present.horizon)
+  :unsuited(gap * spread(joined) / usual_extent)
 }
 
 // A box's width plus its height, and how fast that grows.

@@ -9,8 +9,9 @@ test "a car joins a further page that goes its way, unless only the present matt
   oncoming = driving(0, -10).union(driving(100, -10))
   alongside = driving(300, 10).union(driving(400, 10))
   car = Car { id: 0, time: 0, x: 50, y: 0, vx: 10, vy: 0 }
-  expect cost_to_join(alongside, car, as_of(0)) < cost_to_join(oncoming, car, as_of(0))
-  expect cost_to_join(oncoming, car, as_of(0, 0)) < cost_to_join(alongside, car, as_of(0, 0))
+  (horizon, cheaper, dearer) = each((120, alongside, oncoming), (0, oncoming, alongside))
+  expect cost_to_join(cheaper, car, as_of(0, horizon)).sort_key()
+    < cost_to_join(dearer, car, as_of(0, horizon)).sort_key()
 }
 
 test "two-way traffic is split by direction, and parked cars by place" {

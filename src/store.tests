@@ -465,7 +465,7 @@ test "a journal is refused if it has a stale report, or removes a car that isn't
 
 test "pages that have a car twice are refused" {
   io.make_folders("db")
-  root = Page.of(:leaf([parked(1, 10), parked(1, each(10, 20))]), 0)
+  root = Page.at_time(:leaf([parked(1, 10), parked(1, each(10, 20))]), 0)
   (header, pages) = page_file.encode(root, small_pages, 7)
   io.save("db/index", pages + marks.mark(7, header.end()))
   expect_refused()
@@ -476,7 +476,8 @@ const booked_pair: List<Status> = [:booked(7, parked(2, 20)), :booked_but_missin
 // Writes a checkpoint that has car 1 in its pages.
 fn save_with_bookings(booked: [Status]) -> Header {
   io.make_folders("db")
-  (header, bytes) = page_file.encode(Page.of(:leaf([parked(1, 10)]), 0), small_pages, 7, booked)
+  (header, bytes) =
+    page_file.encode(Page.at_time(:leaf([parked(1, 10)]), 0), small_pages, 7, booked)
   io.save("db/index", bytes + marks.mark(7, header.end()))
   header
 }

@@ -74,16 +74,17 @@ pub spec fn Entries.levels(self) -> Int {
 }
 
 // A page whose box is tight at `time`.
-pub fn Page.of(take entries: Entries, time: Time) -> Page {
+pub fn Page.at_time(take entries: Entries, time: Time) -> Page {
   claim result.entries == old entries and result.box.time == time
 
-  Page { box: entries.tight_box(time), entries }
+  Page { box: entries.box_at(time), entries }
 }
 
-fn Page.tightened(take entries: Entries, present: Present) -> Page {
+// A page whose box is tight at the time that `present` chooses for it.
+fn Page.at_best_time(take entries: Entries, present: Present) -> Page {
   claim result.entries == old entries and result.is_tightened(present)
 
-  Page { box: entries.tightened_box(present), entries }
+  Page { box: entries.box_at_best_time(present), entries }
 }
 
 // True if the box is tight now, unless its entries are out of step with that.
@@ -143,8 +144,8 @@ pub fn Page.insert(edit self, car: Car, present: Present, layout: Layout) {
   claim if (old self).is_balanced(layout) { @is_balanced(layout) }
 
   sibling = @insert_below(car, present, layout) else return
-  first = replace(edit self, Page.of(:leaf([]), 0))
-  self = Page.tightened(:branch([first, sibling]), present)
+  first = replace(edit self, Page.at_time(:leaf([]), 0))
+  self = Page.at_best_time(:branch([first, sibling]), present)
 }
 
 // If this page overflows, it keeps some of its entries, and returns a new page with the rest.
@@ -183,11 +184,11 @@ fn Page.insert_below(edit self, car: Car, present: Present, layout: Layout) -> P
 
   var sibling: Page? = none
   if @entries.size() > @entries.capacity(layout) {
-    time = @entries.tightened_box(present).time
-    sibling = Page.tightened(@entries.split(time, present.horizon_from(time)), present)
+    time = @entries.box_at_best_time(present).time
+    sibling = Page.at_best_time(@entries.split(time, present.horizon_from(time)), present)
   }
 
-  @box = @entries.tightened_box(present)
+  @box = @entries.box_at_best_time(present)
   sibling
 }
 
@@ -202,12 +203,13 @@ fn move_to_end(edit pages: List<Page>, at: Size) {
 }
 
 fn cheapest_page(pages: [Page], car: Car, present: Present) -> Size {
-  pages.find_min_by(page => placement.cost_to_join(page.box, car, present))
+  pages.find_min_by(page => placement.cost_to_join(page.box, car, present).sort_key())
     else panic("a branch has at least one page")
 }
 
-// Removes and returns the entries for a new page.
-fn Entries.split(edit self, now: Time, horizon: Time) -> Entries {
+// Removes and returns the entries for a new page, going by their boxes from `time` until `horizon`
+// later.
+fn Entries.split(edit self, time: Time, horizon: Time) -> Entries {
   claim every car: Car { @copies(car) + result.copies(car) == (old self).copies(car) }
   claim @size() + result.size() == (old self).size()
   claim if (old self).size() >= 4 { @size() >= 2 and result.size() >= 2 }
@@ -220,13 +222,13 @@ fn Entries.split(edit self, now: Time, horizon: Time) -> Entries {
 
   match edit self {
     :leaf(cars) => {
-      cut = placement.best_cut(cars.map(car => Bounds.of_car(car, now)), horizon)
-      cars.sort_by(car => cut.order.key(Bounds.of_car(car, now)))
+      cut = placement.best_cut(cars.map(car => Bounds.of_car(car, time)), horizon)
+      cars.sort_by(car => cut.order.key(Bounds.of_car(car, time)))
       :leaf(cars.split_off(cut.at))
     }
     :branch(pages) => {
-      cut = placement.best_cut(pages.map(page => page.box.at(now)), horizon)
-      pages.sort_by(page => cut.order.key(page.box.at(now)))
+      cut = placement.best_cut(pages.map(page => page.box.at(time)), horizon)
+      pages.sort_by(page => cut.order.key(page.box.at(time)))
       :branch(pages.split_off(cut.at))
     }
   }
@@ -298,7 +300,7 @@ fn Page.remove_below(
     }
   }
 
-  @box = @entries.tightened_box(present)
+  @box = @entries.box_at_best_time(present)
   true
 }
 
@@ -367,7 +369,7 @@ pub fn Page.list_cars(self, edit cars: List<Car>) {
 }
 
 // The smallest box around the entries at `time`.
-fn Entries.tight_box(self, time: Time) -> Bounds {
+fn Entries.box_at(self, time: Time) -> Bounds {
   claim every car: Car {
     if @copies(car) > 0 { result.holds(car) }
   }
@@ -397,7 +399,7 @@ fn Entries.tight_box(self, time: Time) -> Bounds {
 }
 
 // The smallest box around the entries now, or at their own time if that's out of step.
-fn Entries.tightened_box(self, present: Present) -> Bounds {
+fn Entries.box_at_best_time(self, present: Present) -> Bounds {
   claim every car: Car {
     if @copies(car) > 0 { result.holds(car) }
   }
@@ -406,12 +408,12 @@ fn Entries.tightened_box(self, present: Present) -> Bounds {
   claim result.time == present.now or not present.is_in_step(@own_time(present), present.now)
 
   time = @own_time(present)
-  if present.is_in_step(time, present.now) { return @tight_box(present.now) }
-  own = @tight_box(time)
+  if present.is_in_step(time, present.now) { return @box_at(present.now) }
+  own = @box_at(time)
   if time > present.now or self is :branch(_) { return own }
 
   // Silent cars may have been put together for where they are now, and not for where they were.
-  current = @tight_box(present.now)
+  current = @box_at(present.now)
   if placement.is_smaller(own, current, present.horizon) { own } else { current }
 }
 

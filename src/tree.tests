@@ -22,7 +22,7 @@ fn Page.checked_height(self, is_root: Bool = true) -> Int {
 }
 
 test "a tree that grows stays balanced, and finds what a check of every car does" (seed: u32) {
-  var rng = random.new(seed), root = Page.of(:leaf([]), 0), all = List<Car>()
+  var rng = random.new(seed), root = Page.at_time(:leaf([]), 0), all = List<Car>()
   for id in 0..150 {
     car = any_car(edit rng, id, id / 5)
     root.insert(car, as_of(car.time), small_pages)
@@ -35,7 +35,7 @@ test "a tree that grows stays balanced, and finds what a check of every car does
 }
 
 test "a search for the nearest cars reaches just as far as the last of them" (seed: u32) {
-  var rng = random.new(seed), root = Page.of(:leaf([]), 0), all = List<Car>()
+  var rng = random.new(seed), root = Page.at_time(:leaf([]), 0), all = List<Car>()
   for id in 0..150 {
     car = any_car(edit rng, id, id / 5)
     root.insert(car, as_of(car.time), small_pages)
@@ -47,7 +47,7 @@ test "a search for the nearest cars reaches just as far as the last of them" (se
 }
 
 test "an insert tightens a box that has grown" {
-  var root = Page.of(:leaf([]), 0)
+  var root = Page.at_time(:leaf([]), 0)
   root.insert(Car { id: 1, time: 0, x: 0, y: 0, vx: 5, vy: 0 }, as_of(0), small_pages)
   root.insert(Car { id: 2, time: 0, x: 100, y: 0, vx: -5, vy: 0 }, as_of(0), small_pages)
   expect root.box.at(10).x == Span { low: -50, high: 150, min_speed: -5, max_speed: 5 }
@@ -57,7 +57,7 @@ test "an insert tightens a box that has grown" {
 }
 
 test "a tree that shrinks stays balanced, and keeps its other cars" (seed: u32) {
-  var rng = random.new(seed), root = Page.of(:leaf([]), 0)
+  var rng = random.new(seed), root = Page.at_time(:leaf([]), 0)
   var all = List.filled_by(120, id => any_car(edit rng, id, 0))
   for car in all { root.insert(car, as_of(0), small_pages) }
 
@@ -73,7 +73,7 @@ test "a tree that shrinks stays balanced, and keeps its other cars" (seed: u32) 
 }
 
 test "a removal tightens the box" {
-  var root = Page.of(:leaf([]), 0)
+  var root = Page.at_time(:leaf([]), 0)
   speeding = Car { id: 1, time: 0, x: 0, y: 0, vx: 30, vy: 0 }
   root.insert(speeding, as_of(0), small_pages)
   root.insert(Car { id: 2, time: 0, x: 100, y: 0, vx: 1, vy: 0 }, as_of(0), small_pages)
@@ -86,14 +86,15 @@ fn driving(id: CarId, x: Coordinate, vx: Speed) -> Car { Car { id, time: 0, x, y
 test "a leaf of silent cars keeps their time, unless they're closer together now" {
   (x, time) = each((0, 0), (-28_800, 28_800))
   cars = [driving(1, 0, 0), driving(2, x, 1), driving(3, 2 * x, 2)]
-  var root = Page.of(:leaf(cars + [driving(4, 0, 0)]), 0)
+  var root = Page.at_time(:leaf(cars + [driving(4, 0, 0)]), 0)
   root.remove(driving(4, 0, 0), as_of(28_800), small_pages)
   expect root.box.time == time
 }
 
 test "cars whose clocks are wrong gather in one page, which goes last" {
-  leaves = [0, 100, 200].map(x => Page.of(:leaf([driving(x, x, 1), driving(x + 1, x + 9, 2)]), 0))
-  var root = Page.of(:branch(leaves), 0)
+  leaves =
+    [0, 100, 200].map(x => Page.at_time(:leaf([driving(x, x, 1), driving(x + 1, x + 9, 2)]), 0))
+  var root = Page.at_time(:branch(leaves), 0)
   for id, x in [0, 100, 200] {
     root.insert(Car { ..driving(id + 7, x, 1), time: 9000 * (id + 1) }, as_of(0), small_pages)
   }
@@ -115,9 +116,9 @@ fn Page.ids_with(self, id: CarId) -> List<CarId> {
 }
 
 test "a car joins the page whose box will have grown least by the horizon" {
-  oncoming = Page.of(:leaf([driving(1, 0, -10), driving(2, 100, -10)]), 0)
-  alongside = Page.of(:leaf([driving(3, 300, 10), driving(4, 400, 10)]), 0)
-  var root = Page.of(:branch(each([oncoming, alongside], [alongside, oncoming])), 0)
+  oncoming = Page.at_time(:leaf([driving(1, 0, -10), driving(2, 100, -10)]), 0)
+  alongside = Page.at_time(:leaf([driving(3, 300, 10), driving(4, 400, 10)]), 0)
+  var root = Page.at_time(:branch(each([oncoming, alongside], [alongside, oncoming])), 0)
 
   (horizon, ids) = each((120, [3, 4, 5]), (0, [1, 2, 5]))
   root.insert(driving(5, 50, 10), as_of(0, horizon), small_pages)
@@ -126,7 +127,7 @@ test "a car joins the page whose box will have grown least by the horizon" {
 
 test "a full leaf is split by direction, unless only the present matters" {
   (horizon, ids) = each((120, [0, 2, 4, 6]), (0, [0, 1, 2, 3]))
-  var root = Page.of(:leaf([]), 0)
+  var root = Page.at_time(:leaf([]), 0)
   for id, x in [0, 10, 20, 30, 100, 110, 120, 130] {
     car = driving(id, x, if id % 2 == 0 { 9 } else { -9 })
     root.insert(car, as_of(0, horizon), small_pages)
@@ -137,10 +138,11 @@ test "a full leaf is split by direction, unless only the present matters" {
 
 test "a full branch is split by direction, unless only the present matters" {
   var entries = Entries.branch([0, 10, 100, 110].map(x => {
-    Page.of(:leaf([driving(x, x, if x % 20 == 0 { 9 } else { -9 })]), 0)
+    Page.at_time(:leaf([driving(x, x, if x % 20 == 0 { 9 } else { -9 })]), 0)
   }))
 
   (horizon, ids) = each((120, [0, 100]), (0, [0, 10]))
   moved = entries.split(0, horizon)
-  expect Page.of(:branch([Page.of(entries, 0), Page.of(moved, 0)]), 0).ids_with(0) == ids
+  expect Page.at_time(:branch([Page.at_time(entries, 0), Page.at_time(moved, 0)]), 0).ids_with(0)
+    == ids
 }

@@ -1,25 +1,9 @@
 // Decides which page a car joins, and how a full page is split, by how the boxes will grow. These
 // choices only affect speed, so they can use floats: any of them gives the same answers.
-import ./bounds { Bounds, Span }
-import ./cars { Car, Time, max_time }
+import ./bounds { Bounds }
+import ./box_size { extent, predicted_area, spread }
+import ./cars { Car, Time }
 import ./present { Present }
-
-// The box's average area from its own time until `horizon` later. A query in that period has to
-// read a page about in proportion to this.
-fn predicted_area(box: Bounds, horizon: Time) -> F64 {
-  (width, height) = (length(box.x), length(box.y))
-  (wider, higher) = (growth(box.x, horizon), growth(box.y, horizon))
-  width * height + (width * higher + height * wider) / 2.0 + wider * higher / 3.0
-}
-
-pub fn is_smaller(box: Bounds, other: Bounds, horizon: Time) -> Bool {
-  predicted_area(box, horizon) < predicted_area(other, horizon)
-}
-
-// This counts both ends, so that cars along one street still have an area to compare.
-fn length(span: Span) -> F64 { F64(span.high - span.low + 1) }
-
-fn growth(span: Span, horizon: Time) -> F64 { F64(span.max_speed - span.min_speed) * F64(horizon) }
 
 // The cost of adding a car to a page, whose time may or may not suit the car's.
 pub type Cost =
@@ -48,18 +32,6 @@ pub fn cost_to_join(page: Bounds, car: Car, present: Present) -> Cost {
   gap = F64((car.time - page.time).abs())
   usual_extent = extent(page) + spread(joined) * F64(present.horizon)
   :unsuited(gap * spread(joined) / usual_extent)
-}
-
-// A box's width plus its height, and how fast that grows.
-fn extent(box: Bounds) -> F64 { length(box.x) + length(box.y) }
-fn spread(box: Bounds) -> F64 { growth(box.x, 1) + growth(box.y, 1) }
-
-// How far apart in time cars can be and still share a page. Pages are made to stay small until the
-// horizon. If that's short, they last until the fleet's cars could have crossed half of a leaf.
-pub fn leeway(root: Bounds, leaves: [Bounds], horizon: Time) -> Time {
-  if spread(root) <= 0.0 { return max_time }
-  smallest = leaves.map(extent).min() else return max_time
-  max(horizon, (smallest / spread(root) / 2.0).to_int_clamped(0, max_time))
 }
 
 pub type Order = x | y | x_speed | y_speed

@@ -5,7 +5,7 @@ import ./cars { Car, Time }
 import ./layout { Layout }
 import ./nearest { Nearest }
 import ./placement
-import ./present { Present, middle }
+import ./present { Place, Present, leeway_of }
 import ./reach { Reach }
 
 pub type Entries = leaf(List<Car>) | branch(List<Page>)
@@ -398,7 +398,7 @@ fn Entries.box_at(self, time: Time) -> Bounds {
   box
 }
 
-// The smallest box around the entries now, or at their own time if that's out of step.
+// The smallest box around the entries, at the time that `present` chooses for them.
 fn Entries.box_at_best_time(self, present: Present) -> Bounds {
   claim every car: Car {
     if @copies(car) > 0 { result.holds(car) }
@@ -407,20 +407,11 @@ fn Entries.box_at_best_time(self, present: Present) -> Bounds {
   claim result == union_at(@boxes(result.time), result.time)
   claim result.time == present.now or not present.is_in_step(@own_time(present), present.now)
 
-  time = @own_time(present)
-  if present.is_in_step(time, present.now) { return @box_at(present.now) }
-  own = @box_at(time)
-  if time > present.now or self is :branch(_) { return own }
-
-  // Silent cars may have been put together for where they are now, and not for where they were.
-  current = @box_at(present.now)
-  if placement.is_smaller(own, current, present.horizon) { own } else { current }
+  present.best_box(@own_time(present), is_leaf: self is :leaf(_), time => @box_at(time))
 }
 
-// This goes by three of the entries, so that one with a wrong or an old time doesn't decide.
 fn Entries.own_time(self, present: Present) -> Time {
-  if @size() == 0 { return present.now }
-  middle([@time_at(0), @time_at(@size() / 2), @time_at(@size() - 1)])
+  present.own_time(@size(), at => @time_at(at))
 }
 
 fn Entries.time_at(self, at: Size) -> Time {
@@ -432,13 +423,13 @@ fn Entries.time_at(self, at: Size) -> Time {
 
 // How far apart in time cars can be and still share a page of the tree that has this root.
 pub fn Page.leeway(self, layout: Layout) -> Time {
-  placement.leeway(@box, [@leaf_box(0), @leaf_box(1), @leaf_box(2)], layout.horizon)
+  leeway_of(@box, layout.horizon, place => @leaf_box(place))
 }
 
-// The box of the first leaf, of one in the middle, or of the last.
-fn Page.leaf_box(self, halves: Size) -> Bounds {
+// The box of the leaf that's reached by taking this place in each branch.
+fn Page.leaf_box(self, place: Place) -> Bounds {
   :branch(pages) = @entries else return @box
-  pages[(pages.size - 1) * halves / 2].leaf_box(halves)
+  pages[place.among(pages.size)].leaf_box(place)
 }
 
 // The number of levels. Every leaf is equally deep.

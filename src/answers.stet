@@ -1,5 +1,6 @@
 // What's printed in answer to a request.
 import ./cars { Car, CarId, Point, Time }
+import ./draft { Reply }
 import ./index { Outcome }
 import ./nearest { Nearest }
 import ./status { Status }
@@ -15,6 +16,13 @@ pub spec fn outcome_line(outcome: Outcome) -> [u8] {
 
 pub spec fn booking_line(booked: CarId?) -> [u8] {
   if booked is some(id) { "booked {id}\n".bytes } else { "none\n".bytes }
+}
+
+pub spec fn reply_line(reply: Reply) -> [u8] {
+  match reply {
+    :outcome(outcome) => outcome_line(outcome)
+    :booking(booked) => booking_line(booked)
+  }
 }
 
 pub spec fn status_line(status: Status, time: Time) -> [u8] {
@@ -47,16 +55,14 @@ spec fn ranked_line(car: Car, wanted: Nearest) -> [u8] {
   "{car.id} {point.x} {point.y} {wanted.distance(car)}\n".bytes
 }
 
-pub fn add_outcome(edit out: Text, outcome: Outcome) {
-  claim out.bytes == old out.bytes + outcome_line(outcome)
+pub fn add_reply(edit out: Text, reply: Reply) {
+  claim out.bytes == old out.bytes + reply_line(reply)
 
-  out.add("{outcome.name}\n")
-}
-
-pub fn add_booking(edit out: Text, booked: CarId?) {
-  claim out.bytes == old out.bytes + booking_line(booked)
-
-  if booked is some(id) { out.add("booked {id}\n") } else { out.add("none\n") }
+  match reply {
+    :outcome(outcome) => out.add("{outcome.name}\n")
+    :booking(some(id)) => out.add("booked {id}\n")
+    :booking(none) => out.add("none\n")
+  }
 }
 
 pub fn add_status(edit out: Text, status: Status, time: Time) {

@@ -10,6 +10,43 @@ pub type Draft { pub readonly index: Index, pub readonly unsaved: List<Status> =
 
 pub fn Draft.new(take index: Index) -> Draft { Draft { index } }
 
+// A request that may change the index.
+pub type Update =
+  | change(Change)
+  | book(PickupId, Nearest)
+  | assign(PickupId, CarId)
+  | release(PickupId)
+
+// What came of an update. A `booking` has the pickup's car, or none if it was refused.
+pub type Reply = outcome(Outcome) | booking(CarId?)
+
+pub fn Reply.is_refusal(self) -> Bool { self is :outcome(:stale | :missing) | :booking(none) }
+
+pub fn Draft.perform(edit self, update: Update) -> Reply {
+  // The reply is what the update's own method returned, for the update's own numbers.
+  claim match update {
+    :change(change) => any Draft.apply(_, made) returned outcome {
+      made == change and result == :outcome(outcome)
+    }
+    :book(pickup, wanted) => any Draft.book(_, made, asked) returned booked {
+      made == pickup and asked == wanted and result == :booking(booked)
+    }
+    :assign(pickup, id) => any Draft.assign(_, made, asked) returned booked {
+      made == pickup and asked == id and result == :booking(booked)
+    }
+    :release(pickup) => any Draft.release(_, made) returned outcome {
+      made == pickup and result == :outcome(outcome)
+    }
+  }
+
+  match update {
+    :change(change) => :outcome(@apply(change))
+    :book(pickup, wanted) => :booking(@book(pickup, wanted))
+    :assign(pickup, id) => :booking(@assign(pickup, id))
+    :release(pickup) => :outcome(@release(pickup))
+  }
+}
+
 pub fn Draft.apply(edit self, change: Change) -> Outcome {
   claim result == change.outcome((old @index.latest).get(change.car_id()))
   spec effect = change.effect((old @index).status(change.car_id()))

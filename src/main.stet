@@ -5,10 +5,10 @@ import ./answers
 import ./areas { Area, Circle, Query, Radius }
 import ./bookings { PickupId }
 import ./cars { Car, CarId, Coordinate, Speed, Time }
-import ./draft { Draft }
-import ./index { Change }
+import ./draft { Draft, Reply, Update }
 import ./index_file
 import ./layout { Layout, PageSize }
+import ./locking
 import ./nearest { Count, Nearest }
 import ./records { Damaged }
 import ./requests
@@ -17,7 +17,6 @@ import ./snapshot
 import ./store { Store }
 import ./summary
 import ./traffic
-import ./locking
 
 // The index's file only changes in the ways that are proved, and `init` makes its folder.
 claim never uses files except [
@@ -125,18 +124,20 @@ fn main() -> u8 {
 
 // Returns the exit code.
 fn perform(command: Command) -> u8 {
-  claim every change_one(_, _) returned code { succeeds and result == code }
-  claim every book_one(_, _, _) returned code { succeeds and result == code }
-  claim every assign_one(_, _, _) returned code { succeeds and result == code }
-  claim every release_one(_, _) returned code { succeeds and result == code }
+  claim every update_one(_, _) returned code { succeeds and result == code }
   claim every ask_where(_, _, _) returned code { succeeds and result == code }
 
   // The index gets the command's own numbers, each in its place.
-  claim before change_one(_, change) {
-    match change {
-      :report(car) => command is :report(_, id, time, x, y, vx, vy)
+  claim before update_one(_, update) {
+    match update {
+      :change(:report(car)) => command is :report(_, id, time, x, y, vx, vy)
         and (car.id, car.time, car.x, car.y, car.vx, car.vy) == (id, time, x, y, vx, vy)
-      :remove(car) => command is :remove(_, id) and car == id
+      :change(:remove(car)) => command is :remove(_, id) and car == id
+      :book(asked, wanted) => command is :book(_, pickup, time, x, y, radius, since)
+        and asked == pickup
+        and wanted == Nearest { circle: Circle { x, y, radius }, time, since }
+      :assign(asked, id) => command is :assign(_, pickup, car) and (asked, id) == (pickup, car)
+      :release(asked) => command is :release(_, pickup) and asked == pickup
     }
   }
 
@@ -160,35 +161,26 @@ fn perform(command: Command) -> u8 {
 
   claim if succeeds and command is :nearest(_, _, _, _, _, _, _) { ask_nearest returned _ }
 
-  claim before book_one(_, asked, wanted) {
-    command is :book(_, pickup, time, x, y, radius, since)
-      and asked == pickup
-      and wanted == Nearest { circle: Circle { x, y, radius }, time, since }
-  }
-
-  claim before assign_one(_, asked, id) {
-    command is :assign(_, pickup, car) and (asked, id) == (pickup, car)
-  }
-
-  claim before release_one(_, asked) { command is :release(_, pickup) and asked == pickup }
   claim before ask_where(_, id, at) { command is :where(_, car, time) and (id, at) == (car, time) }
 
   match command {
     :init(dir, Init { horizon, page_size }) =>
       store.create(dir.path(), Layout { page_size, horizon })
     :report(dir, id, time, x, y, vx, vy) =>
-      return change_one(dir.path(), :report(Car { id, time, x, y, vx, vy }))
-    :remove(dir, id) => return change_one(dir.path(), :remove(id))
+      return update_one(dir.path(), :change(:report(Car { id, time, x, y, vx, vy })))
+    :remove(dir, id) => return update_one(dir.path(), :change(:remove(id)))
     :near(dir, time, x, y, radius) =>
       ask(dir.path(), Query { area: Area.around(x, y, radius), time })
     :within(dir, time, x1, y1, x2, y2) =>
       ask(dir.path(), Query { area: Area.between(x1, y1, x2, y2), time })
     :nearest(dir, time, x, y, radius, since, count) =>
       ask_nearest(dir.path(), Nearest { circle: Circle { x, y, radius }, time, since, count })
-    :book(dir, pickup, time, x, y, radius, since) =>
-      return book_one(dir.path(), pickup, Nearest { circle: Circle { x, y, radius }, time, since })
-    :assign(dir, pickup, id) => return assign_one(dir.path(), pickup, id)
-    :release(dir, pickup) => return release_one(dir.path(), pickup)
+    :book(dir, pickup, time, x, y, radius, since) => {
+      wanted = Nearest { circle: Circle { x, y, radius }, time, since }
+      return update_one(dir.path(), :book(pickup, wanted))
+    }
+    :assign(dir, pickup, id) => return update_one(dir.path(), :assign(pickup, id))
+    :release(dir, pickup) => return update_one(dir.path(), :release(pickup))
     :where(dir, id, time) => return ask_where(dir.path(), id, time)
     :run(dir) => if session.run(dir.path()) > 0 { return 1 }
     :check(dir) => io.write_stdout(answers.summary_text(summary.check(dir.path())))
@@ -206,80 +198,29 @@ fn perform(command: Command) -> u8 {
   0
 }
 
-fn change_one(folder: Path, change: Change) -> u8 {
-  // The change's outcome is printed, and only once its turn has been saved.
-  claim before io.write_stdout(bytes) {
-    Store.take_turn returned _
-      and any Draft.apply(_, made) returned outcome {
-        made == change and bytes == answers.outcome_line(outcome)
-      }
-  }
-
-  // The exit code is 0 just when `ok` was printed.
-  claim if succeeds { (result == 0) == (io.printed() == answers.outcome_line(:ok)) }
-
-  var opened = Store.new(folder), outcome = index.Outcome.ok, out = ""
-  opened.take_turn((edit draft) => outcome = draft.apply(change))
-  answers.add_outcome(edit out, outcome)
-  io.write_stdout(out)
-  if outcome is :ok { 0 } else { 1 }
+// A single request exits with 1 if it printed `stale`, `missing` or `none`, and otherwise with 0.
+spec fn exit_code_after(printed: [u8]) -> Int {
+  Int(printed == "stale\n".bytes or printed == "missing\n".bytes or printed == "none\n".bytes)
 }
 
-fn book_one(folder: Path, pickup: PickupId, wanted: Nearest) -> u8 {
-  // The booking is printed, and only once its turn has been saved.
+fn update_one(folder: Path, update: Update) -> u8 {
+  // The update's reply is printed, and only once its turn has been saved.
   claim before io.write_stdout(bytes) {
     Store.take_turn returned _
-      and any Draft.book(_, made, asked) returned booked {
-        made == pickup and asked == wanted and bytes == answers.booking_line(booked)
+      and any Draft.perform(_, made) returned reply {
+        made == update and bytes == answers.reply_line(reply)
       }
   }
 
-  // The exit code is 1 if `none` was printed, and otherwise 0.
-  claim if succeeds { result == Int(io.printed() == answers.booking_line(none)) }
-
-  var opened = Store.new(folder), booked: CarId? = none, out = ""
-  opened.take_turn((edit draft) => booked = draft.book(pickup, wanted))
-  answers.add_booking(edit out, booked)
-  io.write_stdout(out)
-  if booked is none { 1 } else { 0 }
-}
-
-fn assign_one(folder: Path, pickup: PickupId, id: CarId) -> u8 {
-  // The booking is printed, and only once its turn has been saved.
-  claim before io.write_stdout(bytes) {
-    Store.take_turn returned _
-      and any Draft.assign(_, made, asked) returned booked {
-        made == pickup and asked == id and bytes == answers.booking_line(booked)
-      }
+  claim if succeeds {
+    io.printed() is some(printed) and result == exit_code_after(printed)
   }
 
-  // The exit code is 1 if `none` was printed, and otherwise 0.
-  claim if succeeds { result == Int(io.printed() == answers.booking_line(none)) }
-
-  var opened = Store.new(folder), booked: CarId? = none, out = ""
-  opened.take_turn((edit draft) => booked = draft.assign(pickup, id))
-  answers.add_booking(edit out, booked)
+  var opened = Store.new(folder), reply = Reply.outcome(:ok), out = ""
+  opened.take_turn((edit draft) => reply = draft.perform(update))
+  answers.add_reply(edit out, reply)
   io.write_stdout(out)
-  if booked is none { 1 } else { 0 }
-}
-
-fn release_one(folder: Path, pickup: PickupId) -> u8 {
-  // The outcome is printed, and only once its turn has been saved.
-  claim before io.write_stdout(bytes) {
-    Store.take_turn returned _
-      and any Draft.release(_, made) returned outcome {
-        made == pickup and bytes == answers.outcome_line(outcome)
-      }
-  }
-
-  // The exit code is 0 if `ok` was printed, and otherwise 1.
-  claim if succeeds { result == Int(io.printed() != answers.outcome_line(:ok)) }
-
-  var opened = Store.new(folder), outcome = index.Outcome.ok, out = ""
-  opened.take_turn((edit draft) => outcome = draft.release(pickup))
-  answers.add_outcome(edit out, outcome)
-  io.write_stdout(out)
-  if outcome is :ok { 0 } else { 1 }
+  if reply.is_refusal() { 1 } else { 0 }
 }
 
 fn ask(folder: Path, query: Query) {
@@ -309,10 +250,12 @@ fn ask_nearest(folder: Path, wanted: Nearest) {
 fn ask_where(folder: Path, id: CarId, time: Time) -> u8 {
   claim if succeeds {
     any snapshot.find_car(_, asked) returned status {
-      asked == id
-        and io.printed() == answers.status_line(status, time)
-        and result == Int(status.entry() is none)
+      asked == id and io.printed() == answers.status_line(status, time)
     }
+  }
+
+  claim if succeeds {
+    io.printed() is some(printed) and result == exit_code_after(printed)
   }
 
   status = snapshot.find_car(folder, id)

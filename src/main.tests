@@ -417,7 +417,7 @@ test "simulate prints requests, and the same ones for the same seed" with scenar
   with_index(() => {
     lines = run_command("simulate --cars 10 --seconds 5").stdout
     expect lines.lines().size == 10
-      and lines.lines().all(line => requests.parse(line) is :change(_))
+      and lines.lines().all(line => requests.parse(line) is :update(:change(_)))
     expect run_command("simulate --cars 10 --seconds 5 --seed 1") == printed(lines)
     expect run_command("simulate --cars 10 --seconds 5 --seed 2") != printed(lines)
   })

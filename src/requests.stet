@@ -2,20 +2,14 @@
 import ./areas { Area, Circle, Query, Radius }
 import ./bookings { PickupId }
 import ./cars { Car, CarId, Coordinate, Speed, Time }
+import ./draft { Update }
 import ./index { Change }
 import ./nearest { Count, Nearest }
 
 // No request comes near this. It keeps a stream with no newlines from filling the memory.
 pub const max_line_bytes = 4096
 
-pub type Request =
-  | change(Change)
-  | query(Query)
-  | nearest(Nearest)
-  | book(PickupId, Nearest)
-  | assign(PickupId, CarId)
-  | release(PickupId)
-  | where(CarId, Time)
+pub type Request = update(Update) | query(Query) | nearest(Nearest) | where(CarId, Time)
 
 pub table BadLine | message: Str {
   unknown         | "expected report, remove, near, within, nearest, book, assign, release or where"
@@ -46,15 +40,15 @@ pub fn parse(line: [u8]) -> Request {
 
   if line.size > max_line_bytes { fail BadLine.too_long }
   match line.words().list() {
-    ["report", id, time, x, y, vx, vy] => :change(:report(Car {
+    ["report", id, time, x, y, vx, vy] => :update(:change(:report(Car {
       id: car_id(id),
       time: moment(time),
       x: coordinate(x),
       y: coordinate(y),
       vx: speed(vx),
       vy: speed(vy),
-    }))
-    ["remove", id] => :change(:remove(car_id(id)))
+    })))
+    ["remove", id] => :update(:change(:remove(car_id(id))))
     ["near", time, x, y, distance] => :query(Query {
       time: moment(time),
       area: Area.around(coordinate(x), coordinate(y), radius(distance)),
@@ -69,13 +63,13 @@ pub fn parse(line: [u8]) -> Request {
       since: since(oldest),
       count: count(most),
     })
-    ["book", pickup, time, x, y, distance, oldest] => :book(pickup_id(pickup), Nearest {
+    ["book", pickup, time, x, y, distance, oldest] => :update(:book(pickup_id(pickup), Nearest {
       time: moment(time),
       circle: Circle { x: coordinate(x), y: coordinate(y), radius: radius(distance) },
       since: since(oldest),
-    })
-    ["assign", pickup, id] => :assign(pickup_id(pickup), car_id(id))
-    ["release", pickup] => :release(pickup_id(pickup))
+    }))
+    ["assign", pickup, id] => :update(:assign(pickup_id(pickup), car_id(id)))
+    ["release", pickup] => :update(:release(pickup_id(pickup)))
     ["where", id, time] => :where(car_id(id), moment(time))
     ["report", ..] => fail BadLine.report_usage
     ["remove", ..] => fail BadLine.remove_usage
@@ -112,7 +106,7 @@ pub fn line_for(change: Change) -> Text {
 }
 
 test "a change reads back from its line" (change: Change) {
-  expect parse(line_for(change)) == :change(change)
+  expect parse(line_for(change)) == :update(:change(change))
 }
 
 test "queries are read, whatever the spaces" {

@@ -88,7 +88,7 @@ spec fn is_just_the_answers(text: Str) -> Bool {
 
 fn answer(edit draft: Draft, line: Line, edit out: Text) {
   claim match line {
-    :request(:change(change)) => {
+    :request(:update(:change(change))) => {
       outcome = change.outcome((old draft.index.latest).get(change.car_id()))
       effect = change.effect((old draft.index).status(change.car_id()))
       out.bytes == old out.bytes + answers.outcome_line(outcome)
@@ -102,18 +102,18 @@ fn answer(edit draft: Draft, line: Line, edit out: Text) {
       draft.index.is_nearest(wanted, found)
         and out.bytes == old out.bytes + answers.ranking(found, wanted)
     }
-    :request(:book(pickup, wanted)) => {
+    :request(:update(:book(pickup, wanted))) => {
       booked = draft.index.bookings.cars.get(pickup)
       (old draft.index).is_car_for(pickup, wanted, booked)
         and out.bytes == old out.bytes + answers.booking_line(booked)
         and draft.index.follows(old draft.index, (old draft.index).booking_effect(pickup, booked))
     }
-    :request(:assign(pickup, id)) => {
+    :request(:update(:assign(pickup, id))) => {
       booked = if (old draft.index).can_assign(pickup, id) { some(id) } else { none }
       out.bytes == old out.bytes + answers.booking_line(booked)
         and draft.index.follows(old draft.index, (old draft.index).assignment_effect(pickup, id))
     }
-    :request(:release(pickup)) => {
+    :request(:update(:release(pickup))) => {
       was_booked = (old draft.index.bookings.cars).has(pickup)
       out.bytes == old out.bytes + answers.outcome_line(if was_booked { :ok } else { :missing })
         and draft.index.follows(old draft.index, (old draft.index).release_effect(pickup))
@@ -125,12 +125,9 @@ fn answer(edit draft: Draft, line: Line, edit out: Text) {
   }
 
   match line {
-    :request(:change(change)) => answers.add_outcome(edit out, draft.apply(change))
+    :request(:update(update)) => answers.add_reply(edit out, draft.perform(update))
     :request(:query(query)) => answers.add_cars(edit out, draft.index.search(query), query.time)
     :request(:nearest(wanted)) => answers.add_nearest(edit out, draft.index.nearest(wanted), wanted)
-    :request(:book(pickup, wanted)) => answers.add_booking(edit out, draft.book(pickup, wanted))
-    :request(:assign(pickup, id)) => answers.add_booking(edit out, draft.assign(pickup, id))
-    :request(:release(pickup)) => answers.add_outcome(edit out, draft.release(pickup))
     :request(:where(id, time)) => answers.add_status(edit out, draft.index.status(id), time)
     :bad(number, reason) => out.add("error line {number}: {reason.message}\n")
   }
@@ -177,9 +174,9 @@ test "the lines are the same wherever the input is cut" {
   cut = each(0..=input.size)
   var splitter = Splitter {}
   expect splitter.push(input[..cut]) + splitter.push(input[cut..]) + splitter.finish() == [
-    :request(:change(:remove(1))),
+    :request(:update(:change(:remove(1)))),
     :bad(3, :unknown),
-    :request(:change(:remove(23))),
+    :request(:update(:change(:remove(23)))),
     :bad(5, :unfinished),
   ]
 }
@@ -189,5 +186,5 @@ test "a long line is refused without being kept, and the next is read" {
   for _ in 0..10 { expect splitter.push(" ".repeat(3000)).is_empty() }
   expect splitter.partial.size == requests.max_line_bytes + 1
   expect splitter.push("remove 1\nremove 2\n")
-    == [:bad(1, :too_long), :request(:change(:remove(2)))]
+    == [:bad(1, :too_long), :request(:update(:change(:remove(2))))]
 }

@@ -1,25 +1,22 @@
 import random
 import ./areas { Circle, Rectangle }
 import ./cars { max_coordinate, max_speed, max_time }
-import ./samples {
-  Model, any_change, any_nearest, any_query, change_list, check_every_car, rank_every_car,
-  small_pages,
-}
+import ./samples { Model, any_change, any_nearest, any_query, small_pages }
 
 test "the index agrees with a plain list of cars" (seed: u32) {
-  var rng = random.new(seed), index = Index.new(small_pages), model = List<Car>()
+  var rng = random.new(seed), index = Index.new(small_pages), model = Model()
   for step in 0..300 {
     change = any_change(edit rng, 80, step / 10)
-    expect index.apply(change) == change_list(edit model, change)
+    expect index.apply(change) == model.apply(change)
     query = any_query(edit rng, rng.below(60))
-    expect index.search(query) == check_every_car(model, query)
+    expect index.search(query) == model.search(query)
     wanted = any_nearest(edit rng, rng.below(60))
-    expect index.nearest(wanted) == rank_every_car(model, wanted)
+    expect index.nearest(wanted) == model.nearest(wanted)
   }
 }
 
 test "so does one with bookings, and a replay of each new status keeps up with it" (seed: u32) {
-  var rng = random.new(seed), model = Model {}
+  var rng = random.new(seed), model = Model()
   var index = Index.new(small_pages), replayed = Index.new(small_pages)
   for step in 0..400 {
     (pickup, wanted) = (rng.below(30), any_nearest(edit rng, rng.below(60)))
@@ -38,15 +35,15 @@ test "so does one with bookings, and a replay of each new status keeps up with i
       else => {
         change = any_change(edit rng, 60, step / 10)
         outcome = index.apply(change)
-        expect outcome == change_list(edit model.cars, change)
+        expect outcome == model.apply(change)
         if outcome is :ok { change.car_id() } else { none }
       }
     }
 
     if changed is some(id) { expect replayed.replay(index.status(id)) }
     query = any_query(edit rng, rng.below(60))
-    expect index.search(query) == check_every_car(model.free_cars(), query)
-    expect index.nearest(wanted) == rank_every_car(model.free_cars(), wanted)
+    expect index.search(query) == model.search(query)
+    expect index.nearest(wanted) == model.nearest(wanted)
   }
 
   expect replayed == index
@@ -55,7 +52,7 @@ test "so does one with bookings, and a replay of each new status keeps up with i
 
 // There are few cars and pickups, so a car is often the pickup's own, another's, or removed.
 test "assignments agree with plain lists, and a refused one changes nothing" (seed: u32) {
-  var rng = random.new(seed), index = Index.new(small_pages), model = Model {}
+  var rng = random.new(seed), index = Index.new(small_pages), model = Model()
   for step in 0..300 {
     (pickup, id) = (rng.below(8), rng.below(20))
     match rng.below(6) {
@@ -68,13 +65,13 @@ test "assignments agree with plain lists, and a refused one changes nothing" (se
       3 => expect (index.release(pickup) is none) == (model.release(pickup) is :missing)
       else => {
         change = any_change(edit rng, 20, step / 10)
-        expect index.apply(change) == change_list(edit model.cars, change)
+        expect index.apply(change) == model.apply(change)
       }
     }
 
     for car in 0..20 { expect index.status(car) == model.status(car) }
     query = any_query(edit rng, rng.below(60))
-    expect index.search(query) == check_every_car(model.free_cars(), query)
+    expect index.search(query) == model.search(query)
   }
 }
 
@@ -113,19 +110,17 @@ test "any numbers give the answers of a plain list" (
   query: Query,
   wanted: Nearest,
 ) {
-  var index = Index.new(small_pages), model = List<Car>()
-  for change in changes {
-    expect index.apply(change) == change_list(edit model, change)
-  }
+  var index = Index.new(small_pages), model = Model()
+  for change in changes { expect index.apply(change) == model.apply(change) }
 
-  expect index.search(query) == check_every_car(model, query)
-  expect index.nearest(wanted) == rank_every_car(model, wanted)
+  expect index.search(query) == model.search(query)
+  expect index.nearest(wanted) == model.nearest(wanted)
 }
 
 test "a deep tree of the fastest, furthest cars survives jumps between the ends of time" (
   seed: u32,
 ) {
-  var rng = random.new(seed), index = Index.new(small_pages), model = List<Car>()
+  var rng = random.new(seed), index = Index.new(small_pages), model = Model()
   for _ in 0..200 {
     [x, y, vx, vy] = List.filled_by(4, _ => rng.between(-1, 1))[..] else panic("there are four")
     change = Change.report(Car {
@@ -137,16 +132,16 @@ test "a deep tree of the fastest, furthest cars survives jumps between the ends 
       vy: vy * max_speed,
     })
 
-    expect index.apply(change) == change_list(edit model, change)
+    expect index.apply(change) == model.apply(change)
   }
 
   area = Rectangle { west: 0, south: -max_coordinate, east: max_coordinate, north: 0 }
   for time in [0, 1000, max_time / 2, max_time] {
     query = Query { area: :rectangle(area), time }
-    expect index.search(query) == check_every_car(model, query)
+    expect index.search(query) == model.search(query)
     circle = Circle { x: max_coordinate, y: 0, radius: max_coordinate }
     wanted = Nearest { circle, time, since: 0, count: 1 + rng.below(9) }
-    expect index.nearest(wanted) == rank_every_car(model, wanted)
+    expect index.nearest(wanted) == model.nearest(wanted)
   }
 }
 

@@ -5,7 +5,7 @@ import server/scenarios {
 }
 import ./areas { Circle }
 import ./page_file
-import ./samples { any_change, change_list, check_every_car }
+import ./samples { Model, any_change }
 
 // Runs the commands on a machine that has an empty index, with small pages, in the folder db.
 fn with_index(scene: fn()) {
@@ -493,15 +493,15 @@ test "run takes the largest numbers and any spacing, and numbers bad lines as th
 }
 
 test "run prints what a check of every car would" (seed: u32) with scenarios {
-  var rng = random.new(seed), model = List<Car>(), input = "", expected = ""
+  var rng = random.new(seed), model = Model(), input = "", expected = ""
   for now in 0..150 {
     change = any_change(edit rng, 60, now / 10)
     input.add(requests.line_for(change))
-    expected.add("{change_list(edit model, change).name}\n")
+    expected.add("{model.apply(change).name}\n")
 
     (time, x, y) = (rng.below(30), rng.between(-60, 60), rng.between(-60, 60))
     input.add("near {time} {x} {y} 40\n")
-    found = check_every_car(model, Query { area: :circle(Circle { x, y, radius: 40 }), time })
+    found = model.search(Query { area: :circle(Circle { x, y, radius: 40 }), time })
     expected.add("found {found.size}\n")
     for car in found {
       elapsed = time - car.time

@@ -53,7 +53,8 @@ pub fn any_nearest(edit rng: random.Rng, time: Time) -> Nearest {
   Nearest { circle: Circle { x, y, radius }, time, since: rng.below(time + 1), count }
 }
 
-// Checks every car, as the ticket says, and lists the nearest.
+// Checks every car, and lists the nearest of those that have reported lately. The lower id wins a
+// tie.
 pub fn rank_every_car(cars: [Car], wanted: Nearest) -> List<Car> {
   check_every_car(cars, Query { area: :circle(wanted.circle), time: wanted.time })
     .filter(car => car.time >= wanted.since)
@@ -73,33 +74,38 @@ pub fn any_change(edit rng: random.Rng, fleet_size: Int, now: Time) -> Change {
   if rng.chance(0.2) { :remove(id) } else { :report(any_car(edit rng, id, now + rng.below(9))) }
 }
 
-// Makes the change in a plain list of cars.
-pub fn change_list(edit cars: List<Car>, change: Change) -> Outcome {
+// What the index should do, written slowly and plainly on two lists.
+pub type Model { cars: List<Car> = [], bookings: List<(PickupId, CarId)> = [] }
+
+pub fn Model.new() -> Model { Model {} }
+
+fn Model.free_cars(self) -> List<Car> {
+  @cars.filter(car => not @bookings.any(booking => booking.1 == car.id))
+}
+
+pub fn Model.search(self, query: Query) -> List<Car> { check_every_car(@free_cars(), query) }
+
+pub fn Model.nearest(self, wanted: Nearest) -> List<Car> { rank_every_car(@free_cars(), wanted) }
+
+pub fn Model.apply(edit self, change: Change) -> Outcome {
   match change {
     :report(car) => {
-      if cars.any(known => known.id == car.id and known.time > car.time) { return :stale }
-      cars.retain(known => known.id != car.id)
-      cars.push(car)
+      if @cars.any(known => known.id == car.id and known.time > car.time) { return :stale }
+      @cars.retain(known => known.id != car.id)
+      @cars.push(car)
     }
     :remove(id) => {
-      if not cars.any(known => known.id == id) { return :missing }
-      cars.retain(known => known.id != id)
+      if not @cars.any(known => known.id == id) { return :missing }
+      @cars.retain(known => known.id != id)
     }
   }
 
   :ok
 }
 
-// The ticket's rules, on plain lists.
-pub data Model { cars: List<Car> = [], bookings: List<(PickupId, CarId)> = [] }
-
-pub fn Model.free_cars(self) -> List<Car> {
-  @cars.filter(car => not @bookings.any(booking => booking.1 == car.id))
-}
-
 pub fn Model.book(edit self, pickup: PickupId, wanted: Nearest) -> CarId? {
   if @bookings.first_where(booking => booking.0 == pickup) is some(booking) { return booking.1 }
-  id = (try rank_every_car(@free_cars(), wanted).first()).id
+  id = (try @nearest(wanted).first()).id
   @bookings.push((pickup, id))
   id
 }

@@ -7,10 +7,7 @@ import ./cars { Car, max_coordinate }
 import ./index { Change }
 import ./locking { Problem }
 import ./nearest { Nearest }
-import ./samples {
-  Model, any_change, any_nearest, any_query, change_list, check_every_car, rank_every_car,
-  small_pages,
-}
+import ./samples { Model, any_change, any_nearest, any_query, small_pages }
 import ./snapshot { find_car, find_nearest, search }
 import ./summary { check }
 import ./tree { Page }
@@ -43,21 +40,21 @@ test "an index is made once, and has to be made before it's used" {
 
 test "processes that take turns, and restart, all agree with a plain list" (seed: u32) {
   create("db", small_pages)
-  var rng = random.new(seed), stores = [Store.new("db"), Store.new("db")], model = List<Car>()
+  var rng = random.new(seed), stores = [Store.new("db"), Store.new("db")], model = Model()
   for now in 0..25 {
     edit store = stores[rng.below(2)]
     if rng.chance(0.1) { store = Store.new("db") }
     store.take_turn((edit draft) => {
       query = any_query(edit rng, now)
-      expect draft.index.search(query) == check_every_car(model, query)
+      expect draft.index.search(query) == model.search(query)
       for _ in 0..rng.below(8) {
         change = any_change(edit rng, 50, now)
-        expect draft.apply(change) == change_list(edit model, change)
+        expect draft.apply(change) == model.apply(change)
       }
     })
   }
 
-  expect stored_cars() == check_every_car(model, everywhere)
+  expect stored_cars() == model.search(everywhere)
 }
 
 test "a long journal is folded into the pages, and another process follows" {
@@ -349,22 +346,22 @@ test "an assignment that was cut short at any byte leaves its pickup one car, th
 
 test "a search of the file agrees with a plain list, before and after checkpoints" (seed: u32) {
   create("db", small_pages)
-  var rng = random.new(seed), store = Store.new("db"), model = List<Car>()
+  var rng = random.new(seed), store = Store.new("db"), model = Model()
   for now in 0..20 {
     changes = List.filled_by(rng.below(20), _ => any_change(edit rng, 70, now))
-    for change in changes { _ = change_list(edit model, change) }
+    for change in changes { _ = model.apply(change) }
     store.save(changes)
     if rng.chance(0.3) { checkpoint("db") }
     query = any_query(edit rng, rng.below(40))
-    expect search("db", query) == check_every_car(model, query)
+    expect search("db", query) == model.search(query)
     wanted = any_nearest(edit rng, rng.below(40))
-    expect find_nearest("db", wanted) == rank_every_car(model, wanted)
+    expect find_nearest("db", wanted) == model.nearest(wanted)
   }
 }
 
 test "bookings agree with plain lists, across processes, checkpoints and power cuts" (seed: u32) {
   create("db", small_pages)
-  var rng = random.new(seed), stores = [Store.new("db"), Store.new("db")], model = Model {}
+  var rng = random.new(seed), stores = [Store.new("db"), Store.new("db")], model = Model()
   for now in 0..25 {
     stores[rng.below(2)].take_turn((edit draft) => {
       for id in 0..30 { expect draft.index.status(id) == model.status(id) }
@@ -378,7 +375,7 @@ test "bookings agree with plain lists, across processes, checkpoints and power c
             id = change.car_id()
             expect draft.assign(pickup, id) == model.assign(pickup, id)
           }
-          else => expect draft.apply(change) == change_list(edit model.cars, change)
+          else => expect draft.apply(change) == model.apply(change)
         }
       }
     })
@@ -390,8 +387,8 @@ test "bookings agree with plain lists, across processes, checkpoints and power c
     }
 
     (query, wanted) = (any_query(edit rng, now), any_nearest(edit rng, now))
-    expect search("db", query) == check_every_car(model.free_cars(), query)
-    expect find_nearest("db", wanted) == rank_every_car(model.free_cars(), wanted)
+    expect search("db", query) == model.search(query)
+    expect find_nearest("db", wanted) == model.nearest(wanted)
   }
 }
 
@@ -556,13 +553,13 @@ test "a file whose end is intact is refused or has every change, whatever befell
   seed: u32,
 ) {
   create("db", small_pages)
-  var rng = random.new(seed), store = Store.new("db"), model = Model {}
+  var rng = random.new(seed), store = Store.new("db"), model = Model()
   for turn in 0..12 {
     if turn == 3 { checkpoint("db") }
     store.take_turn(
       (edit draft) => for _ in 0..=rng.below(3) {
         (change, pickup) = (any_change(edit rng, 9, turn), rng.below(4))
-        expect draft.apply(change) == change_list(edit model.cars, change)
+        expect draft.apply(change) == model.apply(change)
         expect draft.assign(pickup, change.car_id()) == model.assign(pickup, change.car_id())
       }
     )
@@ -576,7 +573,7 @@ test "a file whose end is intact is refused or has every change, whatever befell
       continue
     }
 
-    expect found == check_every_car(model.free_cars(), everywhere)
+    expect found == model.search(everywhere)
     _ = check("db") catch Damaged(_) {
       expect_refused()
       continue

@@ -1,78 +1,44 @@
 import random
 import ./areas { Circle, Rectangle }
 import ./cars { max_coordinate, max_speed, max_time }
-import ./samples { Model, any_change, any_nearest, any_query, small_pages }
+import ./draft { Draft }
+import ./samples { Mix, Model, any_change, any_nearest, any_query, small_pages }
 
-test "the index agrees with a plain list of cars" (seed: u32) {
-  var rng = random.new(seed), index = Index.new(small_pages), model = Model()
-  for step in 0..300 {
-    change = any_change(edit rng, 80, step / 10)
-    expect index.apply(change) == model.apply(change)
-    query = any_query(edit rng, rng.below(60))
-    expect index.search(query) == model.search(query)
-    wanted = any_nearest(edit rng, rng.below(60))
-    expect index.nearest(wanted) == model.nearest(wanted)
+// Makes the same updates in an index and in the model, and expects the same answers. A refused one
+// has to change nothing, and a second index that replays the journal has to end up the same.
+fn run_against_model(seed: u32, mix: Mix) {
+  var rng = random.new(seed), model = Model()
+  var draft = Draft(Index.new(small_pages)), replayed = Index.new(small_pages)
+  for step in 0..400 {
+    update = mix.any_update(edit rng, step / 10)
+    reply = model.perform(update)
+    unchanged = if reply.is_refusal() { some(draft.index) } else { none }
+    expect draft.perform(update) == reply
+    if unchanged is some(earlier) { expect draft.index == earlier }
+
+    // An assignment also changes a car that its reply doesn't name.
+    if update is :assign(_, _) { model.expect_statuses(draft.index, mix.fleet_size) }
+
+    (query, wanted) = (any_query(edit rng, rng.below(60)), any_nearest(edit rng, rng.below(60)))
+    expect draft.index.search(query) == model.search(query)
+    expect draft.index.nearest(wanted) == model.nearest(wanted)
   }
+
+  model.expect_statuses(draft.index, mix.fleet_size)
+  expect replayed.replay_all(draft.unsaved) and replayed == draft.index
 }
 
-test "so does one with bookings, and a replay of each new status keeps up with it" (seed: u32) {
-  var rng = random.new(seed), model = Model()
-  var index = Index.new(small_pages), replayed = Index.new(small_pages)
-  for step in 0..400 {
-    (pickup, wanted) = (rng.below(30), any_nearest(edit rng, rng.below(60)))
-    changed: CarId? = match rng.below(5) {
-      0 => {
-        is_new = not index.bookings.cars.has(pickup)
-        booked = index.book(pickup, wanted)
-        expect booked == model.book(pickup, wanted)
-        if is_new { booked } else { none }
-      }
-      1 => {
-        released = index.release(pickup)
-        expect (released is none) == (model.release(pickup) is :missing)
-        released
-      }
-      else => {
-        change = any_change(edit rng, 60, step / 10)
-        outcome = index.apply(change)
-        expect outcome == model.apply(change)
-        if outcome is :ok { change.car_id() } else { none }
-      }
-    }
+test "the index agrees with the model through reports and removals" (seed: u32) {
+  run_against_model(seed, Mix { fleet_size: 80 })
+}
 
-    if changed is some(id) { expect replayed.replay(index.status(id)) }
-    query = any_query(edit rng, rng.below(60))
-    expect index.search(query) == model.search(query)
-    expect index.nearest(wanted) == model.nearest(wanted)
-  }
-
-  expect replayed == index
-  for id in 0..60 { expect index.status(id) == model.status(id) }
+test "the index agrees with the model through bookings and releases" (seed: u32) {
+  run_against_model(seed, Mix { fleet_size: 60, pickups: 30, changes: 3, books: 1, releases: 1 })
 }
 
 // There are few cars and pickups, so a car is often the pickup's own, another's, or removed.
-test "assignments agree with plain lists, and a refused one changes nothing" (seed: u32) {
-  var rng = random.new(seed), index = Index.new(small_pages), model = Model()
-  for step in 0..300 {
-    (pickup, id) = (rng.below(8), rng.below(20))
-    match rng.below(6) {
-      0 | 1 | 2 => {
-        earlier = index
-        booked = index.assign(pickup, id)
-        expect booked == model.assign(pickup, id)
-        if booked is none { expect index == earlier }
-      }
-      3 => expect (index.release(pickup) is none) == (model.release(pickup) is :missing)
-      else => {
-        change = any_change(edit rng, 20, step / 10)
-        expect index.apply(change) == model.apply(change)
-      }
-    }
-
-    for car in 0..20 { expect index.status(car) == model.status(car) }
-    query = any_query(edit rng, rng.below(60))
-    expect index.search(query) == model.search(query)
-  }
+test "the index agrees with the model through assignments" (seed: u32) {
+  run_against_model(seed, Mix { fleet_size: 20, pickups: 8, changes: 2, assigns: 3, releases: 1 })
 }
 
 test "a replay refuses what no request could have done" {

@@ -3,7 +3,8 @@ import random
 import ./areas { Circle, Query, Rectangle }
 import ./bookings { PickupId }
 import ./cars { Car, CarId, Time, max_coordinate }
-import ./index { Change, Outcome }
+import ./draft { Reply, Update }
+import ./index { Change, Index, Outcome }
 import ./layout { Layout }
 import ./nearest { Nearest }
 import ./present { Present }
@@ -74,6 +75,34 @@ pub fn any_change(edit rng: random.Rng, fleet_size: Int, now: Time) -> Change {
   if rng.chance(0.2) { :remove(id) } else { :report(any_car(edit rng, id, now + rng.below(9))) }
 }
 
+// How many cars and pickups the updates name, and the share that each kind of update has.
+pub data Mix {
+  fleet_size: Size,
+  pickups: Size = 0,
+  changes: Size = 1,  // reports and removals
+  books: Size = 0,
+  assigns: Size = 0,
+  releases: Size = 0,
+}
+
+pub fn Mix.any_update(self, edit rng: random.Rng, now: Time) -> Update {
+  draw = rng.below(@changes + @books + @assigns + @releases)
+  if draw < @changes { return :change(any_change(edit rng, @fleet_size, now)) }
+
+  pickup = rng.below(@pickups)
+  if draw < @changes + @books {
+    :book(pickup, any_nearest(edit rng, if rng.chance(0.5) { now } else { rng.below(60) }))
+  } else if draw < @changes + @books + @assigns {
+    :assign(pickup, rng.below(@fleet_size))
+  } else {
+    :release(pickup)
+  }
+}
+
+pub fn Mix.any_updates(self, edit rng: random.Rng, now: Time, count: Size) -> List<Update> {
+  List.filled_by(count, _ => @any_update(edit rng, now))
+}
+
 // What the index should do, written slowly and plainly on two lists.
 pub type Model { cars: List<Car> = [], bookings: List<(PickupId, CarId)> = [] }
 
@@ -86,6 +115,15 @@ fn Model.free_cars(self) -> List<Car> {
 pub fn Model.search(self, query: Query) -> List<Car> { check_every_car(@free_cars(), query) }
 
 pub fn Model.nearest(self, wanted: Nearest) -> List<Car> { rank_every_car(@free_cars(), wanted) }
+
+pub fn Model.perform(edit self, update: Update) -> Reply {
+  match update {
+    :change(change) => :outcome(@apply(change))
+    :book(pickup, wanted) => :booking(@book(pickup, wanted))
+    :assign(pickup, id) => :booking(@assign(pickup, id))
+    :release(pickup) => :outcome(@release(pickup))
+  }
+}
 
 pub fn Model.apply(edit self, change: Change) -> Outcome {
   match change {
@@ -103,20 +141,20 @@ pub fn Model.apply(edit self, change: Change) -> Outcome {
   :ok
 }
 
-pub fn Model.book(edit self, pickup: PickupId, wanted: Nearest) -> CarId? {
+fn Model.book(edit self, pickup: PickupId, wanted: Nearest) -> CarId? {
   if @bookings.first_where(booking => booking.0 == pickup) is some(booking) { return booking.1 }
   id = (try @nearest(wanted).first()).id
   @bookings.push((pickup, id))
   id
 }
 
-pub fn Model.release(edit self, pickup: PickupId) -> Outcome {
+fn Model.release(edit self, pickup: PickupId) -> Outcome {
   at = @bookings.find_where(booking => booking.0 == pickup) else return :missing
   _ = @bookings.remove(at)
   :ok
 }
 
-pub fn Model.assign(edit self, pickup: PickupId, id: CarId) -> CarId? {
+fn Model.assign(edit self, pickup: PickupId, id: CarId) -> CarId? {
   if @bookings.has((pickup, id)) { return id }
   if not @free_cars().any(car => car.id == id) { return none }
   @bookings.retain(booking => booking.0 != pickup)
@@ -131,4 +169,8 @@ pub fn Model.status(self, id: CarId) -> Status {
   } else {
     if entry is some(car) { :free(car) } else { :missing(id) }
   }
+}
+
+pub fn Model.expect_statuses(self, index: Index, fleet_size: Size) {
+  for id in 0..fleet_size { expect index.status(id) == @status(id) }
 }

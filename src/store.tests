@@ -4,10 +4,11 @@ import system { FakeDisk }
 import tasks
 import ./areas { Area, Circle, Query, Rectangle }
 import ./cars { Car, max_coordinate }
+import ./draft { Update }
 import ./index { Change }
 import ./locking { Problem }
 import ./nearest { Nearest }
-import ./samples { Model, any_change, any_nearest, any_query, small_pages }
+import ./samples { Mix, Model, any_change, any_nearest, any_query, small_pages }
 import ./snapshot { find_car, find_nearest, search }
 import ./summary { check }
 import ./tree { Page }
@@ -21,6 +22,11 @@ const everywhere = Query {
 
 fn Store.save(edit self, changes: [Change]) {
   @take_turn((edit draft) => for change in changes { _ = draft.apply(change) })
+}
+
+// Makes each update in the draft and in the model, and expects the same reply.
+fn update_both(edit draft: Draft, edit model: Model, updates: [Update]) {
+  for update in updates { expect draft.perform(update) == model.perform(update) }
 }
 
 fn stored_cars() -> List<Car> {
@@ -38,23 +44,47 @@ test "an index is made once, and has to be made before it's used" {
   expect create("db", small_pages) fails Problem.already_an_index
 }
 
-test "processes that take turns, and restart, all agree with a plain list" (seed: u32) {
+// Two writers take turns, and restart now and then. Their answers and those of single queries have
+// to be the model's. After each turn there's this chance of a checkpoint, and of a power cut.
+fn take_turns_against_model(seed: u32, mix: Mix, checkpoints: F64 = 0.0, power_cuts: F64 = 0.0) {
   create("db", small_pages)
   var rng = random.new(seed), stores = [Store.new("db"), Store.new("db")], model = Model()
   for now in 0..25 {
-    edit store = stores[rng.below(2)]
-    if rng.chance(0.1) { store = Store.new("db") }
-    store.take_turn((edit draft) => {
+    if rng.chance(0.1) { stores[rng.below(2)] = Store.new("db") }
+    stores[rng.below(2)].take_turn((edit draft) => {
+      model.expect_statuses(draft.index, mix.fleet_size)
       query = any_query(edit rng, now)
       expect draft.index.search(query) == model.search(query)
-      for _ in 0..rng.below(8) {
-        change = any_change(edit rng, 50, now)
-        expect draft.apply(change) == model.apply(change)
-      }
+      update_both(edit draft, edit model, mix.any_updates(edit rng, now, rng.below(20)))
     })
+
+    if rng.chance(checkpoints) { checkpoint("db") }
+    if rng.chance(power_cuts) {
+      stores = [Store.new("db"), Store.new("db")]
+      Disk.restart(rng.below(100))
+    }
+
+    for time in [now, rng.below(40)] {
+      (query, wanted) = (any_query(edit rng, time), any_nearest(edit rng, time))
+      expect search("db", query) == model.search(query)
+      expect find_nearest("db", wanted) == model.nearest(wanted)
+    }
   }
 
   expect stored_cars() == model.search(everywhere)
+}
+
+test "the stored cars agree with the model, as writers take turns and restart" (seed: u32) {
+  take_turns_against_model(seed, Mix { fleet_size: 50 })
+}
+
+test "the stored cars agree with the model, before and after checkpoints" (seed: u32) {
+  take_turns_against_model(seed, Mix { fleet_size: 70 }, checkpoints: 0.3)
+}
+
+test "the stored bookings agree with the model, across checkpoints and power cuts" (seed: u32) {
+  mix = Mix { fleet_size: 30, pickups: 15, changes: 3, books: 1, assigns: 1, releases: 1 }
+  take_turns_against_model(seed, mix, checkpoints: 0.2, power_cuts: 0.2)
 }
 
 test "a long journal is folded into the pages, and another process follows" {
@@ -277,18 +307,16 @@ test "so do the bookings that it has seen, which a repeated `book` or `assign` i
 ) {
   create("db", small_pages)
   var rng = random.new(seed), store = Store.new("db")
-  store.save(List.filled_by(5, id => Change.report(parked(id, id))))
-  for _ in 0..30 {
+  mix = Mix { fleet_size: 5, pickups: 4, changes: 0, books: 3, assigns: 1, releases: 1 }
+
+  // These reports are recent enough for any `book`.
+  store.save(List.filled_by(5, id => Change.report(Car { ..parked(id, id), time: 60 })))
+  for _ in 0..50 {
     for _ in 0..rng.below(4) {
       Fs.failing_changes = [rng.below(8), 0]
-      store.take_turn((edit draft) => {
-        pickup = rng.below(4)
-        match rng.below(3) {
-          0 => _ = draft.book(pickup, nearest_three)
-          1 => _ = draft.assign(pickup, rng.below(5))
-          else => _ = draft.release(pickup)
-        }
-      }) catch io.Error(_) {}
+      store.take_turn(
+        (edit draft) => _ = draft.perform(mix.any_update(edit rng, 0))
+      ) catch io.Error(_) {}
     }
 
     Fs.failing_changes = []
@@ -341,54 +369,6 @@ test "an assignment that was cut short at any byte leaves its pickup one car, th
     } else {
       expect statuses == (kept, :free(second))
     }
-  }
-}
-
-test "a search of the file agrees with a plain list, before and after checkpoints" (seed: u32) {
-  create("db", small_pages)
-  var rng = random.new(seed), store = Store.new("db"), model = Model()
-  for now in 0..20 {
-    changes = List.filled_by(rng.below(20), _ => any_change(edit rng, 70, now))
-    for change in changes { _ = model.apply(change) }
-    store.save(changes)
-    if rng.chance(0.3) { checkpoint("db") }
-    query = any_query(edit rng, rng.below(40))
-    expect search("db", query) == model.search(query)
-    wanted = any_nearest(edit rng, rng.below(40))
-    expect find_nearest("db", wanted) == model.nearest(wanted)
-  }
-}
-
-test "bookings agree with plain lists, across processes, checkpoints and power cuts" (seed: u32) {
-  create("db", small_pages)
-  var rng = random.new(seed), stores = [Store.new("db"), Store.new("db")], model = Model()
-  for now in 0..25 {
-    stores[rng.below(2)].take_turn((edit draft) => {
-      for id in 0..30 { expect draft.index.status(id) == model.status(id) }
-      for _ in 0..rng.below(12) {
-        (pickup, wanted) = (rng.below(15), any_nearest(edit rng, now))
-        change = any_change(edit rng, 30, now)
-        match rng.below(6) {
-          0 => expect draft.book(pickup, wanted) == model.book(pickup, wanted)
-          1 => expect draft.release(pickup) == model.release(pickup)
-          2 => {
-            id = change.car_id()
-            expect draft.assign(pickup, id) == model.assign(pickup, id)
-          }
-          else => expect draft.apply(change) == model.apply(change)
-        }
-      }
-    })
-
-    if rng.chance(0.2) { checkpoint("db") }
-    if rng.chance(0.2) {
-      stores = [Store.new("db"), Store.new("db")]
-      Disk.restart(rng.below(100))
-    }
-
-    (query, wanted) = (any_query(edit rng, now), any_nearest(edit rng, now))
-    expect search("db", query) == model.search(query)
-    expect find_nearest("db", wanted) == model.nearest(wanted)
   }
 }
 
@@ -554,15 +534,11 @@ test "a file whose end is intact is refused or has every change, whatever befell
 ) {
   create("db", small_pages)
   var rng = random.new(seed), store = Store.new("db"), model = Model()
+  mix = Mix { fleet_size: 9, pickups: 4, changes: 1, assigns: 1 }
   for turn in 0..12 {
     if turn == 3 { checkpoint("db") }
-    store.take_turn(
-      (edit draft) => for _ in 0..=rng.below(3) {
-        (change, pickup) = (any_change(edit rng, 9, turn), rng.below(4))
-        expect draft.apply(change) == model.apply(change)
-        expect draft.assign(pickup, change.car_id()) == model.assign(pickup, change.car_id())
-      }
-    )
+    updates = mix.any_updates(edit rng, turn, rng.between(2, 8))
+    store.take_turn((edit draft) => update_both(edit draft, edit model, updates))
   }
 
   whole = io.read("db/index")

@@ -1,18 +1,17 @@
 import ./cars { max_speed, max_time }
-
-fn parked(x: Coordinate, y: Coordinate) -> Car { Car { id: 1, time: 0, x, y, vx: 0, vy: 0 } }
+import ./samples { parked }
 
 test "a rectangle includes its edges" {
   query = Query { area: :rectangle(Rectangle { west: 0, south: 10, east: 5, north: 20 }), time: 0 }
-  expect query.matches(parked(each(0, 5), each(10, 20)))
-  expect not query.matches(parked(each(-1, 6), 15))
-  expect not query.matches(parked(3, each(9, 21)))
+  expect query.matches(parked(1, each(0, 5), each(10, 20)))
+  expect not query.matches(parked(1, each(-1, 6), 15))
+  expect not query.matches(parked(1, 3, each(9, 21)))
 }
 
 test "a circle includes its edge, but not its outline's corners" {
   query = Query { area: :circle(Circle { x: 100, y: 100, radius: 5 }), time: 0 }
-  expect query.matches(parked(103, 96)) and query.matches(parked(95, 100))
-  expect not query.matches(parked(104, 104))
+  expect query.matches(parked(1, 103, 96)) and query.matches(parked(1, 95, 100))
+  expect not query.matches(parked(1, 104, 104))
 }
 
 test "a car that has driven as far as it can is outside the largest circle" {

@@ -11,6 +11,8 @@ import ./main as program
 import ./page_file
 
 const list_all = "near db 0 0 0 1000000"
+const move_car = "report db 3 5 900 900 0 0"
+const checkpoint = "checkpoint db"
 
 // These show which cars are free, and who has those that the tests book.
 const list_bookings: List<Text> = [list_all, "where db 0 0", "where db 14 0", "where db 1 0"]
@@ -21,12 +23,7 @@ type Start = short_journal | long_journal | torn_journal
 // Cars 0 to 13 are in the pages, on two levels, and car 14 is in the journal.
 fn with_fleet(start: Start, scene: fn()) {
   scenarios.run(program.main, autostart: false, () => {
-    for command in [
-      "init db --page-size 256",
-      "run db",
-      "checkpoint db",
-      "report db 14 0 5 5 0 0",
-    ] {
+    for command in ["init db --page-size 256", "run db", checkpoint, "report db 14 0 5 5 0 0"] {
       reports = List.filled_by(14, id => "report {id} 0 {10 * id} 0 1 0\n").join("")
       expect run_command(command, input: reports).exit_code == 0
     }
@@ -50,20 +47,13 @@ fn tear_journal() {
 // next nearest to the origin.
 fn with_bookings(is_torn: Bool, scene: fn()) {
   with_fleet(:short_journal, () => {
-    for command in ["book db 100 0 0 0 999 0", "checkpoint db", "book db 101 0 0 0 999 0"] {
+    for command in ["book db 100 0 0 0 999 0", checkpoint, "book db 101 0 0 0 999 0"] {
       expect run_command(command).exit_code == 0
     }
 
     if is_torn { tear_journal() }
     scene()
   })
-}
-
-table Writer | arguments: Str              | input: Str {
-  move       | "report db 3 5 900 900 0 0" | ""
-  add        | "report db 20 5 7 7 0 0"    | ""
-  batch      | "run db"                    | "report 3 6 50 50 0 0\nreport 14 6 1 1 0 0\n"
-  checkpoint | "checkpoint db"             | ""
 }
 
 fn try_every_fault(start: Start, arguments: Str, input: Str) {
@@ -76,8 +66,14 @@ fn try_every_fault(start: Start, arguments: Str, input: Str) {
 
 test "whatever fails, each car has its old entry or its new one" with scenarios {
   set_time_limit(120s)
-  writer = each(Writer.all)
-  try_every_fault(:short_journal, writer.arguments, writer.input)
+  (arguments, input) = each(
+    (move_car, ""),
+    ("report db 20 5 7 7 0 0", ""),
+    ("run db", "report 3 6 50 50 0 0\nreport 14 6 1 1 0 0\n"),
+    (checkpoint, ""),
+  )
+
+  try_every_fault(:short_journal, arguments, input)
 }
 
 test "whatever fails, a removal is made or it isn't" with scenarios {
@@ -85,12 +81,12 @@ test "whatever fails, a removal is made or it isn't" with scenarios {
 }
 
 test "whatever fails while a torn journal is mended, nothing else is lost" with scenarios {
-  try_every_fault(:torn_journal, Writer.move.arguments, "")
+  try_every_fault(:torn_journal, move_car, "")
 }
 
 test "whatever fails while a long journal is folded in, nothing is lost" with scenarios {
   set_time_limit(120s)
-  try_every_fault(:long_journal, Writer.move.arguments, "")
+  try_every_fault(:long_journal, move_car, "")
 }
 
 test "whatever fails, there's an empty index or none" with scenarios {
@@ -125,7 +121,7 @@ test "whatever fails, a booking or a release is made or it isn't, and the others
   (arguments, input) = each(
     ("book db 102 0 0 0 999 0", ""),
     ("run db", "release 100\nreport 14 6 1 1 0 0\n"),
-    ("checkpoint db", ""),
+    (checkpoint, ""),
   )
 
   with_bookings(is_torn: false, () => {
@@ -164,8 +160,8 @@ test "a booking or a release that overlaps another command acts as if they took 
     (book, release),
     (book, "remove db 1"),
     (release, release),
-    ("checkpoint db", book),
-    ("checkpoint db", release),
+    (checkpoint, book),
+    (checkpoint, release),
     ("nearest db 0 0 0 999 0 2", book),
     ("where db 0 0", release),
   )
@@ -194,7 +190,7 @@ test "an assign that's sent until it's answered survives a power cut and a check
       power_loss()
       expect run_command("run db", input: "where 0 0\nwhere 14 0\nwhere 1 0\n").stdout
         == "free 0 0\nbooked 101 5 5\nbooked 100 10 0\n"
-      expect run_command("checkpoint db") == CommandResult {}
+      expect run_command(checkpoint) == CommandResult {}
     }
   })
 }
@@ -208,7 +204,7 @@ test "an assign that overlaps another command acts as if they took turns" with s
     "book db 102 0 0 0 999 0",
     "release db 100",
     "remove db 1",
-    "checkpoint db",
+    checkpoint,
     list_all,
   )
 
@@ -218,11 +214,11 @@ test "an assign that overlaps another command acts as if they took turns" with s
 }
 
 table Overlapping | arguments: Str {
-  move            | "report db 3 5 900 900 0 0"
+  move            | move_car
   move_later      | "report db 3 6 800 800 0 0"
   remove          | "remove db 3"
-  checkpoint      | "checkpoint db"
-  query           | "near db 0 0 0 1000000"
+  checkpoint      | checkpoint
+  query           | list_all
 }
 
 test "two commands at once act as if one ran after the other" (
@@ -238,8 +234,7 @@ test "two commands at once act as if one ran after the other" (
 
 // The test above draws its pairs. These are the ones that only the folder's lock keeps apart.
 test "a checkpoint doesn't lose a report that's made meanwhile" with scenarios {
-  (move, checkpoint) = (Overlapping.move.arguments, Overlapping.checkpoint.arguments)
-  (first, second) = each((move, checkpoint), (checkpoint, move))
+  (first, second) = each((move_car, checkpoint), (checkpoint, move_car))
   with_fleet(:short_journal, () => check_concurrent(first, second, reads: [list_all]))
 }
 
@@ -282,7 +277,7 @@ test "a reader never sees a change that's taken back, wherever it's held up" wit
 
 test "a writer waits for a reader to finish" with scenarios {
   with_fleet(:short_journal, () => {
-    (writer, exit_code) = each((Writer.move.arguments, 0), ("checkpoint db", 0), ("init db", 2))
+    (writer, exit_code) = each((move_car, 0), (checkpoint, 0), ("init db", 2))
     before = read_file_bytes("db/index")
     reader = io.lock("db/", shared: true)
     running = start_command(writer)
@@ -296,7 +291,7 @@ test "a writer waits for a reader to finish" with scenarios {
 test "a writer doesn't bring back an index that was deleted while it waited" with scenarios {
   with_fleet(:short_journal, () => {
     holder = io.lock("db/")
-    running = start_command(Writer.move.arguments)
+    running = start_command(move_car)
     expect running.wait_for_exit(1s) is none
     io.remove("db/index")
 
@@ -332,8 +327,7 @@ fn outcome_after(by_hand: ByHand, command: Str, starts_early: Bool) -> (Int?, Te
 
 test "a command that had to wait does just what one that started afterward would" with scenarios {
   with_fleet(:short_journal, () => {
-    command =
-      each(Writer.move.arguments, "run db", "checkpoint db", "check db", "init db", list_all)
+    command = each(move_car, "run db", checkpoint, "check db", "init db", list_all)
     by_hand = each(ByHand.all)
     waited = outcome_after(by_hand, command, starts_early: true)
     expect waited.0 is not none and waited == outcome_after(by_hand, command, starts_early: false)

@@ -1,14 +1,11 @@
-import ./cars { CarId, Coordinate, max_coordinate }
+import ./cars { max_coordinate }
+import ./samples { parked }
 
 const at_origin = Nearest {
   circle: Circle { x: 0, y: 0, radius: max_coordinate },
   time: 0,
   since: 0,
   count: 9,
-}
-
-fn parked(id: CarId, x: Coordinate, y: Coordinate) -> Car {
-  Car { id, time: 0, x, y, vx: 0, vy: 0 }
 }
 
 test "a distance is rounded up, however slightly it's over" {

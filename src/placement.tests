@@ -1,25 +1,24 @@
-import ./cars { Car, Coordinate, Speed }
-import ./samples { as_of }
+import ./samples { as_of, driving, parked }
 
-fn driving(x: Coordinate, vx: Speed) -> Bounds {
-  Bounds.of_car(Car { id: 0, time: 0, x, y: 0, vx, vy: 0 }, 0)
-}
+fn box_of(car: Car) -> Bounds { Bounds.of_car(car, 0) }
 
 test "a car joins a further page that goes its way, unless only the present matters" {
-  oncoming = driving(0, -10).union(driving(100, -10))
-  alongside = driving(300, 10).union(driving(400, 10))
-  car = Car { id: 0, time: 0, x: 50, y: 0, vx: 10, vy: 0 }
+  oncoming = box_of(driving(1, 0, -10)).union(box_of(driving(2, 100, -10)))
+  alongside = box_of(driving(3, 300, 10)).union(box_of(driving(4, 400, 10)))
+  car = driving(5, 50, 10)
   (horizon, cheaper, dearer) = each((120, alongside, oncoming), (0, oncoming, alongside))
   expect cost_to_join(cheaper, car, as_of(0, horizon)).sort_key()
     < cost_to_join(dearer, car, as_of(0, horizon)).sort_key()
 }
 
 test "two-way traffic is split by direction, and parked cars by place" {
-  traffic = [driving(0, 9), driving(10, -9), driving(20, 9), driving(30, -9), driving(40, 9)]
-  expect best_cut(traffic, 120) == Cut { order: :x_speed, at: 2 }
+  speeds = [9, -9, 9, -9, 9]
+  moving = List.filled_by(5, id => driving(id, 10 * id, speeds[id]))
+  expect best_cut(moving.map(box_of), 120) == Cut { order: :x_speed, at: 2 }
 
-  parked = [driving(900, 0), driving(0, 0), driving(10, 0), driving(910, 0), driving(20, 0)]
-  expect best_cut(parked, 120) == Cut { order: :x, at: 3 }
+  places = [900, 0, 10, 910, 20]
+  standing = List.filled_by(5, id => parked(id, places[id]))
+  expect best_cut(standing.map(box_of), 120) == Cut { order: :x, at: 3 }
 }
 
 test "a cut leaves neither page nearly empty" (cars: List<Car>, time: Time, horizon: Time) {

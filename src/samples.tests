@@ -2,7 +2,7 @@
 import random
 import ./areas { Circle, Query, Rectangle }
 import ./bookings { PickupId }
-import ./cars { Car, CarId, Time, max_coordinate }
+import ./cars { Car, CarId, Coordinate, Speed, Time, max_coordinate }
 import ./draft { Reply, Update }
 import ./index { Change, Index, Outcome }
 import ./layout { Layout }
@@ -14,6 +14,14 @@ import ./status { Status }
 pub const small_pages = Layout { page_size: 256, horizon: 120 }
 
 pub fn as_of(now: Time, horizon: Time = 120) -> Present { Present { now, leeway: 120, horizon } }
+
+// A car that reported at time 0, and stands still.
+pub fn parked(id: CarId, x: Coordinate, y: Coordinate = 0) -> Car {
+  Car { id, time: 0, x, y, vx: 0, vy: 0 }
+}
+
+// A car that reported at time 0, and drives along the x axis.
+pub fn driving(id: CarId, x: Coordinate, vx: Speed) -> Car { Car { ..parked(id, x), vx } }
 
 // The town is small, so that cars often share a place or lie on the edge of an area.
 pub fn any_car(edit rng: random.Rng, id: CarId, time: Time) -> Car {

@@ -8,7 +8,7 @@ import ./draft { Update }
 import ./index { Change }
 import ./locking { Problem }
 import ./nearest { Nearest }
-import ./samples { Mix, Model, any_change, any_nearest, any_query, small_pages }
+import ./samples { Mix, Model, any_change, any_nearest, any_query, parked, small_pages }
 import ./snapshot { find_car, find_nearest, search }
 import ./summary { check }
 import ./tree { Page }
@@ -34,8 +34,6 @@ fn stored_cars() -> List<Car> {
   store.take_turn((edit draft) => found = draft.index.search(everywhere))
   found
 }
-
-fn parked(id: Size, x: Size) -> Car { Car { id, time: 0, x, y: 0, vx: 0, vy: 0 } }
 
 test "an index is made once, and has to be made before it's used" {
   expect stored_cars() fails Problem.no_index

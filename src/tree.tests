@@ -1,8 +1,8 @@
 import random
 import ./bounds { Span }
-import ./cars { CarId, Coordinate, Speed }
+import ./cars { CarId }
 import ./samples {
-  any_car, any_nearest, any_query, as_of, check_every_car, rank_every_car, small_pages,
+  any_car, any_nearest, any_query, as_of, check_every_car, driving, rank_every_car, small_pages,
 }
 
 fn Page.found(self, query: Query) -> List<Car> {
@@ -80,8 +80,6 @@ test "a removal tightens the box" {
   root.remove(speeding, as_of(10), small_pages)
   expect root.box.x == Span { low: 110, high: 110, min_speed: 1, max_speed: 1 }
 }
-
-fn driving(id: CarId, x: Coordinate, vx: Speed) -> Car { Car { id, time: 0, x, y: 0, vx, vy: 0 } }
 
 test "a leaf of silent cars keeps their time, unless they're closer together now" {
   (x, time) = each((0, 0), (-28_800, 28_800))

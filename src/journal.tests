@@ -75,7 +75,7 @@ test "a run of bytes that's lost from any batch is damage, even if it's whole ba
   }
 }
 
-test "it's still damage when the end is torn too, so long as two marks are left after the gap" {
+test "a lost byte is damage even if the end is torn, so long as two marks are left after the gap" {
   whole = written([first, second, second])
   size = each(written([first, second]).size..whole.size)
   expect read_back(whole[..20] + whole[21..size]) fails Damaged { offset: start }

@@ -45,7 +45,8 @@ test "a report replaces the car's entry unless it's older, and a removal ends it
   })
 }
 
-// The ticket's cars.
+// At time 220, cars 2 and 3 are both 100 from the origin, and cars 6 and 0 are a little further.
+// Car 1 is 500 away and car 5 is 501. Car 4 is the nearest, but its report is old.
 const seven_reports = """
   report 1 100 300 400 0 0
   report 3 100 0 100 0 0

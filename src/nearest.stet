@@ -8,7 +8,7 @@ pub type Count = Int where 1 <= it <= 1_000_000_000
 // inside it that have reported at `since` or later.
 pub data Nearest { circle: Circle, time: Time, since: Time, count: Count = 1 }
 
-// ## The ticket's words, for proofs
+// ## What a check of every car would list, for proofs
 
 pub spec fn Nearest.considers(self, car: Car) -> Bool {
   is_expected(Query { area: :circle(@circle), time: @time }, car) and car.time >= @since

@@ -36,7 +36,7 @@ fn work_to_search(page: Page, query: Query) -> Int {
   pages.size + pages.sum(child => work_to_search(child, query))
 }
 
-// That of the last two rounds of reports, and of queries all over the island at the end.
+// The work of the last two rounds of reports, and of queries all over the island at the end.
 data Work { feed: Int, queries: Int }
 
 // Drives the fleet for a while. `date` gives each report its time, or drops it.
@@ -86,14 +86,14 @@ test "after a pause of any length, the feed and queries take at most twice the w
   expect_about_usual(work_after(any_span(edit rng), each(fleet_size + 1, 21)))
 }
 
-test "so they do after a quiet night, when just a few cars went on reporting" {
+test "after a night when few cars reported, the feed and queries take at most twice the work" {
   (night, one_in) = (each(400, 2500), each(101, 1001))
   expect_about_usual(work_of(night + 10, start + night + 10, car => {
     if 5 <= car.time < night and car.id % one_in > 0 { none } else { start + car.time }
   }))
 }
 
-test "and when 1 car in 11 has been silent for ten minutes" {
+test "with 1 car in 11 silent for ten minutes, the feed and queries take at most twice the work" {
   set_time_limit(120s)
   expect_about_usual(work_of(600, start + 600, car => {
     if car.time >= 5 and car.id % 11 == 0 { none } else { start + car.time }
@@ -120,7 +120,10 @@ fn work_with(kind: WrongClock, edit rng: random.Rng) -> Work {
   })
 }
 
-test "and when 1 clock in 100 is wrong, by any amount" (kind: WrongClock, seed: u32) {
+test "with 1 clock in 100 wrong by any amount, the feed and queries take at most twice the work" (
+  kind: WrongClock,
+  seed: u32,
+) {
   var rng = random.new(seed)
   expect_about_usual(work_with(kind, edit rng))
 }

@@ -300,7 +300,8 @@ test "what a turn that succeeds has seen survives a power cut, whatever failed b
   }
 }
 
-test "so do the bookings that it has seen, which a repeated `book` or `assign` is answered from" (
+// A repeated `book` or `assign` is answered from these.
+test "the bookings that a turn has seen survive a power cut, whatever failed before it" (
   seed: u32,
 ) {
   create("db", small_pages)
@@ -396,7 +397,7 @@ const nearest_three = Nearest {
   count: 3,
 }
 
-test "nor does a search for the nearest cars, however large its radius" {
+test "a search for the nearest cars doesn't read far pages, however large its radius" {
   spoil_the_far_end()
   expect find_nearest("db", nearest_three).map(car => car.id) == [0, 1, 2]
   expect find_nearest("db", Nearest { ..nearest_three, count: 200 }) fails Damaged { .. }
@@ -491,7 +492,7 @@ test "a changed byte in the bookings is refused, and a search doesn't read them"
   expect search("db", everywhere) == [parked(1, 10)]
 }
 
-test "so is a changed byte in the header of a file with bookings, or one that ends among them" {
+test "a file with bookings is refused if a byte of its header is changed, or it ends among them" {
   header = save_with_bookings(booked_pair)
   var file = io.read("db/index")
   if each(false, true) {
@@ -597,7 +598,7 @@ test "a file that an earlier build saved still reads the same" {
 // booked car with an entry and one without, and the journal has a release.
 const format2: [u8] = embed "../test/samples/format2.index"
 
-test "and so does one with bookings" {
+test "a file with bookings that an earlier build saved still reads the same" {
   io.make_folders("db")
   io.save("db/index", format2)
   cars = List.filled_by(7, id => Car { id, time: 5, x: 10 * id, y: 0, vx: 1, vy: 0 })

@@ -10,14 +10,10 @@ import random
 import subprocess
 import time
 
-PROGRAM = os.environ["PROGRAM"]
+from program import PROGRAM, cars
+
 EVERYWHERE = "-1000000000 -1000000000 1000000000 1000000000"
-
-
-def cars(arguments, lines=()):
-    done = subprocess.run([PROGRAM, *arguments.split()], input="".join(lines),
-                          stdout=subprocess.PIPE, text=True, check=True)
-    return done.stdout
+SINCE = 27  # about two cars in five last reported before this, so `book` and `nearest` pass them over
 
 
 def apply(fleet, line):
@@ -44,18 +40,51 @@ def ranking(points, px, py, count):
     return f"found {len(rows)}\n" + "".join(rows)
 
 
+def timed_run(name, lines):
+    start = time.monotonic()
+    printed = cars("run full", lines)
+    print(f"{len(lines)} {name} in {time.monotonic() - start:.1f} s")
+    return printed
+
+
+def without(points, booked):
+    return {car: points[car] for car in points.keys() - booked}
+
+
+def expect_free(points):
+    assert cars(f"within full 150 {EVERYWHERE}") == answer(points, lambda x, y: True)
+
+
 def test_full_size():
+    """Takes one index of 100,000 cars through each kind of request, asking about the time 150."""
+    fleet = feed_the_fleet()
+    points = predictions(fleet, 150)
+    lately = {car: point for car, point in points.items() if fleet[car][0] >= SINCE}
+    rng = random.Random(3)
+    pickups = [(rng.randrange(50000), rng.randrange(27000)) for _ in range(len(fleet) // 3)]
+
+    search_areas(points)
+    assert cars("check full").startswith(f"cars {len(fleet)}\n")
+    booked = book_every_pickup(pickups, points, lately)
+    list_the_nearest(pickups, without(lately, booked))
+    assert cars("check full").endswith(f"bookings {len(pickups)}\n")
+    assign_other_cars(booked, points)
+    release_every_pickup(pickups, points)
+
+
+def feed_the_fleet():
     lines = cars("simulate --cars 100000 --seconds 30").splitlines(keepends=True)
     cars("init full")
-    start = time.monotonic()
-    assert cars("run full", lines) == "ok\n" * len(lines)
-    print(f"{len(lines)} changes in {time.monotonic() - start:.1f} s")
+    assert timed_run("changes", lines) == "ok\n" * len(lines)
 
     fleet = {}
     for line in lines:
         apply(fleet, line)
-    points, rng = predictions(fleet, 150), random.Random(1)
-    requests, expected = [], []
+    return fleet
+
+
+def search_areas(points):
+    rng, requests, expected = random.Random(1), [], []
     for _ in range(20):
         px, py, radius = rng.randrange(50000), rng.randrange(27000), rng.randrange(3000)
         expected.append(answer(points, lambda x, y: (x - px) ** 2 + (y - py) ** 2 <= radius ** 2))
@@ -66,48 +95,45 @@ def test_full_size():
     requests += [f"within 150 {EVERYWHERE}\n"] * 3
     expected += [answer(points, lambda x, y: True)] * 3
     assert cars("run full", requests) == "".join(expected)
-    assert cars("check full").startswith(f"cars {len(fleet)}\n")
-    book_a_third(fleet, points)
 
 
-def book_a_third(fleet, points):
-    """Each of these has the largest radius, so they'd take many minutes if it cost much."""
-    rng = random.Random(3)
-    pickups = [(rng.randrange(50000), rng.randrange(27000)) for _ in range(len(fleet) // 3)]
-    lines = [f"book {n} 150 {px} {py} 1000000000 27\n" for n, (px, py) in enumerate(pickups)]
-    start = time.monotonic()
-    booked = cars("run full", lines)
-    print(f"{len(lines)} bookings in {time.monotonic() - start:.1f} s")
+def book_every_pickup(pickups, points, lately):
+    """Returns each pickup's car. With the largest radius, this would take minutes if that cost much."""
+    lines = [f"book {n} 150 {px} {py} 1000000000 {SINCE}\n" for n, (px, py) in enumerate(pickups)]
+    printed = timed_run("bookings", lines)
+    booked = [int(row.removeprefix("booked ")) for row in printed.splitlines()]
 
-    free = dict(points)
-    lately = {car: point for car, point in points.items() if fleet[car][0] >= 27}
-    for n, row in enumerate(booked.splitlines()):
-        car = int(row.removeprefix("booked "))
+    left = dict(lately)
+    for n, car in enumerate(booked):
         if n % 2000 == 0:
-            assert ranking(lately, *pickups[n], 1).split()[2] == str(car), lines[n]
-        del free[car], lately[car]
+            assert ranking(left, *pickups[n], 1).split()[2] == str(car), lines[n]
+        del left[car]
 
-    assert cars("run full", lines) == booked
-    assert cars(f"within full 150 {EVERYWHERE}") == answer(free, lambda x, y: True)
+    assert cars("run full", lines) == printed
+    expect_free(without(points, booked))
+    return booked
+
+
+def list_the_nearest(pickups, candidates):
     for (px, py), count in zip(pickups, [1, 10, 1000, 1000000000]):
-        numbers, expected = f"150 {px} {py} 1000000000 27 {count}", ranking(lately, px, py, count)
+        numbers = f"150 {px} {py} 1000000000 {SINCE} {count}"
+        expected = ranking(candidates, px, py, count)
         assert cars(f"nearest full {numbers}") == expected, numbers
         assert cars("run full", [f"nearest {numbers}\n"]) == expected, numbers
-    assert cars("check full").endswith(f"bookings {len(lines)}\n")
 
-    # Each pickup takes the car that the one before it has just given up.
-    had = [int(row.removeprefix("booked ")) for row in booked.splitlines()]
-    named = [next(iter(free))] + had[:-1]
-    assigns = [f"assign {n} {car}\n" for n, car in enumerate(named)]
-    start = time.monotonic()
-    assert cars("run full", assigns) == "".join(f"booked {car}\n" for car in named)
-    print(f"{len(assigns)} assignments in {time.monotonic() - start:.1f} s")
-    del free[named[0]]
-    free[had[-1]] = points[had[-1]]
-    assert cars(f"within full 150 {EVERYWHERE}") == answer(free, lambda x, y: True)
 
-    assert cars("run full", [f"release {n}\n" for n in range(len(lines))]) == "ok\n" * len(lines)
-    assert cars(f"within full 150 {EVERYWHERE}") == answer(points, lambda x, y: True)
+def assign_other_cars(booked, points):
+    """The first pickup takes a free car, and each other the one that was just given up."""
+    named = [min(without(points, booked))] + booked[:-1]
+    lines = [f"assign {n} {car}\n" for n, car in enumerate(named)]
+    assert timed_run("assignments", lines) == "".join(f"booked {car}\n" for car in named)
+    expect_free(without(points, named))
+
+
+def release_every_pickup(pickups, points):
+    lines = [f"release {n}\n" for n in range(len(pickups))]
+    assert cars("run full", lines) == "ok\n" * len(pickups)
+    expect_free(points)
 
 
 def test_longest_gap():

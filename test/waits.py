@@ -12,15 +12,10 @@ import sys
 import tempfile
 import time
 
-PROGRAM = os.environ["PROGRAM"]
+from program import PROGRAM, cars
+
 LONGEST_WAIT = 5  # seconds, which allows for a slow machine that's running other tests
 FLEET_SIZE = int(sys.argv[1]) if len(sys.argv) > 1 else 300_000
-
-
-def cars(arguments, lines=(), timeout=None):
-    done = subprocess.run([PROGRAM, *arguments.split()], input="".join(lines), timeout=timeout,
-                          stdout=subprocess.PIPE, text=True, check=True)
-    return done.stdout
 
 
 def promptly(arguments, lines=(), longest=LONGEST_WAIT):

@@ -3,7 +3,6 @@
 // A box is only small near the time of its cars' reports, since they soon spread out. So cars that
 // reported at very different times are kept in different pages, and each page's box is for its own
 // cars' time. Otherwise a pause in the feed, or a few wrong clocks, would make every box huge.
-import arrays
 import ./bounds { Bounds }
 import ./box_size { extent, predicted_area, spread }
 import ./cars { Time, max_time }
@@ -37,7 +36,7 @@ pub fn Present.best_box(self, own_time: Time, is_leaf: Bool, box_at: fn(Time) ->
 // with a wrong or an old time doesn't decide.
 pub fn Present.own_time(self, size: Size, time_at: fn(Size) -> Time) -> Time {
   if size == 0 { return @now }
-  median(arrays.map(timed_entries, place => time_at(place.among(size))))
+  median(sample(timed_entries, place => time_at(place.among(size))))
 }
 
 // A car that's no more than this many leeways behind is still predicted to be among the others.
@@ -57,7 +56,7 @@ pub fn Present.horizon_from(self, time: Time) -> Time { max(@horizon, @now - tim
 // fleet's cars could have crossed half of a leaf.
 pub fn leeway_of(root: Bounds, horizon: Time, leaf_box: fn(Place) -> Bounds) -> Time {
   if spread(root) <= 0.0 { return max_time }
-  [first, middle, last] = arrays.map(measured_leaves, place => extent(leaf_box(place)))
+  [first, middle, last] = sample(measured_leaves, place => extent(leaf_box(place)))
   smallest = min(min(first, middle), last)
   max(horizon, (smallest / spread(root) / 2.0).to_int_clamped(0, max_time))
 }
@@ -79,6 +78,10 @@ pub fn Place.among(self, size: Size) -> Size {
 // Either middle would do, but the choice shapes the tree, and so the counts that `check` prints.
 const timed_entries: [Place; 3] = [:first, :upper_middle, :last]
 const measured_leaves: [Place; 3] = [:first, :lower_middle, :last]
+
+fn sample<T: Plain>(places: [Place; 3], measure: fn(Place) -> T) -> [T; 3] {
+  [measure(places[0]), measure(places[1]), measure(places[2])]
+}
 
 // ## The fleet's time
 
